@@ -1,0 +1,61 @@
+// The three ways that an amount of light is written, and the tables that convert between them.
+//
+// - Linear light is an F32, in which 1 is the white of an ordinary display.
+// - A level is an eight-bit sRGB value, as the preview has.
+// - A LogLight is a logarithm in 256ths of a stop, as the gain layer has. A stop is a factor of
+//   two.
+
+import arrays
+
+pub const steps_per_stop = 256
+
+// The high byte of a LogLight is an F32's exponent field, so 0 stands for no light at all, and
+// every LogLight stands for a finite number.
+pub const max_log = 255 * steps_per_stop - 1
+pub const log_of_one = 127 * steps_per_stop
+
+pub type LogLight = u16 where it <= max_log
+
+// The mantissa bits of 2^(i / 256).
+const mantissas: [u32; 256] =
+  arrays.filled_by(i => { F32((F64(i) / 256.0).exp2()).bits() & 0x7f_ffff })
+
+// The logarithm of a mantissa, by its top twelve bits.
+const mantissa_logs: [u16; 4096] = arrays.filled_by(i => {
+  u16(((1.0 + (F64(i) + 0.5) / 4096.0).log2() * 256.0).round().to_int_clamped(0, 256))
+})
+
+pub inline fn from_log(log: LogLight) -> F32 {
+  F32.from_bits((u32(log >> 8) << 23) | mantissas[log & 255])
+}
+
+// Returns the nearest LogLight to a finite amount of light. The sign is ignored, so that -0 is
+// black.
+pub inline fn to_log(light: F32) -> LogLight {
+  bits = light.bits()
+  u16(min(((bits >> 23) & 255) * 256 + u32(mantissa_logs[(bits >> 11) & 4095]), max_log))
+}
+
+// Rounds a logarithm that was interpolated or fitted.
+pub inline fn nearest_log(log: F32) -> LogLight { u16((log + 0.5).to_int_clamped(0, max_log)) }
+
+pub const level_lights: [F32; 256] = arrays.filled_by(level => {
+  value = F64(level) / 255.0
+  F32(if value <= 0.04045 { value / 12.92 } else { ((value + 0.055) / 1.055).pow(2.4) })
+})
+
+// With this many steps from black to white, even the darkest levels are five steps apart.
+const level_steps = 16_384
+
+const levels: [u8; level_steps + 1] = arrays.filled_by(i => {
+  light = F64(i) / F64(level_steps)
+  value = if light <= 0.0031308 { light * 12.92 } else { 1.055 * light.pow(1.0 / 2.4) - 0.055 }
+  u8((value * 255.0).round().to_int_clamped(0, 255))
+})
+
+// Returns the level that shows an amount of light. Anything brighter than white is white.
+pub inline fn to_level(light: F32) -> u8 {
+  levels[(light * F32(level_steps) + 0.5).to_int_clamped(0, level_steps)]
+}
+
+pub inline fn mix(from: F32, to: F32, share: F32) -> F32 { from + (to - from) * share }

@@ -1,0 +1,40 @@
+// Pictures in memory. Their pixels go left to right, and then top to bottom.
+
+// PNG's limit on a width or a height.
+pub type Side = Int where 1 <= it < 1 << 31
+
+// Red, green and blue in linear light, where 1 is the white of an ordinary display.
+pub type Rgb = [F32; 3]
+
+pub data Picture { width: Side, height: Side, pixels: List<Rgb> }
+  where pixels.size == width * height
+
+// An ordinary picture, with three sRGB bytes for each pixel.
+pub data Preview { width: Side, height: Side, bytes: List<u8> }
+  where bytes.size == 3 * width * height
+
+pub fn Picture.filled_by(width: Side, height: Side, color_at: fn(Int, Int) -> Rgb) -> Picture {
+  pixels = List.filled_by(width * height, i => color_at(i % width, i / width))
+  Picture { width, height, pixels }
+}
+
+pub fn Picture.row(self, y: Size) -> [Rgb] { @pixels.chunk(y, @width) }
+
+pub fn Preview.row(self, y: Size) -> [u8] { @bytes.chunk(y, 3 * @width) }
+
+// A pixel is as bright as its brightest channel. Unlike luminance, that says whether it will clip.
+pub inline fn brightness(color: Rgb) -> F32 { larger(larger(color[0], color[1]), color[2]) }
+
+// The preview level of a pixel in a row is that of its brightest channel.
+pub inline fn level_at(row: [u8], x: Size) -> u8 {
+  max(max(row[3 * x], row[3 * x + 1]), row[3 * x + 2])
+}
+
+// These are single instructions, since unlike max and min, they don't look for NaN.
+pub inline fn larger(a: F32, b: F32) -> F32 {
+  if a > b { a } else { b }
+}
+
+pub inline fn smaller(a: F32, b: F32) -> F32 {
+  if a < b { a } else { b }
+}

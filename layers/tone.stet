@@ -1,0 +1,137 @@
+// Makes the preview, by dimming the bright parts of a picture until they fit under white.
+//
+// Shadows are left alone. The stops above them have to share the preview's top three, and each
+// region gives the most room to those that it uses most. The regions' curves are blended, and each
+// of them only rises. So position and preview level are enough to say how much a pixel was dimmed,
+// which is what lets a coarse grid undo it. All three channels are dimmed alike, to keep their hue.
+
+import parallel
+import ./axis { Between }
+import ./light { LogLight, log_of_one, mix, steps_per_stop }
+import ./pictures { Picture, Preview, Rgb, brightness }
+
+// Light up to an eighth of white is never dimmed.
+const knee = log_of_one - 3 * steps_per_stop
+
+// How many curves there are along each side. With more, their changes would show as blotches.
+const regions = 4
+
+// The histograms look at about this many pixels along each side.
+const surveyed_side = 256
+
+// The share of the room that's spread evenly, so that a rare highlight still gets some levels.
+const even_share: F32 = 0.3
+
+// The range from the knee to the picture's peak, cut into bins of about a stop.
+data Bins { count: Size, width: F32 } where count >= 1
+
+// `peak` is the brightness of the picture's brightest pixel.
+pub fn make_preview(picture: Picture, peak: F32) -> Preview {
+  span = max(Int(light.to_log(peak)), log_of_one) - knee
+  count = span.ceil_div(steps_per_stop)
+  bins = Bins { count, width: F32(span) / F32(count) }
+  curves = histograms(picture, bins).map(histogram => dimming_curve(histogram, bins.width))
+
+  across = axis.places(picture.width, regions)
+  down = axis.places(picture.height, regions)
+  var bytes = List.filled(3 * picture.width * picture.height, u8(0))
+  parallel.each_index(picture.height, y => {
+    row_curves = curves_for_row(curves, down[y])
+    dim_row(picture.row(y), across, row_curves, bins, edit bytes.chunk(y, 3 * picture.width))
+  })
+
+  Preview { width: picture.width, height: picture.height, bytes }
+}
+
+// Returns the bin that a logarithm is in, and how far through it.
+inline fn Bins.find(self, log: LogLight) -> (Int, F32) {
+  position = F32(max(Int(log) - knee, 0)) * (1.0 / @width)
+  bin = position.to_int_clamped(0, @count - 1)
+  (bin, position - F32(bin))
+}
+
+// Counts the pixels in each bin around each region's center, with nearer ones counting for more.
+fn histograms(picture: Picture, bins: Bins) -> List<List<F32>> {
+  var counts = List.filled(regions * regions, List.filled(bins.count, F32(0)))
+  across = axis.places(picture.width, regions)
+  down = axis.places(picture.height, regions)
+  for y in 0..picture.height by picture.height.ceil_div(surveyed_side) {
+    for x in 0..picture.width by picture.width.ceil_div(surveyed_side) {
+      log = light.to_log(brightness(picture.row(y)[x]))
+      if log <= knee { continue }
+      (bin, _) = bins.find(log)
+      for (row, row_weight) in down[y].weights() {
+        for (column, column_weight) in across[x].weights() {
+          counts[row * regions + column][bin] += row_weight * column_weight
+        }
+      }
+    }
+  }
+
+  counts
+}
+
+// Returns the logarithm of the factor that dims the light at each edge of the bins.
+fn dimming_curve(histogram: [F32], bin_width: F32) -> List<F32> {
+  // The square root keeps a large flat area from taking all of the room.
+  demands = histogram.map(count => (count + 1.0).sqrt())
+  total = demands.sum()
+  shares = demands.map(demand => mix(demand / total, 1.0 / F32(demands.size), even_share))
+
+  var log = F32(log_of_one)
+  var curve: List<F32> = [log]
+  for room in share_out(F32(log_of_one - knee), shares, bin_width) {
+    log -= bin_width - room
+    curve.push(log)
+  }
+
+  curve
+}
+
+// Divides `room` in proportion to `shares`, but gives none more than `limit`, which would raise its
+// contrast. What one can't use goes to the smaller ones.
+fn share_out(room: F32, shares: [F32], limit: F32) -> List<F32> {
+  var given = List.filled(shares.size, F32(0))
+  var room_left = room, shares_left = shares.sum()
+  for i in shares.sorted_indexes((a, b) => a > b) {
+    given[i] = min(room_left * shares[i] / shares_left, limit)
+    room_left -= given[i]
+    shares_left -= shares[i]
+  }
+
+  given
+}
+
+// Blends the curves above and below a row of pixels, and puts them end to end.
+fn curves_for_row(curves: [List<F32>], at: Between) -> List<F32> {
+  var blended = List<F32>()
+  for column in 0..regions {
+    below = curves[Int(at.high) * regions + column]
+    for i, above in curves[Int(at.low) * regions + column] {
+      blended.push(mix(above, below[i], at.share))
+    }
+  }
+
+  blended
+}
+
+simd fn dim_row(row: [Rgb], across: [Between], curves: [F32], bins: Bins, edit out: [u8]) {
+  require across.size == row.size, out.size == 3 * row.size
+
+  for x, color in row {
+    (bin, share) = bins.find(light.to_log(brightness(color)))
+    at = across[x]
+    left = Int(at.low) * (bins.count + 1) + bin
+    right = Int(at.high) * (bins.count + 1) + bin
+    log = mix(
+      mix(curves[left], curves[left + 1], share),
+      mix(curves[right], curves[right + 1], share),
+      at.share,
+    )
+
+    factor = light.from_log(light.nearest_log(log))
+    for channel in 0..3 {
+      out[3 * x + channel] = light.to_level(color[channel] * factor)
+    }
+  }
+}

@@ -1,0 +1,30 @@
+fn gray(light: F32) -> Rgb { [light, light, light] }
+
+test "a picture that already fits under white is just converted to sRGB" {
+  picture = Picture.filled_by(16, 16, (x, y) => gray(light.level_lights[16 * y + x]))
+  expect make_preview(picture, 1.0).bytes == List.filled_by(768, i => u8(i / 3))
+}
+
+test "a wall is the same beside a window as far from it" {
+  picture = Picture.filled_by(40, 1, (x, _) => gray(if x < 20 { 0.05 } else { 3000.0 }))
+  preview = make_preview(picture, 3000.0)
+  expect preview.bytes[..60].all(level => level == light.to_level(0.05))
+  expect preview.bytes[60..].all(level => level == 255)
+}
+
+test "highlights stay apart, and in order" {
+  picture = Picture.filled_by(160, 1, (x, _) => gray(F32(x % 16 - 3).exp2()))
+  row = make_preview(picture, 4096.0).bytes
+  for x in 1..160 {
+    if x % 16 > 0 { expect row[3 * x] > row[3 * (x - 1)] }
+  }
+}
+
+test "a bright color keeps its hue" {
+  picture = Picture.filled_by(1, 1, (_, _) => [800.0, 200.0, 0.0])
+  expect make_preview(picture, 800.0).bytes == [255, light.to_level(0.25), 0]
+}
+
+test "room that one bin can't use goes to the others" {
+  expect share_out(8.0, [0.125, 0.75, 0.125], 4.0) == [2.0, 4.0, 2.0]
+}

@@ -1,0 +1,96 @@
+// The grid of gains, indexed by column, row and preview level.
+//
+// A pixel's gain is interpolated between the eight nodes around it. Pixels on the two sides of an
+// edge have different levels, so they read different nodes, however coarse the grid is.
+
+import ./axis { Between, NodeCount }
+import ./light { LogLight, mix }
+
+// How many nodes there are along each axis. A plane is all of the nodes for one preview level.
+pub data Shape { columns: NodeCount, rows: NodeCount, planes: NodeCount }
+
+pub fn Shape.plane_size(self) -> Size { @columns * @rows }
+pub fn Shape.node_count(self) -> Size { @plane_size() * @planes }
+
+pub inline fn Shape.index(self, column: Int, row: Int, plane: Int) -> Int {
+  (plane * @rows + row) * @columns + column
+}
+
+// A plane's gains differ far less than a picture's do, so each node needs only a byte. The
+// logarithm of its gain is `base + step * byte`.
+pub data Scale { base: LogLight, step: u8 }
+
+pub data Grid { shape: Shape, scales: List<Scale>, nodes: List<u8> }
+  where scales.size == shape.planes and nodes.size == shape.node_count()
+
+// Rounds the logarithms of the nodes' gains, which are in the order of `Shape.index`.
+pub fn quantize(shape: Shape, logs: [LogLight]) -> Grid {
+  require logs.size == shape.node_count()
+
+  var scales = List<Scale>(), nodes = List<u8>()
+  for plane in logs.chunks(shape.plane_size()) {
+    var base = plane[0], top = plane[0]
+    for log in plane { (base, top) = (min(base, log), max(top, log)) }
+
+    // The largest step reaches over 254 of a float's 255 stops, and the last one is cut off.
+    step = Int(top - base).ceil_div(255).clamp(1, 255)
+    scales.push(Scale { base, step: u8(step) })
+    for log in plane {
+      nodes.push(u8(min((Int(log - base) + step / 2) / step, 255)))
+    }
+  }
+
+  Grid { shape, scales, nodes }
+}
+
+// The logarithm of each node's gain, in the order of `Shape.index`.
+pub fn Grid.logs(self) -> List<F32> {
+  var logs = List<F32>()
+  for plane, scale in @scales {
+    for node in @nodes.chunk(plane, @shape.plane_size()) {
+      logs.push(F32(Int(scale.base) + Int(scale.step) * Int(node)))
+    }
+  }
+
+  logs
+}
+
+// The logarithm of the gain for each preview level, at one position.
+pub type Curve = [F32; 256]
+
+// A grid that's been interpolated along its levels ahead of time, so that a pixel can look its own
+// level up.
+pub type Curves { columns: NodeCount, curves: List<Curve> }
+
+// `weight` is the share of each gain to apply, from 0 to 1.
+pub fn Grid.curves(self, weight: F32) -> Curves {
+  logs = @logs()
+  levels = axis.places(256, @shape.planes)
+  size = @shape.plane_size()
+  var curves = List.filled(size, [F32(0); 256])
+  for position in 0..size {
+    for level, at in levels {
+      log = mix(logs[at.low * size + position], logs[at.high * size + position], at.share)
+      curves[position][level] = mix(F32(light.log_of_one), log, weight)
+    }
+  }
+
+  Curves { columns: @shape.columns, curves }
+}
+
+// Returns a curve for each column, for a row of pixels.
+pub simd fn Curves.for_row(self, at: Between) -> List<Curve> {
+  var blended = copy @curves.chunk(at.low, @columns)
+  for column, below in @curves.chunk(at.high, @columns) {
+    edit curve = blended[column]
+    for level in 0..256 { curve[level] = mix(curve[level], below[level], at.share) }
+  }
+
+  blended
+}
+
+// Returns the factor that brightens a pixel, given its row's curves.
+pub inline fn gain(row_curves: [Curve], at: Between, level: u8) -> F32 {
+  log = mix(row_curves[at.low][level], row_curves[at.high][level], at.share)
+  light.from_log(light.nearest_log(log))
+}

@@ -1,0 +1,81 @@
+// Picks the pixels that grids are fitted to and judged on, so that trying many grids takes no
+// longer for a large picture than for a small one.
+//
+// Each preview level gets the same quota. A plain random sample would nearly miss the sun.
+
+import parallel
+import ./light { LogLight }
+import ./pictures { Picture, Preview, brightness, level_at }
+
+const quota_per_level = 384
+
+// How many parts the rows are split into, for the cores to share.
+const bands = 32
+
+// `gain` is what would bring this pixel's preview back to its true brightness.
+pub data Sample { x: u32, y: u32, level: u8, gain: LogLight }
+
+// The two lists have different pixels where a level has enough of them, so that a grid gets no
+// credit for learning its samples' noise.
+pub data Survey { to_fit: List<Sample>, to_judge: List<Sample>, level_counts: [Int; 256] }
+
+// How many of the picture's pixels a sample stands for.
+pub inline fn Survey.weight(self, level: u8) -> F64 {
+  F64(max(@level_counts[level], quota_per_level)) * (1.0 / F64(quota_per_level))
+}
+
+pub fn Survey.new(picture: Picture, preview: Preview) -> Survey {
+  require picture.width == preview.width, picture.height == preview.height
+
+  level_counts = count_levels(preview)
+
+  // A pixel is picked if its hash is this near one end of the range. No gain can brighten level 0.
+  var reaches = [0; 256]
+  for level in 1..256 {
+    reaches[level] = (quota_per_level << 32) / max(level_counts[level], 1)
+  }
+
+  parallel.fold(
+    picture.height,
+    bands,
+    Survey { to_fit: [], to_judge: [], level_counts },
+    (edit survey, y) => {
+      row = preview.row(y)
+      for x in 0..picture.width {
+        level = level_at(row, x)
+        hash = scramble(y * picture.width + x)
+        if min(hash, ~hash) >= reaches[level] { continue }
+
+        gain = light.to_log(brightness(picture.row(y)[x]) / light.level_lights[level])
+        sample = Sample { x: u32(x), y: u32(y), level, gain }
+        if hash < reaches[level] { survey.to_fit.push(sample) }
+        if ~hash < reaches[level] { survey.to_judge.push(sample) }
+      }
+    },
+    (edit survey, take later) => {
+      survey.to_fit.extend(later.to_fit)
+      survey.to_judge.extend(later.to_judge)
+    },
+  )
+}
+
+fn count_levels(preview: Preview) -> [Int; 256] {
+  parallel.fold(
+    preview.height,
+    bands,
+    [0; 256],
+    (edit counts, y) => {
+      row = preview.row(y)
+      for x in 0..preview.width { counts[level_at(row, x)] += 1 }
+    },
+    (edit counts, take later) => {
+      for level in 0..256 { counts[level] += later[level] }
+    },
+  )
+}
+
+// A hash, since a fixed stride could fall in step with a pattern in the picture.
+inline fn scramble(position: Int) -> u32 {
+  mixed = u64.wrap(position) *% 0x9e37_79b9_7f4a_7c15
+  u32(((mixed ^ (mixed >> 32)) *% 0xbf58_476d_1ce4_e5b9) >> 32)
+}

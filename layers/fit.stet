@@ -1,0 +1,179 @@
+// Fits a grid of a given shape to samples, by least squares.
+//
+// Just averaging the samples around each node would blur the gains twice, once in the average and
+// once more when they're interpolated. So the averages are only the starting point.
+
+import math
+import ./axis { Between }
+import ./grid { Grid, Shape }
+import ./light
+import ./pictures { Side }
+import ./survey { Sample }
+
+// How hard neighboring nodes pull toward each other, where a sample's pull is 1. It's just enough
+// to fill in the nodes that have no samples.
+const smoothness = 0.01
+
+const max_iterations = 40
+
+// The solver stops once its steps are about this many 256ths of a stop.
+const tolerance = 0.05
+
+// Says where each pixel of a picture falls in a grid.
+pub type Layout { shape: Shape, across: List<Between>, down: List<Between>, levels: List<Between> }
+
+pub fn Layout.new(shape: Shape, width: Side, height: Side) -> Layout {
+  Layout {
+    shape,
+    across: axis.places(width, shape.columns),
+    down: axis.places(height, shape.rows),
+    levels: axis.places(256, shape.planes),
+  }
+}
+
+// Returns the eight nodes around a sample.
+inline fn Layout.corners(self, sample: Sample) -> [Int; 8] {
+  (x, y, z) = (@across[sample.x], @down[sample.y], @levels[sample.level])
+  var corners = [0; 8]
+  for k in 0..8 {
+    corners[k] =
+      @shape.index(x.weights()[k & 1].0, y.weights()[(k >> 1) & 1].0, z.weights()[k >> 2].0)
+  }
+
+  corners
+}
+
+// Returns how much each of those nodes counts toward the sample's gain.
+inline fn Layout.weights(self, sample: Sample) -> [F32; 8] {
+  (x, y, z) = (@across[sample.x], @down[sample.y], @levels[sample.level])
+  var weights = [F32(0); 8]
+  for k in 0..8 {
+    weights[k] = x.weights()[k & 1].1 * y.weights()[(k >> 1) & 1].1 * z.weights()[k >> 2].1
+  }
+
+  weights
+}
+
+// Returns the logarithm of the gain that a grid with these nodes gives a sample.
+pub inline fn Layout.interpolate(self, logs: [F32], sample: Sample) -> F32 {
+  corners = @corners(sample)
+  weights = @weights(sample)
+  var log = F32(0)
+  for k in 0..8 { log += weights[k] * logs[corners[k]] }
+  log
+}
+
+pub fn Layout.fit(self, samples: [Sample]) -> Grid {
+  averages = @plane_averages(samples)
+  offsets = @equations(samples, averages).solve()
+  logs = List.filled_by(offsets.size, node => {
+    light.nearest_log(averages[node / @shape.plane_size()] + F32(offsets[node]))
+  })
+
+  grid.quantize(@shape, logs)
+}
+
+fn Layout.plane_averages(self, samples: [Sample]) -> List<F32> {
+  var sums = [0.0; 256], weights = [0.0; 256]
+  for sample in samples {
+    for (plane, weight) in @levels[sample.level].weights() {
+      sums[plane] += F64(weight) * F64(sample.gain)
+      weights[plane] += weight
+    }
+  }
+
+  List.filled_by(@shape.planes, plane => {
+    if weights[plane] > 0.0 { F32(sums[plane] / weights[plane]) } else { F32(light.log_of_one) }
+  })
+}
+
+// What the samples between eight nodes add to the matrix.
+data Cell { corners: [Int; 8], products: [[F64; 8]; 8] = [[0.0; 8]; 8] }
+
+// The normal equations for each node's offset from its plane's average.
+data Equations { shape: Shape, cells: List<Cell>, right_side: List<F64> }
+
+simd fn Layout.equations(self, samples: [Sample], averages: [F32]) -> Equations {
+  var cells = List<Cell>(), right_side = List.filled(@shape.node_count(), 0.0)
+  var cell_at = List<u32?>.filled(@shape.node_count(), none)
+  for sample in samples {
+    corners = @corners(sample)
+    weights = @weights(sample)
+    index = cell_at[corners[0]] else u32(cells.size)
+    if index == cells.size {
+      cell_at[corners[0]] = index
+      cells.push(Cell { corners })
+    }
+
+    at = @levels[sample.level]
+    offset = F64(F32(sample.gain) - light.mix(averages[at.low], averages[at.high], at.share))
+    edit products = cells[index].products
+    for j in 0..8 {
+      right_side[corners[j]] += F64(weights[j]) * offset
+      for k in 0..8 { products[j][k] += F64(weights[j]) * F64(weights[k]) }
+    }
+  }
+
+  Equations { shape: @shape, cells, right_side }
+}
+
+// Conjugate gradients, preconditioned by the matrix's diagonal.
+simd fn Equations.solve(self) -> List<F64> {
+  size = @right_side.size
+  var diagonal = List.filled(size, 6.0 * smoothness)
+  for cell in @cells {
+    for k in 0..8 { diagonal[cell.corners[k]] += cell.products[k][k] }
+  }
+
+  good_enough = tolerance * tolerance * diagonal.sum()
+  var solution = List.filled(size, 0.0), product = List.filled(size, 0.0)
+  var residual = copy @right_side
+  var scaled = List.filled_by(size, i => residual[i] / diagonal[i])
+  var direction = copy scaled
+  var energy = math.dot(residual, scaled)
+  for _ in 0..max_iterations {
+    if energy <= good_enough { break }
+    @multiply(direction, edit product)
+    step = energy / math.dot(direction, product)
+    for i in 0..size {
+      solution[i] += step * direction[i]
+      residual[i] -= step * product[i]
+      scaled[i] = residual[i] / diagonal[i]
+    }
+
+    next_energy = math.dot(residual, scaled)
+    momentum = next_energy / energy
+    for i in 0..size { direction[i] = scaled[i] + momentum * direction[i] }
+    energy = next_energy
+  }
+
+  solution
+}
+
+simd fn Equations.multiply(self, values: [F64], edit product: [F64]) {
+  product.fill(0.0)
+  for cell in @cells {
+    var sums = [0.0; 8]
+    for j in 0..8 {
+      value = values[cell.corners[j]]
+      for k in 0..8 { sums[k] += cell.products[j][k] * value }
+    }
+
+    for k in 0..8 { product[cell.corners[k]] += sums[k] }
+  }
+
+  pull_neighbors(values, 1, @shape.columns, edit product)
+  pull_neighbors(values, @shape.columns, @shape.plane_size(), edit product)
+  pull_neighbors(values, @shape.plane_size(), values.size, edit product)
+}
+
+// Adds the pull between nodes that are `stride` apart, within each run of `run` nodes.
+inline fn pull_neighbors(values: [F64], stride: Size, run: Size, edit product: [F64]) {
+  for start in 0..values.size by run {
+    for i in start..start + run - stride {
+      pull = smoothness * (values[i] - values[i + stride])
+      product[i] += pull
+      product[i + stride] -= pull
+    }
+  }
+}

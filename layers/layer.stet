@@ -1,0 +1,89 @@
+// The gain layer, and its bytes. Numbers are big-endian, as in the PNG that carries it.
+//
+//   1 byte         the version, which is 1
+//   4 bytes        the brightness of the picture's brightest pixel, as an F32
+//   3 bytes        the grid's columns, rows and planes, each less 1
+//   3 per plane    the plane's base (2 bytes) and step (1 byte)
+//   1 per node     by plane, then by row, then by column
+//   10 per patch   a pixel's index (4 bytes), and the logarithms of its red, green and blue
+//
+// The patches run to the end, with the one for the largest error first.
+
+import cursor
+import ./grid { Grid, Scale, Shape }
+import ./light { LogLight }
+
+const version = 1
+const header_size = 8
+const scale_size = 3
+pub const patch_size = 10
+
+// A pixel's own color. It replaces what the preview and the grid give, so it mends hue as well.
+pub data Patch { pixel: u32, color: [LogLight; 3] }
+
+pub data GainLayer { peak: F32, grid: Grid, patches: List<Patch> }
+
+pub type LayerError = unknown_version(u8) | malformed
+
+pub fn size_without_patches(shape: Shape) -> Size {
+  header_size + scale_size * shape.planes + shape.node_count()
+}
+
+pub fn GainLayer.byte_size(self) -> Size {
+  size_without_patches(@grid.shape) + patch_size * @patches.size
+}
+
+pub fn GainLayer.to_bytes(self) -> List<u8> {
+  claim result.size == @byte_size()
+
+  shape = @grid.shape
+  var out: List<u8> = [version]
+  out.put_be32(@peak.bits())
+  out.extend([u8(shape.columns - 1), u8(shape.rows - 1), u8(shape.planes - 1)])
+  for scale in @grid.scales {
+    out.put_be16(scale.base)
+    out.push(scale.step)
+  }
+
+  out.extend(@grid.nodes)
+  for patch in @patches {
+    out.put_be32(patch.pixel)
+    for log in patch.color { out.put_be16(log) }
+  }
+
+  out
+}
+
+// Reads the layer of a picture that has `pixel_count` pixels.
+pub fn parse(bytes: [u8], pixel_count: Size) -> GainLayer fails LayerError {
+  read_fields(bytes, pixel_count) catch cursor.Error(_) { fail LayerError.malformed }
+}
+
+fn read_fields(bytes: [u8], pixel_count: Size) -> GainLayer {
+  var input = cursor.new(bytes)
+  found_version = input.u8()
+  if found_version != version { fail LayerError.unknown_version(found_version) }
+  peak = F32.from_bits(input.be32())
+  if not peak.is_finite() or peak < 0.0 { fail LayerError.malformed }
+
+  columns = Int(input.u8()) + 1
+  rows = Int(input.u8()) + 1
+  planes = Int(input.u8()) + 1
+  shape = Shape { columns, rows, planes }
+  scales = List.filled_by(planes, _ => Scale { base: read_log(edit input), step: input.u8() })
+  nodes = copy input.bytes(shape.node_count())
+
+  var patches = List<Patch>()
+  while not input.is_at_end() {
+    pixel = input.be32()
+    if pixel >= pixel_count { fail LayerError.malformed }
+    color = [read_log(edit input), read_log(edit input), read_log(edit input)]
+    patches.push(Patch { pixel, color })
+  }
+
+  GainLayer { peak, grid: Grid { shape, scales, nodes }, patches }
+}
+
+fn read_log(edit input: cursor.Cursor) -> LogLight {
+  LogLight.of(input.be16()) else fail LayerError.malformed
+}

@@ -1,0 +1,44 @@
+const example = GainLayer {
+  peak: 1024.0,
+  grid: Grid {
+    shape: Shape { columns: 3, rows: 1, planes: 2 },
+    scales: [Scale { base: 0x7f00, step: 1 }, Scale { base: 0x8800, step: 2 }],
+    nodes: [0, 1, 2, 3, 4, 5],
+  },
+  patches: [Patch { pixel: 0x0102, color: [0x8900, 0x8801, 0] }],
+}
+
+const example_bytes: List<u8> = concat([
+  [u8(1), 0x44, 0x80, 0, 0, 2, 0, 1][..],
+  [u8(0x7f), 0, 1, 0x88, 0, 2][..],
+  [u8(0), 1, 2, 3, 4, 5][..],
+  [u8(0), 0, 1, 2, 0x89, 0, 0x88, 1, 0, 0][..],
+])
+
+test "the format, worked by hand" {
+  expect example.to_bytes() == example_bytes
+  expect parse(example_bytes, 0x0103) == example
+}
+
+test "a patch outside the picture is refused" {
+  expect parse(example_bytes, 0x0102) fails :malformed
+}
+
+test "a layer can only end between patches" {
+  for size in 0..example_bytes.size {
+    if size == 20 {
+      expect parse(example_bytes[..size], 999).patches.is_empty()
+    } else {
+      expect parse(example_bytes[..size], 999) fails :malformed
+    }
+  }
+}
+
+test "a later version is told apart from damage" { expect parse([2], 1) fails :unknown_version(2) }
+
+test "a peak that's infinite or negative, and a logarithm of infinity, are refused" {
+  (at, byte) = each((1, 0x7f), (1, 0xc4), (8, 0xff), (24, 0xff))
+  var bytes = copy example_bytes
+  bytes[at] = u8(byte)
+  expect parse(bytes, 999) fails :malformed
+}

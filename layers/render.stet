@@ -1,0 +1,99 @@
+// Puts the two layers back together for a display.
+//
+// A display that can show half of the stops between white and the picture's peak gets half of each
+// gain's stops. That's applied to the tables, so a pixel costs the same on any display.
+
+import arrays
+import parallel
+import ./axis { Between }
+import ./grid { Curves, Grid }
+import ./layer { GainLayer }
+import ./light { LogLight, level_lights }
+import ./pictures { Picture, Preview, Rgb, level_at, smaller }
+
+// The brightest light that a display can show, as a multiple of white. It may be infinite.
+pub type DisplayPeak = F32 where it > 0.0
+
+pub fn with_gains(preview: Preview, gains: GainLayer, display_peak: DisplayPeak) -> Picture {
+  picture_peak = max(gains.peak, 1.0)
+  if display_peak < picture_peak and display_peak <= 1.0 {
+    return without_gains(preview, display_peak)
+  }
+
+  painter = Painter(preview, gains.grid, gains.peak, display_peak)
+  var pixels = List.filled(preview.width * preview.height, [F32(0); 3])
+  parallel.each_index(preview.height, y => {
+    painter.paint_row(preview.row(y), y, edit pixels.chunk(y, preview.width))
+  })
+
+  for patch in gains.patches {
+    levels = preview.bytes.chunk(patch.pixel, 3)
+    for channel in 0..3 {
+      pixels[patch.pixel][channel] = painter.patched(levels[channel], patch.color[channel])
+    }
+  }
+
+  Picture { width: preview.width, height: preview.height, pixels }
+}
+
+// Returns the preview as linear light, dimmed if the display can't even reach white.
+pub fn without_gains(preview: Preview, display_peak: DisplayPeak) -> Picture {
+  lights = arrays.map(level_lights, light => light * min(display_peak, 1.0))
+  pixels = parallel.filled_by(preview.width * preview.height, i => {
+    levels = preview.bytes.chunk(i, 3)
+    [lights[levels[0]], lights[levels[1]], lights[levels[2]]]
+  })
+
+  Picture { width: preview.width, height: preview.height, pixels }
+}
+
+// The tables that apply one grid for one display.
+pub type Painter {
+  weight: F32,
+  ceiling: F32,
+  max_gains: [F32; 256],
+  curves: Curves,
+  across: List<Between>,
+  down: List<Between>,
+}
+
+pub fn Painter.new(preview: Preview, gains: Grid, peak: F32, display_peak: F32) -> Painter {
+  require display_peak >= 1.0
+
+  weight: F32 = if display_peak >= peak { 1.0 } else { display_peak.log2() / peak.log2() }
+  ceiling = min(display_peak, max(peak, 1.0))
+  Painter {
+    weight,
+    ceiling,
+    max_gains: arrays.map(level_lights, light => ceiling / light),
+    curves: gains.curves(weight),
+    across: axis.places(preview.width, gains.shape.columns),
+    down: axis.places(preview.height, gains.shape.rows),
+  }
+}
+
+// Brightens row `y` of the preview by the grid alone.
+pub simd fn Painter.paint_row(self, row: [u8], y: Size, edit out: [Rgb]) {
+  require row.size == 3 * out.size, out.size == @across.size
+
+  curves = @curves.for_row(@down[y])
+  for x, at in @across {
+    level = level_at(row, x)
+
+    // Limiting the gain keeps the hue of a pixel that the grid makes too bright.
+    gain = smaller(grid.gain(curves, at, level), @max_gains[level])
+    for channel in 0..3 {
+      out[x][channel] = brighten(row[3 * x + channel], gain, @ceiling)
+    }
+  }
+}
+
+// There's no offset here, as other gain maps have, since that would lift black.
+inline fn brighten(level: u8, gain: F32, ceiling: F32) -> F32 {
+  smaller(level_lights[level] * gain, ceiling)
+}
+
+fn Painter.patched(self, level: u8, target: LogLight) -> F32 {
+  log = light.mix(F32(light.to_log(level_lights[level])), F32(target), @weight)
+  smaller(light.from_log(light.nearest_log(log)), @ceiling)
+}

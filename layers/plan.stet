@@ -1,0 +1,77 @@
+// Divides a budget of bytes between the grid and the patches.
+//
+// Each shape that's worth trying is fitted, and judged by the error that's left once the bytes it
+// doesn't use have gone to patches.
+
+import parallel
+import ./fit { Layout }
+import ./grid { Grid, Shape }
+import ./layer { GainLayer, patch_size, size_without_patches }
+import ./patches
+import ./pictures { Picture, Preview }
+import ./survey { Survey }
+
+// From 4 on, these put a node at the center of each of the preview's regions, where the gains bend.
+const side_counts = [1, 2, 3, 4, 7, 13, 25]
+const plane_counts = [1, 2, 4, 8, 16, 32, 64, 128, 256]
+
+const smallest_shape = Shape { columns: 1, rows: 1, planes: 1 }
+pub const min_budget = size_without_patches(smallest_shape)
+
+pub fn make_layer(picture: Picture, peak: F32, preview: Preview, budget: Size) -> GainLayer {
+  require budget >= min_budget
+
+  claim result.byte_size() <= budget
+
+  survey = Survey(picture, preview)
+  shapes = candidates(picture, survey.to_fit.size, budget)
+  errors = parallel.map(shapes, shape => {
+    layout = Layout(shape, picture.width, picture.height)
+    error_left(layout, layout.fit(survey.to_fit), survey, patch_count(shape, budget))
+  })
+
+  shape = shapes[errors.find_min_by(error => error) else panic("the smallest shape always fits")]
+  gains = Layout(shape, picture.width, picture.height).fit(survey.to_fit)
+  chosen = patches.choose(picture, peak, preview, gains, patch_count(shape, budget))
+  GainLayer { peak, grid: gains, patches: chosen }
+}
+
+fn patch_count(shape: Shape, budget: Size) -> Size {
+  (budget - size_without_patches(shape)) / patch_size
+}
+
+fn candidates(picture: Picture, sample_count: Size, budget: Size) -> List<Shape> {
+  var shapes = List<Shape>()
+  for side in side_counts {
+    for planes in plane_counts {
+      shape = Shape { columns: min(side, picture.width), rows: min(side, picture.height), planes }
+
+      // With more nodes than samples, most of them would be guesses.
+      is_supported = shape.node_count() <= max(sample_count, 16)
+      if is_supported and size_without_patches(shape) <= budget { shapes.push_unique(shape) }
+    }
+  }
+
+  shapes
+}
+
+// Estimates the sum of the squared errors in the pixels' gains, once the worst have been patched.
+simd fn error_left(layout: Layout, gains: Grid, survey: Survey, patched: Size) -> F64 {
+  // A histogram of the misses, by their exponent and the next three bits.
+  var pixels = List.filled(1 << 12, 0.0), squares = List.filled(1 << 12, 0.0)
+  logs = gains.logs()
+  for sample in survey.to_judge {
+    miss = (layout.interpolate(logs, sample) - F32(sample.gain)).abs()
+    bucket = miss.bits() >> 20
+    pixels[bucket] += survey.weight(sample.level)
+    squares[bucket] += survey.weight(sample.level) * F64(miss * miss)
+  }
+
+  var total = 0.0, patches_left = F64(patched)
+  for bucket, count in reverse pixels {
+    if count > patches_left { total += squares[bucket] * (1.0 - patches_left / count) }
+    patches_left = max(patches_left - count, 0.0)
+  }
+
+  total
+}

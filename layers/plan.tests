@@ -1,0 +1,27 @@
+import ./light
+
+// The preview is simply clipped, so that each test decides what its gains depend on.
+fn plan_for(budget: Size, light_at: fn(Int, Int) -> F32) -> GainLayer {
+  picture = Picture.filled_by(16, 16, (x, y) => [light_at(x, y); 3])
+  bytes = picture.pixels.flat_map(color => color.map(light.to_level))
+  make_layer(picture, 1000.0, Preview { width: 16, height: 16, bytes }, budget)
+}
+
+fn hills(x: Int, y: Int) -> F32 { (4.0 + (F32(x) / 2.0).sin() + (F32(y) / 2.0).cos()).exp2() }
+
+test "a larger budget buys a finer grid" {
+  columns = [min_budget, 30, 70, 200].map(budget => plan_for(budget, hills).grid.shape.columns)
+  expect columns == [1, 4, 7, 13]
+}
+
+test "scattered sparks get patches, and not a finer grid" {
+  planned = plan_for(min_budget + 50, (x, y) => if (16 * y + x) % 53 == 7 { 16.0 } else { 2.0 })
+  expect planned.grid.shape == smallest_shape
+  expect planned.patches.map(patch => patch.pixel) == [7, 60, 113, 166, 219]
+}
+
+test "the bytes that a grid leaves over go to patches" {
+  budget = each(min_budget..min_budget + 40)
+  size = plan_for(budget, hills).to_bytes().size
+  expect budget - patch_size < size <= budget
+}

@@ -25,6 +25,15 @@ pub data GainLayer { peak: F32, grid: Grid, patches: List<Patch> }
 
 pub type LayerError = unknown_version(u8) | malformed
 
+pub LayerError is Shown {
+  fn text(self) -> Text {
+    match self {
+      :unknown_version(found) => "the gain layer has version {found}, and only {version} is known"
+      :malformed => "the gain layer is malformed"
+    }
+  }
+}
+
 pub fn size_without_patches(shape: Shape) -> Size {
   header_size + scale_size * shape.planes + shape.node_count()
 }

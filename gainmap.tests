@@ -1,0 +1,154 @@
+// The rules in NOTES.md, tried on whole files.
+
+import random
+
+// A dim wall with a sloping window, some sparks and some black. One picture in four also has floats
+// from anywhere in their range.
+fn any_picture(seed: u32) -> Picture {
+  var rng = random.new(seed)
+  (width, height) = (1 + rng.below(14), 1 + rng.below(10))
+  Picture.filled_by(width, height, (x, y) => {
+    light = match rng.below(12) {
+      0 | 1 => F32(0)
+      2 => F32(rng.float() * 32.0 - 16.0).exp2()
+      3 if seed % 4 == 0 => F32.from_bits(u32(rng.below(0x7f80_0000)))
+      else => if x > y + 3 { 300.0 * F32(1 + y) } else { 0.01 * F32(1 + x) }
+    }
+
+    [light * F32(rng.float()), light * F32(rng.float()), light * F32(rng.float())]
+  })
+}
+
+const displays: [DisplayPeak; 8] = [
+  1e-30,
+  0.5,
+  1.0,
+  1.000001,
+  4.0,
+  700.0,
+  F32.max_value(),
+  F32.infinity(),
+]
+
+// As NOTES.md defines it.
+fn relative_errors(original: Picture, decoded: Picture) -> List<F32> {
+  List.filled_by(original.pixels.size, i => {
+    (a, b) = (original.pixels[i], decoded.pixels[i])
+    miss = max(max((a[0] - b[0]).abs(), (a[1] - b[1]).abs()), (a[2] - b[2]).abs())
+    miss / max(max(a[0], a[1]), max(a[2], F32(1.0 / 255.0 / 12.92)))
+  })
+}
+
+fn worst_error(picture: Picture, allowance: Int) -> F32 {
+  decoded = decode(encode(picture, allowance)).render()
+  relative_errors(picture, decoded).max() else panic("a picture has pixels")
+}
+
+test "the preview is the same with any gain layer, or none" (seed: u32, extra: u8) {
+  picture = any_picture(seed)
+  file = encode(picture, min_allowance + 4 * Int(extra))
+  bare = without_gain_layer(file)
+  expect bare == without_gain_layer(encode(picture, min_allowance))
+  expect decode_preview(file) == decode_preview(bare)
+  expect decode(file).preview == decode_preview(bare)
+  expect decode(bare).gain_summary() is none
+  if picture.pixels.any(color => color.any(light => light > 1.0)) {
+    expect decode(file).render(1.0) == decode(bare).render()
+  }
+}
+
+test "the gain layer stays within its allowance" (seed: u32, extra: u16) {
+  allowance = min_allowance + extra % 1000
+  file = encode(any_picture(seed), allowance)
+  added = file.size - without_gain_layer(file).size
+  expect added <= allowance and decode(file).gain_summary()?.size == added
+}
+
+test "patches go to the largest relative errors first, and mend them" (seed: u32, extra: u8) {
+  picture = any_picture(seed)
+  allowance = min_allowance + 8 * Int(extra)
+  layers = decode(encode(picture, allowance))
+  gains = layers.gains else panic("encode always writes a gain layer")
+  unpatched = Layers { ..layers, gains: GainLayer { ..gains, patches: [] } }
+  before = relative_errors(picture, unpatched.render())
+  after = relative_errors(picture, layers.render())
+
+  ranked = before.sorted_indexes((a, b) => a > b)
+  count = gains.patches.size
+  expect gains.patches.map(patch => Int(patch.pixel)) == ranked[..count]
+  expect ranked[..count].all(pixel => after[pixel] < 0.0015 <= before[pixel])
+  expect ranked[count..].all(pixel => after[pixel] == before[pixel])
+
+  has_room_left = 12 + gains.to_bytes().size + 10 <= allowance
+  expect not has_room_left or after.all(error => error < 0.0015)
+}
+
+test "black stays black, and nothing is brighter than the display" (seed: u32, extra: u8) {
+  picture = any_picture(seed)
+  layers = decode(encode(picture, min_allowance + 8 * Int(extra)))
+  for display_peak in displays {
+    for i, color in layers.render(display_peak).pixels {
+      expect color.all(light => light.is_finite() and 0.0 <= light <= display_peak)
+      if picture.pixels[i] == [0.0, 0.0, 0.0] { expect color.all(light => light.bits() == 0) }
+    }
+  }
+}
+
+test "a round window puts no halo on a wall 50,000 times darker" {
+  picture = Picture.filled_by(48, 48, (x, y) => {
+    is_window = (x - 30).pow(2) + (y - 20).pow(2) < 150
+    [if is_window { 800.0 + 10.0 * F32(y) } else { 0.0203 }; 3]
+  })
+
+  // The window's rim has about 150 pixels, so 200 bytes of patches couldn't hide a halo.
+  errors = relative_errors(picture, decode(encode(picture, 200)).render())
+  for i, error in errors {
+    expect error < if picture.pixels[i][0] < 1.0 { 0.003 } else { 0.03 }
+  }
+}
+
+test "the extremes of a float, alone and together" {
+  lights = [F32(0), -0.0, F32.from_bits(1), 1.0, F32.max_value()]
+  pair = [each(lights), each(lights)]
+  picture = Picture.filled_by(2, 1, (x, _) => [pair[x]; 3])
+  expect worst_error(picture, Int.max_value()) < 0.003
+}
+
+test "what can't be stored is refused" {
+  bad = each(F32(-0.001), F32.infinity(), F32.nan())
+  picture = Picture.filled_by(4, 3, (x, y) => [1.0, if x >= 2 and y >= 1 { bad } else { 1.0 }, 1.0])
+  expect encode(picture, 100) fails :bad_pixel(2, 1)
+  expect encode(any_picture(1), each(23, 0, Int.min_value())) fails :allowance_too_small
+  expect min_allowance == 24
+}
+
+test "damage anywhere is refused, but the preview survives it in the gain layer" {
+  file = encode(any_picture(3), 60)
+  preview = decode_preview(file)
+  layer_start = without_gain_layer(file).size - png.chunk_overhead
+  for at in 0..file.size {
+    var damaged = copy file
+    damaged[at] ^= 0x10
+    for bytes in [damaged[..], file[..at]] {
+      expect decode(bytes) fails PngError(_)
+      if at >= layer_start { expect decode_preview(bytes) == preview }
+    }
+  }
+}
+
+test "a forged gain layer is refused, or renders within the display" (seed: u32, at: u8, byte: u8) {
+  layers = decode(encode(any_picture(seed), 70))
+  var forged = (layers.gains else panic("encode always writes a gain layer")).to_bytes()
+  forged[at % forged.size] = byte
+  var file = png.begin(layers.preview)
+  png.put_chunk(edit file, chunk_name, forged)
+  png.finish(edit file)
+
+  expect decode_preview(file) == layers.preview
+  accepted = decode(file) catch LayerError(_) { return }
+  for display_peak in displays {
+    for color in accepted.render(display_peak).pixels {
+      expect color.all(light => light.is_finite() and 0.0 <= light <= display_peak)
+    }
+  }
+}

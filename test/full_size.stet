@@ -1,0 +1,34 @@
+// Runs a 4K frame through the package, checks what comes back, and prints how long each step took.
+
+import gainmap
+import ../demo/errors
+import ../demo/room
+
+const allowance = 64_000
+
+fn timed<T: Owned, E>(name: Str, work: fn() -> T fails E) -> T fails E {
+  start = Clock.monotonic()
+  answer = work()
+  Console.print("{name}: {(Clock.monotonic() - start).ms()} ms")
+  answer
+}
+
+fn main() {
+  picture = room.draw(3840, 2160)
+  file = timed("encode", () => gainmap.encode(picture, allowance))
+  layers = timed("decode", () => gainmap.decode(file))
+  shown = timed("render", () => layers.render())
+
+  bare = gainmap.without_gain_layer(file)
+  (mean, worst) = errors.compare(picture, shown)
+  Console.print("{file.size} bytes, mean error {mean.to_fixed(2)}%, worst {worst.to_fixed(1)}%")
+
+  if file.size - bare.size > allowance { panic("the gain layer is over its allowance") }
+  if gainmap.decode_preview(bare) != layers.preview { panic("the preview changed") }
+
+  // Eight bits alone put the dim walls about 1% off.
+  if mean > 1.3 or worst > 10.0 { panic("the errors are too large") }
+  for i, color in picture.pixels {
+    if color == [0.0; 3] and shown.pixels[i] != color { panic("black was lifted") }
+  }
+}

@@ -6,7 +6,7 @@
 import math
 import ./axis { Between }
 import ./grid { Grid, Shape }
-import ./light
+import ./light { mix }
 import ./pictures { Side }
 import ./survey { Sample }
 
@@ -44,9 +44,9 @@ inline fn Layout.corners(self, sample: Sample) -> [Int; 8] {
 }
 
 // Returns how much each of those nodes counts toward the sample's gain.
-inline fn Layout.weights(self, sample: Sample) -> [F32; 8] {
+inline fn Layout.weights(self, sample: Sample) -> [F64; 8] {
   (x, y, z) = (@across[sample.x], @down[sample.y], @levels[sample.level])
-  var weights = [F32(0); 8]
+  var weights = [0.0; 8]
   for k in 0..8 {
     weights[k] = x.weights()[k & 1].1 * y.weights()[(k >> 1) & 1].1 * z.weights()[k >> 2].1
   }
@@ -56,10 +56,15 @@ inline fn Layout.weights(self, sample: Sample) -> [F32; 8] {
 
 // Returns the logarithm of the gain that a grid with these nodes gives a sample.
 pub inline fn Layout.interpolate(self, logs: [F32], sample: Sample) -> F32 {
-  corners = @corners(sample)
-  weights = @weights(sample)
+  (x, y, z) = (@across[sample.x], @down[sample.y], @levels[sample.level])
   var log = F32(0)
-  for k in 0..8 { log += weights[k] * logs[corners[k]] }
+  for (plane, plane_weight) in z.weights() {
+    for (row, row_weight) in y.weights() {
+      start = @shape.index(0, row, plane)
+      log += plane_weight * row_weight * mix(logs[start + x.low], logs[start + x.high], x.share)
+    }
+  }
+
   log
 }
 
@@ -87,47 +92,52 @@ fn Layout.plane_averages(self, samples: [Sample]) -> List<F32> {
   })
 }
 
-// What the samples between eight nodes add to the matrix.
-data Cell { corners: [Int; 8], products: [[F64; 8]; 8] = [[0.0; 8]; 8] }
+// What the samples between eight nodes add to the matrix, and to the right side.
+data Cell {
+  corners: [Int; 8],
+  products: [[F64; 8]; 8] = [[0.0; 8]; 8],
+  offsets: [F64; 8] = [0.0; 8],
+}
 
 // The normal equations for each node's offset from its plane's average.
-data Equations { shape: Shape, cells: List<Cell>, right_side: List<F64> }
+data Equations { shape: Shape, cells: List<Cell> }
 
 simd fn Layout.equations(self, samples: [Sample], averages: [F32]) -> Equations {
-  var cells = List<Cell>(), right_side = List.filled(@shape.node_count(), 0.0)
-  var cell_at = List<u32?>.filled(@shape.node_count(), none)
+  var cells = List<Cell>(), cell_at = List<u32?>.filled(@shape.node_count(), none)
   for sample in samples {
-    corners = @corners(sample)
-    weights = @weights(sample)
-    index = cell_at[corners[0]] else u32(cells.size)
+    at = @levels[sample.level]
+    first_corner = @shape.index(@across[sample.x].low, @down[sample.y].low, at.low)
+    index = cell_at[first_corner] else u32(cells.size)
     if index == cells.size {
-      cell_at[corners[0]] = index
-      cells.push(Cell { corners })
+      cell_at[first_corner] = index
+      cells.push(Cell { corners: @corners(sample) })
     }
 
-    at = @levels[sample.level]
-    offset = F64(F32(sample.gain) - light.mix(averages[at.low], averages[at.high], at.share))
-    edit products = cells[index].products
+    weights = @weights(sample)
+    offset = F64(F32(sample.gain) - mix(averages[at.low], averages[at.high], at.share))
+    edit cell = cells[index]
+    for k in 0..8 { cell.offsets[k] += weights[k] * offset }
     for j in 0..8 {
-      right_side[corners[j]] += F64(weights[j]) * offset
-      for k in 0..8 { products[j][k] += F64(weights[j]) * F64(weights[k]) }
+      for k in 0..8 { cell.products[j][k] += weights[j] * weights[k] }
     }
   }
 
-  Equations { shape: @shape, cells, right_side }
+  Equations { shape: @shape, cells }
 }
 
 // Conjugate gradients, preconditioned by the matrix's diagonal.
 simd fn Equations.solve(self) -> List<F64> {
-  size = @right_side.size
-  var diagonal = List.filled(size, 6.0 * smoothness)
+  size = @shape.node_count()
+  var diagonal = List.filled(size, 6.0 * smoothness), residual = List.filled(size, 0.0)
   for cell in @cells {
-    for k in 0..8 { diagonal[cell.corners[k]] += cell.products[k][k] }
+    for k in 0..8 {
+      diagonal[cell.corners[k]] += cell.products[k][k]
+      residual[cell.corners[k]] += cell.offsets[k]
+    }
   }
 
   good_enough = tolerance * tolerance * diagonal.sum()
   var solution = List.filled(size, 0.0), product = List.filled(size, 0.0)
-  var residual = copy @right_side
   var scaled = List.filled_by(size, i => residual[i] / diagonal[i])
   var direction = copy scaled
   var energy = math.dot(residual, scaled)

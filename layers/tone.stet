@@ -115,23 +115,30 @@ fn curves_for_row(curves: [List<F32>], at: Between) -> List<F32> {
   blended
 }
 
+// This takes several short passes, since one long chain of lookups would leave the processor idle.
 simd fn dim_row(row: [Rgb], across: [Between], curves: [F32], bins: Bins, edit out: [u8]) {
   require across.size == row.size, out.size == 3 * row.size
 
-  for x, color in row {
-    (bin, share) = bins.find(light.to_log(brightness(color)))
-    at = across[x]
-    left = Int(at.low) * (bins.count + 1) + bin
-    right = Int(at.high) * (bins.count + 1) + bin
-    log = mix(
-      mix(curves[left], curves[left + 1], share),
-      mix(curves[right], curves[right + 1], share),
-      at.share,
-    )
+  var logs = List<LogLight>.filled(row.size, 0)
+  for x, color in row { logs[x] = light.to_log(brightness(color)) }
 
-    factor = light.from_log(light.nearest_log(log))
+  var factors = List.filled(row.size, F32(1))
+  for x, log in logs {
+    if log > knee { factors[x] = dimming(log, across[x], curves, bins) }
+  }
+
+  for x, color in row {
     for channel in 0..3 {
-      out[3 * x + channel] = light.to_level(color[channel] * factor)
+      out[3 * x + channel] = light.to_level(color[channel] * factors[x])
     }
   }
+}
+
+inline fn dimming(log: LogLight, at: Between, curves: [F32], bins: Bins) -> F32 {
+  (bin, share) = bins.find(log)
+  left = Int(at.low) * (bins.count + 1) + bin
+  right = Int(at.high) * (bins.count + 1) + bin
+  on_left = mix(curves[left], curves[left + 1], share)
+  on_right = mix(curves[right], curves[right + 1], share)
+  light.from_log(light.nearest_log(mix(on_left, on_right, at.share)))
 }

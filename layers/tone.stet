@@ -11,7 +11,8 @@ import ./light { LogLight, log_of_one, mix, steps_per_stop }
 import ./pictures { Picture, Preview, Rgb, brightness }
 
 // Light up to an eighth of white is never dimmed.
-const knee = log_of_one - 3 * steps_per_stop
+const midtone_stops = 3
+const knee = log_of_one - midtone_stops * steps_per_stop
 
 // How many curves there are along each side. With more, their changes would show as blotches.
 const regions = 4
@@ -20,7 +21,10 @@ const regions = 4
 const surveyed_side = 256
 
 // The share of the room that's spread evenly, so that a rare highlight still gets some levels.
-const even_share: F32 = 0.3
+const even_share: F32 = 0.25
+
+// The share that's kept for the stops under white, so that sunlit things still look bright.
+const midtone_share: F32 = 0.3
 
 // The range from the knee to the picture's peak, cut into bins of about a stop.
 data Bins { count: Size, width: F32 } where count >= 1
@@ -76,7 +80,11 @@ fn dimming_curve(histogram: [F32], bin_width: F32) -> List<F32> {
   // The square root keeps a large flat area from taking all of the room.
   demands = histogram.map(count => (count + 1.0).sqrt())
   total = demands.sum()
-  shares = demands.map(demand => mix(demand / total, 1.0 / F32(demands.size), even_share))
+  var shares = demands.map(demand => {
+    (1.0 - even_share - midtone_share) * demand / total + even_share / F32(demands.size)
+  })
+
+  for edit share in shares[..midtone_stops] { share += midtone_share / F32(midtone_stops) }
 
   var log = F32(log_of_one)
   var curve: List<F32> = [log]

@@ -28,3 +28,8 @@ test "a bright color keeps its hue" {
 test "room that one bin can't use goes to the others" {
   expect share_out(8.0, [0.125, 0.75, 0.125], 4.0) == [2.0, 4.0, 2.0]
 }
+
+test "sunlit things look bright, even if nothing in the picture is a midtone" {
+  picture = Picture.filled_by(200, 20, (x, _) => gray(F32(3 + x % 10).exp2()))
+  expect make_preview(picture, 4096.0).bytes.all(level => level > 150)
+}

@@ -15,6 +15,10 @@ import ./survey { Survey }
 const side_counts = [1, 2, 3, 4, 7, 13, 25]
 const plane_counts = [1, 2, 4, 8, 16, 32, 64, 128, 256]
 
+// The samples only show errors in brightness, but patches also go to errors in hue and to pixels
+// that round to black. So this much of an error still counts when a patch is expected to mend it.
+const unmended_share = 0.1
+
 const smallest_shape = Shape { columns: 1, rows: 1, planes: 1 }
 pub const min_budget = size_without_patches(smallest_shape)
 
@@ -73,5 +77,5 @@ simd fn error_left(layout: Layout, gains: Grid, survey: Survey, patched: Size) -
     patches_left = max(patches_left - count, 0.0)
   }
 
-  total
+  (1.0 - unmended_share) * total + unmended_share * squares.sum()
 }

@@ -25,3 +25,9 @@ test "the bytes that a grid leaves over go to patches" {
   size = plan_for(budget, hills).to_bytes().size
   expect budget - patch_size < size <= budget
 }
+
+test "a lamp keeps a fine grid when the dark around it takes the patches" {
+  // The budget could patch all 64 of the lamp's pixels, but the dark ones are 46% off.
+  planned = plan_for(min_budget + 640, (x, y) => if x < 4 { hills(x, y) } else { 0.00014 })
+  expect planned.grid.shape.rows >= 7
+}

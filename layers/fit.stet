@@ -20,7 +20,12 @@ const max_iterations = 40
 const tolerance = 0.05
 
 // Says where each pixel of a picture falls in a grid.
-pub type Layout { shape: Shape, across: List<Between>, down: List<Between>, levels: List<Between> }
+pub type Layout {
+  pub readonly shape: Shape,
+  across: List<Between>,
+  down: List<Between>,
+  levels: List<Between>,
+}
 
 pub fn Layout.new(shape: Shape, width: Side, height: Side) -> Layout {
   Layout {
@@ -69,6 +74,8 @@ pub inline fn Layout.interpolate(self, logs: [F32], sample: Sample) -> F32 {
 }
 
 pub fn Layout.fit(self, samples: [Sample]) -> Grid {
+  claim result.shape == @shape
+
   averages = @plane_averages(samples)
   offsets = @equations(samples, averages).solve()
   logs = List.filled_by(offsets.size, node => {

@@ -20,6 +20,8 @@ pub fn choose(
   gains: Grid,
   count: Size,
 ) -> List<Patch> {
+  claim result.size <= count
+
   if count == 0 { return [] }
   errors = measure(picture, preview, Painter(preview, gains, peak, F32.infinity()))
   floor = max(shortlist_floor(errors, count), patch_precision.bits())

@@ -45,6 +45,8 @@ fn patch_count(shape: Shape, budget: Size) -> Size {
 }
 
 fn candidates(picture: Picture, sample_count: Size, budget: Size) -> List<Shape> {
+  claim every shape in result { size_without_patches(shape) <= budget }
+
   var shapes = List<Shape>()
   for side in side_counts {
     for planes in plane_counts {

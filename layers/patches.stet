@@ -77,12 +77,32 @@ fn shortlist_floor(errors: [u32], count: Size) -> u32 {
 // Returns the positions of the `count` largest errors that reach `floor`. A tie goes to the
 // earlier.
 fn worst_first(errors: [u32], floor: u32, count: Size) -> List<u32> {
+  claim result.size <= count
+  claim every pixel in result { pixel < errors.size and errors[pixel] >= floor }
+  claim every i in 1..result.size { errors[result[i - 1]] >= errors[result[i]] }
+
+  // A pixel is only left out if none that's chosen has a smaller error, and it's under the floor or
+  // there's no room.
+  claim every left_out in 0..errors.size {
+    result.any(pixel => pixel == left_out)
+      or (result.all(pixel => errors[pixel] >= errors[left_out])
+        and (errors[left_out] < floor or result.size == count))
+  }
+
+  var pixels = shortlist(errors, floor)
+  pixels.sort_by_int(pixel => -Int(errors[pixel]))
+  pixels.truncate(count)
+  pixels
+}
+
+fn shortlist(errors: [u32], floor: u32) -> List<u32> {
+  claim every pixel in result { pixel < errors.size and errors[pixel] >= floor }
+  claim every i, error in errors { error < floor or result.any(pixel => pixel == i) }
+
   var pixels = List<u32>()
   for pixel, error in errors {
     if error >= floor { pixels.push(u32(pixel)) }
   }
 
-  pixels.sort_by_int(pixel => -Int(errors[pixel]))
-  pixels.truncate(count)
   pixels
 }

@@ -90,6 +90,9 @@ pub simd fn Painter.paint_row(self, row: [u8], y: Size, edit out: [Rgb]) {
 
 // There's no offset here, as other gain maps have, since that would lift black.
 inline fn brighten(level: u8, gain: F32, ceiling: F32) -> F32 {
+  claim if level == 0 and gain.is_finite() and ceiling > 0.0 { result == 0.0 }
+  claim if not ceiling.is_nan() { result <= ceiling }
+
   smaller(level_lights[level] * gain, ceiling)
 }
 

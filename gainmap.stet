@@ -67,6 +67,9 @@ fn put_gain_layer(
 
   claim file.size <= old file.size + allowance
 
+  // The preview's bytes are left as they were.
+  claim file.starts_with(old file)
+
   budget = min(allowance - png.chunk_overhead, png.max_chunk_size)
   png.put_chunk(edit file, chunk_name, plan.make_layer(picture, peak, preview, budget).to_bytes())
 }

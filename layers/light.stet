@@ -26,6 +26,8 @@ const mantissa_logs: [u16; 4096] = arrays.filled_by(i => {
 })
 
 pub inline fn from_log(log: LogLight) -> F32 {
+  claim result.is_finite()
+
   F32.from_bits((u32(log >> 8) << 23) | mantissas[log & 255])
 }
 

@@ -50,15 +50,17 @@ pub fn without_gains(preview: Preview, display_peak: DisplayPeak) -> Picture {
 // The tables that apply one grid for one display.
 pub type Painter {
   weight: F32,
-  ceiling: F32,
+  pub readonly ceiling: F32,
   max_gains: [F32; 256],
   curves: Curves,
   across: List<Between>,
   down: List<Between>,
-}
+} where ceiling > 0.0 and max_gains[0] > 0.0
 
 pub fn Painter.new(preview: Preview, gains: Grid, peak: F32, display_peak: F32) -> Painter {
   require display_peak >= 1.0
+
+  claim result.ceiling <= display_peak
 
   weight: F32 = if display_peak >= peak { 1.0 } else { display_peak.log2() / peak.log2() }
   ceiling = min(display_peak, max(peak, 1.0))
@@ -75,6 +77,17 @@ pub fn Painter.new(preview: Preview, gains: Grid, peak: F32, display_peak: F32) 
 // Brightens row `y` of the preview by the grid alone.
 pub simd fn Painter.paint_row(self, row: [u8], y: Size, edit out: [Rgb]) {
   require row.size == 3 * out.size, out.size == @across.size
+
+  claim every x in 0..out.size {
+    every channel in 0..3 { out[x][channel] <= @ceiling }
+  }
+
+  // Whatever the grid holds, it can't lift black.
+  claim every x in 0..out.size {
+    if row[3 * x] == 0 and row[3 * x + 1] == 0 and row[3 * x + 2] == 0 {
+      every channel in 0..3 { out[x][channel] == 0.0 }
+    }
+  }
 
   curves = @curves.for_row(@down[y])
   for x, at in @across {
@@ -97,6 +110,8 @@ inline fn brighten(level: u8, gain: F32, ceiling: F32) -> F32 {
 }
 
 fn Painter.patched(self, level: u8, target: LogLight) -> F32 {
+  claim result <= @ceiling
+
   log = light.mix(F32(light.to_log(level_lights[level])), F32(target), @weight)
   smaller(light.from_log(light.nearest_log(log)), @ceiling)
 }

@@ -110,6 +110,8 @@ pub type Layers { pub readonly preview: Preview, gains: GainLayer? }
 // Reads both layers. A file needn't have a gain layer, but a damaged one is refused.
 pub fn decode(file: [u8], max_pixels: Size = system.default_decode_limit) -> Layers
     fails PngError | LayerError {
+  claim never panics
+
   preview = decode_preview(file, max_pixels)
   bytes = png.find_chunk(file, chunk_name) else return Layers { preview, gains: none }
   gains = layer.parse(bytes, preview.width * preview.height)

@@ -23,6 +23,8 @@ pub const header_order: [u8; 19] = [
 
 // Returns each symbol's code, with its first bit lowest, or none if there are too many short ones.
 pub fn from_lengths(lengths: [CodeLength]) -> List<u16>? {
+  claim if result is some(found) { found.size == lengths.size }
+
   var codes = List.filled(lengths.size, u16(0)), next = 0
   for length in 1..=max_code_length {
     next *= 2

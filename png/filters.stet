@@ -31,6 +31,8 @@ simd fn subtract_row(row: [u8], above: [u8], edit out: [u8]) {
 pub fn undo(take filtered: List<u8>, row_size: Size) -> List<u8>? {
   require row_size >= 3, filtered.size % (row_size + 1) == 0
 
+  claim if result is some(rows) { rows.size == old filtered.size / (row_size + 1) * row_size }
+
   height = filtered.size / (row_size + 1)
   var above = List.filled(row_size, u8(0)), row = List.filled(row_size, u8(0))
   for y in 0..height {

@@ -18,6 +18,8 @@ const table_size = 1 << table_bits
 
 // Fails unless the stream holds exactly `size` bytes.
 pub fn inflate(stream: [u8], size: Size) -> List<u8> fails Corrupt {
+  claim if succeeds { result.size == size }
+
   [method, flags, ..] = stream else fail Corrupt {}
   needs_dictionary = flags & 0x20 != 0
   if method & 0x8f != 8 or needs_dictionary or (Int(method) * 256 + flags) % 31 != 0 {
@@ -70,6 +72,8 @@ data Entry { symbol: u16 = 0, length: CodeLength = 0 }
 type Decoder { table: [Entry; table_size], long_codes: List<(u16, Entry)> }
 
 fn Decoder.of(lengths: [CodeLength]) -> Decoder? {
+  require lengths.size <= 288
+
   var decoder = Decoder { table: [Entry {}; table_size], long_codes: [] }
   for symbol, code in try codes.from_lengths(lengths) {
     entry = Entry { symbol: u16(symbol), length: lengths[symbol] }

@@ -60,6 +60,8 @@ fn checksum(name: [u8], contents: [u8]) -> u32 { crc.crc32(crc.crc32(0, name), c
 data Chunk { name: [u8], contents: [u8], checksum: u32, end: Size }
 
 fn chunk_at(file: [u8], start: Size) -> Chunk {
+  claim if succeeds { start < result.end <= file.size }
+
   size = file.be32(start) else fail PngError.damaged
   end = start + chunk_overhead + size
   if end > file.size { fail PngError.damaged }
@@ -126,6 +128,8 @@ pub fn find_chunk(file: [u8], name: [u8]) -> [u8]? fails PngError {
 
 // Returns the file without the chunks that have this name. Every other byte stays as it was.
 pub fn without_chunk(file: [u8], name: [u8]) -> List<u8> fails PngError {
+  claim never panics
+
   var chunk = first_chunk(file)
   var out = copy file[..chunk.end]
   while chunk.name != "IEND" {

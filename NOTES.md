@@ -13,3 +13,14 @@
 5. No pixel comes back brighter than my display can show.
 6. A bright window puts no halo on the dark wall beside it.
 7. A damaged file is refused, and never crashes my program.
+
+## Other rules
+- The allowance counts the PNG chunk's 12 bytes of framing. A layer is at most 2 GiB, which is a chunk's limit, and a picture at most 2^32 pixels.
+- Spare bytes go to patches until every error is under 0.15%, so a very large allowance costs up to ten bytes a pixel. A tie goes to the earlier pixel.
+- Errors are measured at full brightness, before any patch.
+- An allowance of a few dozen bytes can't hold enough levels to keep a wall and a window apart, and gives large errors in both. The encoder still writes the best layer that it finds.
+- Colors have sRGB's primaries. There's no automatic exposure, so a picture that fits under white gets its plain sRGB as its preview.
+- A display gets the share of each gain's stops that it has of the stops from white to the picture's brightest pixel. So one very bright pixel makes the rest dimmer on a limited display.
+- A display that reaches the picture's brightest pixel, and white, gets the whole layer. Otherwise one that reaches just white gets the preview, and a dimmer one gets the preview scaled down. A display's peak has to be above 0.
+- A file with no gain layer renders as its preview.
+- Only eight-bit RGB PNGs without interlacing are read. Another program may recompress the file or move the gain layer. If it moves it ahead of the pixels, damage to that chunk's length spoils the preview too.

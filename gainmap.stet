@@ -118,8 +118,8 @@ pub fn decode(file: [u8], max_pixels: Size = system.default_decode_limit) -> Lay
   Layers { preview, gains }
 }
 
-// Returns linear light for a display that reaches `display_peak` times white. At 1 that's the
-// preview, and by default it's the picture at its full brightness.
+// Returns linear light for a display that reaches `display_peak` times white. By default that's
+// the picture at its full brightness.
 pub fn Layers.render(self, display_peak: DisplayPeak = F32.infinity()) -> Picture {
   gains = @gains else return render.without_gains(@preview, display_peak)
   render.with_gains(@preview, gains, display_peak)

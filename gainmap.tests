@@ -152,3 +152,10 @@ test "a forged gain layer is refused, or renders within the display" (seed: u32,
     }
   }
 }
+
+test "a refusal's message has the numbers that the caller needs" {
+  expect "{EncodeError.allowance_too_small}".ends_with("at least 24 bytes")
+  expect "{EncodeError.bad_pixel(2, 1)}".starts_with("the pixel at (2, 1)")
+  expect "{PngError.too_many_pixels(80, 79)}" == "the picture has 80 pixels, and max_pixels is 79"
+  expect "{LayerError.unknown_version(2)}" == "the gain layer has version 2, and only 1 is known"
+}

@@ -56,3 +56,15 @@ test "codes that are too long for the table" {
 
   expect decoder.find_long(0x7fff) is none
 }
+
+const rare_bytes: [u8] = embed "rare_bytes.zlib"
+
+test "rare bytes with long codes, whose lengths are stored as a repeat" {
+  var bytes = List.filled_by(8, i => u8(100 + i)), count = 9, next_count = 15
+  for byte in 0..12 {
+    bytes.grow_by(count, u8(byte))
+    (count, next_count) = (next_count, count + next_count)
+  }
+
+  expect inflate(rare_bytes, bytes.size) == bytes
+}

@@ -15,7 +15,7 @@ fn main() {
   file = gainmap.encode(picture, 4000)  // These bytes can be saved as a .png.
 
   layers = gainmap.decode(file)
-  Console.print("{layers.render().row(0)[500][0].round()}")  // 900, as it was
+  Console.print("{layers.render().row(0)[500][0].round()}")  // 899, at full brightness
   Console.print("{layers.render(4.0).row(0)[500][0].round()}")  // 4, for a display that reaches 4
 }
 ```

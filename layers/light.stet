@@ -5,8 +5,6 @@
 // - A LogLight is a logarithm in 256ths of a stop, as the gain layer has. A stop is a factor of
 //   two.
 
-import arrays
-
 pub const steps_per_stop = 256
 
 // The high byte of a LogLight is an F32's exponent field, so 0 stands for no light at all, and
@@ -17,11 +15,10 @@ pub const log_of_one = 127 * steps_per_stop
 pub type LogLight = u16 where it <= max_log
 
 // The mantissa bits of 2^(i / 256).
-const mantissas: [u32; 256] =
-  arrays.filled_by(i => { F32((F64(i) / 256.0).exp2()).bits() & 0x7f_ffff })
+const mantissas = List.filled_by(256, i => { F32((F64(i) / 256.0).exp2()).bits() & 0x7f_ffff })
 
 // The logarithm of a mantissa, by its top twelve bits.
-const mantissa_logs: [u16; 4096] = arrays.filled_by(i => {
+const mantissa_logs = List.filled_by(4096, i => {
   u16(((1.0 + (F64(i) + 0.5) / 4096.0).log2() * 256.0).round().to_int_clamped(0, 256))
 })
 
@@ -38,10 +35,14 @@ pub inline fn to_log(light: F32) -> LogLight {
   u16(min(((bits >> 23) & 255) * 256 + u32(mantissa_logs[(bits >> 11) & 4095]), max_log))
 }
 
+pub fn to_logs(color: [F32; 3]) -> [LogLight; 3] {
+  [to_log(color[0]), to_log(color[1]), to_log(color[2])]
+}
+
 // Rounds a logarithm that was interpolated or fitted.
 pub inline fn nearest_log(log: F32) -> LogLight { u16((log + 0.5).to_int_clamped(0, max_log)) }
 
-pub const level_lights: [F32; 256] = arrays.filled_by(level => {
+pub const level_lights = List.filled_by(256, level => {
   value = F64(level) / 255.0
   F32(if value <= 0.04045 { value / 12.92 } else { ((value + 0.055) / 1.055).pow(2.4) })
 })
@@ -49,7 +50,7 @@ pub const level_lights: [F32; 256] = arrays.filled_by(level => {
 // With this many steps from black to white, even the darkest levels are five steps apart.
 const level_steps = 16_384
 
-const levels: [u8; level_steps + 1] = arrays.filled_by(i => {
+const levels = List.filled_by(level_steps + 1, i => {
   light = F64(i) / F64(level_steps)
   value = if light <= 0.0031308 { light * 12.92 } else { 1.055 * light.pow(1.0 / 2.4) - 0.055 }
   u8((value * 255.0).round().to_int_clamped(0, 255))

@@ -1,6 +1,5 @@
 // Chooses the pixels to patch. Errors are measured on every pixel, with the decoder's own code.
 
-import arrays
 import parallel
 import ./grid { Grid }
 import ./layer { Patch }
@@ -25,9 +24,8 @@ pub fn choose(
   if count == 0 { return [] }
   errors = measure(picture, preview, Painter(preview, gains, peak, F32.infinity()))
   floor = max(shortlist_floor(errors, count), patch_precision.bits())
-  worst_first(errors, floor, count).map(pixel => {
-    Patch { pixel, color: arrays.map(picture.pixels[pixel], light.to_log) }
-  })
+  worst_first(errors, floor, count)
+    .map(pixel => { Patch { pixel, color: light.to_logs(picture.pixels[pixel]) } })
 }
 
 // Light that's dimmer than the preview's first level is measured against that level. Otherwise

@@ -3,7 +3,6 @@
 // A display that can show half of the stops between white and the picture's peak gets half of each
 // gain's stops. That's applied to the tables, so a pixel costs the same on any display.
 
-import arrays
 import parallel
 import ./axis { Between }
 import ./grid { Curves, Grid }
@@ -38,7 +37,7 @@ pub fn with_gains(preview: Preview, gains: GainLayer, display_peak: DisplayPeak)
 
 // Returns the preview as linear light, dimmed if the display can't even reach white.
 pub fn without_gains(preview: Preview, display_peak: DisplayPeak) -> Picture {
-  lights = arrays.map(level_lights, light => light * min(display_peak, 1.0))
+  lights = level_lights.map(light => light * min(display_peak, 1.0))
   pixels = parallel.filled_by(preview.width * preview.height, i => {
     levels = preview.bytes.chunk(i, 3)
     [lights[levels[0]], lights[levels[1]], lights[levels[2]]]
@@ -51,11 +50,11 @@ pub fn without_gains(preview: Preview, display_peak: DisplayPeak) -> Picture {
 pub type Painter {
   weight: F32,
   pub readonly ceiling: F32,
-  max_gains: [F32; 256],
+  max_gains: List<F32>,
   curves: Curves,
   across: List<Between>,
   down: List<Between>,
-} where ceiling > 0.0 and max_gains[0] > 0.0
+} where ceiling > 0.0 and max_gains.size == 256 and max_gains[0] > 0.0
 
 pub fn Painter.new(preview: Preview, gains: Grid, peak: F32, display_peak: F32) -> Painter {
   require display_peak >= 1.0
@@ -67,7 +66,7 @@ pub fn Painter.new(preview: Preview, gains: Grid, peak: F32, display_peak: F32) 
   Painter {
     weight,
     ceiling,
-    max_gains: arrays.map(level_lights, light => ceiling / light),
+    max_gains: level_lights.map(light => ceiling / light),
     curves: gains.curves(weight),
     across: axis.places(preview.width, gains.shape.columns),
     down: axis.places(preview.height, gains.shape.rows),

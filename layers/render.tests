@@ -9,7 +9,7 @@ fn even_gains(gain: F32) -> GainLayer {
   GainLayer {
     peak: 256.0,
     grid: grid.quantize(Shape { columns: 1, rows: 1, planes: 1 }, [light.to_log(gain)]),
-    patches: [Patch { pixel: 2, color: arrays.map([F32(256), 16.0, 4.0], light.to_log) }],
+    patches: [Patch { pixel: 2, color: light.to_logs([256.0, 16.0, 4.0]) }],
   }
 }
 

@@ -3,7 +3,6 @@
 // The only copies that it looks for are runs of one byte. A filtered rendering has few others, so
 // searching for them would take many times longer and save little.
 
-import arrays
 import parallel
 import cursor/low_bits { Writer }
 import ./codes { CodeLength, end_of_block }
@@ -19,8 +18,9 @@ const min_run = 8
 const max_run = 258
 
 // For each length of a run, its place in the tables of lengths.
-const length_indexes: [u8; max_run + 1] =
-  arrays.filled_by(length => { u8(codes.length_bases[1..].count(base => base <= length)) })
+const length_indexes = List.filled_by(max_run + 1, length => {
+  u8(codes.length_bases[1..].count(base => base <= length))
+})
 
 pub fn deflate(bytes: [u8]) -> List<u8> {
   var out: List<u8> = [0x78, 0x01]

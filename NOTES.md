@@ -23,4 +23,5 @@
 - A display gets the share of each gain's stops that it has of the stops from white to the picture's brightest pixel. So one very bright pixel makes the rest dimmer on a limited display.
 - A display that reaches the picture's brightest pixel, and white, gets the whole layer. Otherwise one that reaches just white gets the preview, and a dimmer one gets the preview scaled down. A display's peak has to be above 0.
 - A file with no gain layer renders as its preview.
+- A gain layer whose grid has more columns or rows than its picture is refused as malformed. The encoder never writes one, and it would let a small file take far longer to render than `max_pixels` suggests.
 - Only eight-bit RGB PNGs without interlacing are read. Another program may recompress the file or move the gain layer. If it moves it ahead of the pixels, damage to that chunk's length spoils the preview too.

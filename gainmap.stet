@@ -114,7 +114,7 @@ pub fn decode(file: [u8], max_pixels: Size = system.default_decode_limit) -> Lay
 
   preview = decode_preview(file, max_pixels)
   bytes = png.find_chunk(file, chunk_name) else return Layers { preview, gains: none }
-  gains = layer.parse(bytes, preview.width * preview.height)
+  gains = layer.parse(bytes, preview.width, preview.height)
   Layers { preview, gains }
 }
 

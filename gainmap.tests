@@ -1,6 +1,8 @@
 // The rules in NOTES.md, tried on whole files.
 
 import random
+import ./layers/axis { NodeCount }
+import ./layers/grid
 
 // A dim wall with a sloping window, some sparks and some black. One picture in four also has floats
 // from anywhere in their range.
@@ -136,13 +138,24 @@ test "damage anywhere is refused, but the preview survives it in the gain layer"
   }
 }
 
+// Its checksums are right, whatever its gain layer holds.
+fn forged_file(preview: Preview, layer_bytes: [u8]) -> List<u8> {
+  var file = png.begin(preview)
+  png.put_chunk(edit file, chunk_name, layer_bytes)
+  png.finish(edit file)
+  file
+}
+
+fn with_flat_grid(preview: Preview, columns: NodeCount, rows: NodeCount) -> List<u8> {
+  flat = grid.quantize(grid.Shape { columns, rows, planes: 1 }, List.filled(columns * rows, 0x8000))
+  forged_file(preview, GainLayer { peak: 8.0, grid: flat, patches: [] }.to_bytes())
+}
+
 test "a forged gain layer is refused, or renders within the display" (seed: u32, at: u8, byte: u8) {
   layers = decode(encode(any_picture(seed), 70))
   var forged = (layers.gains else panic("encode always writes a gain layer")).to_bytes()
   forged[at % forged.size] = byte
-  var file = png.begin(layers.preview)
-  png.put_chunk(edit file, chunk_name, forged)
-  png.finish(edit file)
+  file = forged_file(layers.preview, forged)
 
   expect decode_preview(file) == layers.preview
   accepted = decode(file) catch LayerError(_) { return }
@@ -151,6 +164,13 @@ test "a forged gain layer is refused, or renders within the display" (seed: u32,
       expect color.all(light => light.is_finite() and 0.0 <= light <= display_peak)
     }
   }
+}
+
+test "a forged grid can't be finer than its picture, which would multiply the work of rendering" {
+  (columns, rows) = each((3, 1), (1, 4), (256, 1))
+  preview = Preview { width: 2, height: 3, bytes: List.filled(18, 200) }
+  expect decode(with_flat_grid(preview, 2, 3)) succeeds
+  expect decode(with_flat_grid(preview, columns, rows)) fails LayerError(:malformed)
 }
 
 test "a refusal's message has the numbers that the caller needs" {

@@ -7,11 +7,13 @@
 //   1 per node     by plane, then by row, then by column
 //   10 per patch   a pixel's index (4 bytes), and the logarithms of its red, green and blue
 //
-// The patches run to the end, with the one for the largest error first.
+// The patches run to the end, with the one for the largest error first. The grid has no more
+// columns or rows than the picture.
 
 import cursor
 import ./grid { Grid, Scale, Shape }
 import ./light { LogLight }
+import ./pictures { Side }
 
 const version = 1
 const header_size = 8
@@ -22,6 +24,13 @@ pub const patch_size = 10
 pub data Patch { pixel: u32, color: [LogLight; 3] }
 
 pub data GainLayer { peak: F32, grid: Grid, patches: List<Patch> }
+
+// Whether this can be the layer of a picture of this size.
+pub spec fn GainLayer.fits(self, width: Int, height: Int) -> Bool {
+  @grid.shape.columns <= width
+    and @grid.shape.rows <= height
+    and every patch in @patches { patch.pixel < width * height }
+}
 
 pub type LayerError = unknown_version(u8) | malformed
 
@@ -63,12 +72,16 @@ pub fn GainLayer.to_bytes(self) -> List<u8> {
   out
 }
 
-// Reads the layer of a picture that has `pixel_count` pixels.
-pub fn parse(bytes: [u8], pixel_count: Size) -> GainLayer fails LayerError {
-  read_fields(bytes, pixel_count) catch cursor.Error(_) { fail LayerError.malformed }
+// Reads the layer of a picture of this size.
+pub fn parse(bytes: [u8], width: Side, height: Side) -> GainLayer fails LayerError {
+  claim if succeeds { result.fits(width, height) }
+
+  read_fields(bytes, width, height) catch cursor.Error(_) { fail LayerError.malformed }
 }
 
-fn read_fields(bytes: [u8], pixel_count: Size) -> GainLayer {
+fn read_fields(bytes: [u8], width: Side, height: Side) -> GainLayer {
+  claim if succeeds { result.fits(width, height) }
+
   var input = cursor.new(bytes)
   found_version = input.u8()
   if found_version != version { fail LayerError.unknown_version(found_version) }
@@ -79,13 +92,18 @@ fn read_fields(bytes: [u8], pixel_count: Size) -> GainLayer {
   rows = Int(input.u8()) + 1
   planes = Int(input.u8()) + 1
   shape = Shape { columns, rows, planes }
+
+  // Rendering makes a curve for each column in each row of pixels, and one for each position in the
+  // grid. So a grid that's finer than its picture could make each pixel cost 256 times as much.
+  if columns > width or rows > height { fail LayerError.malformed }
+
   scales = List.filled_by(planes, _ => Scale { base: read_log(edit input), step: input.u8() })
   nodes = copy input.bytes(shape.node_count())
 
   var patches = List<Patch>()
   while not input.is_at_end() {
     pixel = input.be32()
-    if pixel >= pixel_count { fail LayerError.malformed }
+    if pixel >= width * height { fail LayerError.malformed }
     color = [read_log(edit input), read_log(edit input), read_log(edit input)]
     patches.push(Patch { pixel, color })
   }

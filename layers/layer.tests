@@ -17,28 +17,30 @@ const example_bytes: List<u8> = concat([
 
 test "the format, worked by hand" {
   expect example.to_bytes() == example_bytes
-  expect parse(example_bytes, 0x0103) == example
+  expect parse(example_bytes, 0x0103, 1) == example
 }
 
 test "a patch outside the picture is refused" {
-  expect parse(example_bytes, 0x0102) fails :malformed
+  expect parse(example_bytes, 0x0102, 1) fails :malformed
 }
 
 test "a layer can only end between patches" {
   for size in 0..example_bytes.size {
     if size == 20 {
-      expect parse(example_bytes[..size], 999).patches.is_empty()
+      expect parse(example_bytes[..size], 999, 1).patches.is_empty()
     } else {
-      expect parse(example_bytes[..size], 999) fails :malformed
+      expect parse(example_bytes[..size], 999, 1) fails :malformed
     }
   }
 }
 
-test "a later version is told apart from damage" { expect parse([2], 1) fails :unknown_version(2) }
+test "a later version is told apart from damage" {
+  expect parse([2], 1, 1) fails :unknown_version(2)
+}
 
 test "a peak that's infinite or negative, and a logarithm of infinity, are refused" {
   (at, byte) = each((1, 0x7f), (1, 0xc4), (8, 0xff), (24, 0xff))
   var bytes = copy example_bytes
   bytes[at] = u8(byte)
-  expect parse(bytes, 999) fails :malformed
+  expect parse(bytes, 999, 1) fails :malformed
 }

@@ -20,6 +20,7 @@ pub fn choose(
   count: Size,
 ) -> List<Patch> {
   claim result.size <= count
+  claim every patch in result { patch.pixel < picture.pixels.size }
 
   if count == 0 { return [] }
   errors = measure(picture, preview, Painter(preview, gains, peak, F32.infinity()))

@@ -26,6 +26,7 @@ pub fn make_layer(picture: Picture, peak: F32, preview: Preview, budget: Size) -
   require budget >= min_budget
 
   claim result.byte_size() <= budget
+  claim result.fits(picture.width, picture.height)
 
   survey = Survey(picture, preview)
   shapes = candidates(picture, survey.to_fit.size, budget)
@@ -46,6 +47,9 @@ fn patch_count(shape: Shape, budget: Size) -> Size {
 
 fn candidates(picture: Picture, sample_count: Size, budget: Size) -> List<Shape> {
   claim every shape in result { size_without_patches(shape) <= budget }
+  claim every shape in result {
+    shape.columns <= picture.width and shape.rows <= picture.height
+  }
 
   var shapes = List<Shape>()
   for side in side_counts {

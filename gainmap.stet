@@ -106,6 +106,7 @@ pub fn without_gain_layer(file: [u8]) -> List<u8> fails PngError {
 
 // A file that's been decoded, and can be rendered for any number of displays.
 pub type Layers { pub readonly preview: Preview, gains: GainLayer? }
+  claim if @gains is some(gains) { gains.fits(@preview.width, @preview.height) }
 
 // Reads both layers. A file needn't have a gain layer, but a damaged one is refused.
 pub fn decode(file: [u8], max_pixels: Size = system.default_decode_limit) -> Layers
@@ -121,6 +122,9 @@ pub fn decode(file: [u8], max_pixels: Size = system.default_decode_limit) -> Lay
 // Returns linear light for a display that reaches `display_peak` times white. By default that's
 // the picture at its full brightness.
 pub fn Layers.render(self, display_peak: DisplayPeak = F32.infinity()) -> Picture {
+  claim never panics
+  claim terminates
+
   gains = @gains else return render.without_gains(@preview, display_peak)
   render.with_gains(@preview, gains, display_peak)
 }

@@ -5,8 +5,13 @@ pub data Between { low: u8, high: u8, share: F32 }
 
 pub type NodeCount = Int where 1 <= it <= 256
 
+pub spec fn Between.is_among(self, nodes: Int) -> Bool { @low < nodes and @high < nodes }
+
 // Returns the place of each position in 0..length.
 pub fn places(length: Size, nodes: NodeCount) -> List<Between> {
+  claim result.size == length
+  claim every at in result { at.is_among(nodes) }
+
   last = max(length - 1, 1)
   List.filled_by(length, position => {
     scaled = position * (nodes - 1)

@@ -45,8 +45,12 @@ pub fn quantize(shape: Shape, logs: [LogLight]) -> Grid {
 
 // The logarithm of each node's gain, in the order of `Shape.index`.
 pub fn Grid.logs(self) -> List<F32> {
+  claim result.size == @shape.node_count()
+
   var logs = List<F32>()
   for plane, scale in @scales {
+    invariant logs.size == plane * @shape.plane_size()
+
     for node in @nodes.chunk(plane, @shape.plane_size()) {
       logs.push(F32(Int(scale.base) + Int(scale.step) * Int(node)))
     }
@@ -60,10 +64,17 @@ pub type Curve = [F32; 256]
 
 // A grid that's been interpolated along its levels ahead of time, so that a pixel can look its own
 // level up.
-pub type Curves { columns: NodeCount, curves: List<Curve> }
+pub type Curves {
+  pub readonly columns: NodeCount,
+  pub readonly rows: NodeCount,
+  curves: List<Curve>,
+} where curves.size == columns * rows
 
 // `weight` is the share of each gain to apply, from 0 to 1.
 pub fn Grid.curves(self, weight: F32) -> Curves {
+  claim never panics
+  claim result.columns == @shape.columns and result.rows == @shape.rows
+
   logs = @logs()
   levels = axis.places(256, @shape.planes)
   size = @shape.plane_size()
@@ -75,11 +86,16 @@ pub fn Grid.curves(self, weight: F32) -> Curves {
     }
   }
 
-  Curves { columns: @shape.columns, curves }
+  Curves { columns: @shape.columns, rows: @shape.rows, curves }
 }
 
 // Returns a curve for each column, for a row of pixels.
 pub simd fn Curves.for_row(self, at: Between) -> List<Curve> {
+  proved require at.is_among(@rows)
+
+  claim never panics
+  claim result.size == @columns
+
   var blended = copy @curves.chunk(at.low, @columns)
   for column, below in @curves.chunk(at.high, @columns) {
     edit curve = blended[column]

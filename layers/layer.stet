@@ -23,7 +23,10 @@ pub const patch_size = 10
 // A pixel's own color. It replaces what the preview and the grid give, so it mends hue as well.
 pub data Patch { pixel: u32, color: [LogLight; 3] }
 
-pub data GainLayer { peak: F32, grid: Grid, patches: List<Patch> }
+// The brightness of a picture's brightest pixel.
+pub type Peak = F32 where 0.0 <= it <= F32.max_value()
+
+pub data GainLayer { peak: Peak, grid: Grid, patches: List<Patch> }
 
 // Whether this can be the layer of a picture of this size.
 pub spec fn GainLayer.fits(self, width: Int, height: Int) -> Bool {
@@ -85,8 +88,7 @@ fn read_fields(bytes: [u8], width: Side, height: Side) -> GainLayer {
   var input = cursor.new(bytes)
   found_version = input.u8()
   if found_version != version { fail LayerError.unknown_version(found_version) }
-  peak = F32.from_bits(input.be32())
-  if not peak.is_finite() or peak < 0.0 { fail LayerError.malformed }
+  peak = Peak.of(F32.from_bits(input.be32())) else fail LayerError.malformed
 
   columns = Int(input.u8()) + 1
   rows = Int(input.u8()) + 1

@@ -14,6 +14,10 @@ import ./pictures { Picture, Preview, Rgb, level_at, smaller }
 pub type DisplayPeak = F32 where it > 0.0
 
 pub fn with_gains(preview: Preview, gains: GainLayer, display_peak: DisplayPeak) -> Picture {
+  proved require gains.fits(preview.width, preview.height)
+
+  claim never panics
+
   picture_peak = max(gains.peak, 1.0)
   if display_peak < picture_peak and display_peak <= 1.0 {
     return without_gains(preview, display_peak)
@@ -52,14 +56,17 @@ pub type Painter {
   pub readonly ceiling: F32,
   max_gains: List<F32>,
   curves: Curves,
-  across: List<Between>,
-  down: List<Between>,
+  pub readonly across: List<Between>,
+  pub readonly down: List<Between>,
 } where ceiling > 0.0 and max_gains.size == 256 and max_gains[0] > 0.0
+  claim every at in @across { at.is_among(@curves.columns) }
+  claim every at in @down { at.is_among(@curves.rows) }
 
 pub fn Painter.new(preview: Preview, gains: Grid, peak: F32, display_peak: F32) -> Painter {
   require display_peak >= 1.0
 
   claim result.ceiling <= display_peak
+  claim result.across.size == preview.width and result.down.size == preview.height
 
   weight: F32 = if display_peak >= peak { 1.0 } else { display_peak.log2() / peak.log2() }
   ceiling = min(display_peak, max(peak, 1.0))
@@ -75,8 +82,9 @@ pub fn Painter.new(preview: Preview, gains: Grid, peak: F32, display_peak: F32) 
 
 // Brightens row `y` of the preview by the grid alone.
 pub simd fn Painter.paint_row(self, row: [u8], y: Size, edit out: [Rgb]) {
-  require row.size == 3 * out.size, out.size == @across.size
+  require row.size == 3 * out.size, out.size == @across.size, y < @down.size
 
+  claim never panics
   claim every x in 0..out.size {
     every channel in 0..3 { out[x][channel] <= @ceiling }
   }

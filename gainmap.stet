@@ -6,7 +6,7 @@ pub module
 import parallel
 import system
 import ./layers/layer { GainLayer }
-import ./layers/pictures { brightness, larger }
+import ./layers/pictures { brightness, is_within, larger }
 import ./layers/plan
 import ./layers/render
 import ./layers/tone
@@ -124,6 +124,8 @@ pub fn decode(file: [u8], max_pixels: Size = system.default_decode_limit) -> Lay
 pub fn Layers.render(self, display_peak: DisplayPeak = F32.infinity()) -> Picture {
   claim never panics
   claim terminates
+  claim result.width == @preview.width and result.height == @preview.height
+  claim every color in result.pixels { is_within(color, display_peak) }
 
   gains = @gains else return render.without_gains(@preview, display_peak)
   render.with_gains(@preview, gains, display_peak)

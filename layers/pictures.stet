@@ -22,6 +22,11 @@ pub fn Picture.row(self, y: Size) -> [Rgb] { @pixels.chunk(y, @width) }
 
 pub fn Preview.row(self, y: Size) -> [u8] { @bytes.chunk(y, 3 * @width) }
 
+// Whether no channel is above `peak`, or is NaN.
+pub spec fn is_within(color: Rgb, peak: F32) -> Bool {
+  color[0] <= peak and color[1] <= peak and color[2] <= peak
+}
+
 // A pixel is as bright as its brightest channel. Unlike luminance, that says whether it will clip.
 pub inline fn brightness(color: Rgb) -> F32 { larger(larger(color[0], color[1]), color[2]) }
 

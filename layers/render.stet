@@ -8,7 +8,7 @@ import ./axis { Between }
 import ./grid { Curves, Grid }
 import ./layer { GainLayer }
 import ./light { LogLight, level_lights }
-import ./pictures { Picture, Preview, Rgb, level_at, smaller }
+import ./pictures { Picture, Preview, Rgb, is_within, level_at, smaller }
 
 // The brightest light that a display can show, as a multiple of white. It may be infinite.
 pub type DisplayPeak = F32 where it > 0.0
@@ -17,6 +17,8 @@ pub fn with_gains(preview: Preview, gains: GainLayer, display_peak: DisplayPeak)
   proved require gains.fits(preview.width, preview.height)
 
   claim never panics
+  claim result.width == preview.width and result.height == preview.height
+  claim every color in result.pixels { is_within(color, display_peak) }
 
   picture_peak = max(gains.peak, 1.0)
   if display_peak < picture_peak and display_peak <= 1.0 {
@@ -41,6 +43,9 @@ pub fn with_gains(preview: Preview, gains: GainLayer, display_peak: DisplayPeak)
 
 // Returns the preview as linear light, dimmed if the display can't even reach white.
 pub fn without_gains(preview: Preview, display_peak: DisplayPeak) -> Picture {
+  claim result.width == preview.width and result.height == preview.height
+  claim every color in result.pixels { is_within(color, display_peak) }
+
   lights = level_lights.map(light => light * min(display_peak, 1.0))
   pixels = parallel.filled_by(preview.width * preview.height, i => {
     levels = preview.bytes.chunk(i, 3)
@@ -85,9 +90,7 @@ pub simd fn Painter.paint_row(self, row: [u8], y: Size, edit out: [Rgb]) {
   require row.size == 3 * out.size, out.size == @across.size, y < @down.size
 
   claim never panics
-  claim every x in 0..out.size {
-    every channel in 0..3 { out[x][channel] <= @ceiling }
-  }
+  claim every color in out { is_within(color, @ceiling) }
 
   // Whatever the grid holds, it can't lift black.
   claim every x in 0..out.size {

@@ -45,37 +45,56 @@ pub EncodeError is Shown {
 
 // Returns a PNG file. Its gain layer, framing and all, takes at most `allowance` bytes.
 pub fn encode(picture: Picture, allowance: Int) -> List<u8> fails EncodeError {
-  if allowance < min_allowance { fail :allowance_too_small }
-  if picture.pixels.size > max_encoded_pixels { fail :picture_too_large }
-  peak = checked_peak(picture)
-  preview = tone.make_preview(picture, peak)
+  claim succeeds == can_be_stored(picture, allowance)
 
+  // The file starts with the preview's bytes, whatever the allowance. It's at most that much larger
+  // than those and the chunk that ends every PNG.
+  claim if succeeds {
+    start = png.begin(tone.make_preview(picture, checked_peak(picture)))
+    result.starts_with(start) and result.size <= start.size + allowance + png.chunk_overhead
+  }
+
+  // It holds just what `split` returns, so the claims about that are about the file.
+  claim if succeeds {
+    (shown, added) = split(picture, allowance)
+    result
+      == png.begin(shown)
+        + png.chunk_bytes(chunk_name, added.to_bytes())
+        + png.chunk_bytes("IEND", [])
+  }
+
+  (preview, gains) = split(picture, allowance)
   var file = png.begin(preview)
-  put_gain_layer(edit file, picture, peak, preview, allowance)
+  png.put_chunk(edit file, chunk_name, gains.to_bytes())
   png.finish(edit file)
   file
 }
 
-fn put_gain_layer(
-  edit file: List<u8>,
-  picture: Picture,
-  peak: F32,
-  preview: Preview,
-  allowance: Int,
-) {
-  require allowance >= min_allowance
+spec fn can_be_stored(picture: Picture, allowance: Int) -> Bool {
+  allowance >= 24
+    and picture.pixels.size <= 1 << 32
+    and every color in picture.pixels { is_real_light(color) }
+}
 
-  claim file.size <= old file.size + allowance
+spec fn is_real_light(color: Rgb) -> Bool {
+  every light in color { light.is_finite() and light >= 0.0 }
+}
 
-  // The preview's bytes are left as they were.
-  claim file.starts_with(old file)
-
+// Returns the two layers that `encode` writes.
+fn split(picture: Picture, allowance: Int) -> (Preview, GainLayer) fails EncodeError {
+  if allowance < min_allowance { fail :allowance_too_small }
+  if picture.pixels.size > max_encoded_pixels { fail :picture_too_large }
+  peak = checked_peak(picture)
+  preview = tone.make_preview(picture, peak)
   budget = min(allowance - png.chunk_overhead, png.max_chunk_size)
-  png.put_chunk(edit file, chunk_name, plan.make_layer(picture, peak, preview, budget).to_bytes())
+  gains = plan.make_layer(picture, peak, preview, budget)
+  (preview, gains)
 }
 
 // Returns the brightness of the brightest pixel, or fails at the first that isn't real light.
 fn checked_peak(picture: Picture) -> F32 fails EncodeError {
+  claim succeeds == every color in picture.pixels { is_real_light(color) }
+
   peaks = parallel.filled_by(picture.height, y => {
     var peak = F32(0)
     for x, color in picture.row(y) {

@@ -46,8 +46,19 @@ pub fn begin(preview: Preview) -> List<u8> {
 
 pub fn finish(edit file: List<u8>) { put_chunk(edit file, "IEND", []) }
 
+pub spec fn chunk_bytes(name: [u8], contents: [u8]) -> [u8] {
+  require name.size == 4, contents.size <= max_chunk_size
+
+  big_endian_bytes(contents.size, 4)
+    + name
+    + contents
+    + big_endian_bytes(Int(checksum(name, contents)), 4)
+}
+
 pub fn put_chunk(edit file: List<u8>, name: [u8], contents: [u8]) {
   require name.size == 4, contents.size <= max_chunk_size
+
+  claim file == old file + chunk_bytes(name, contents)
 
   file.put_be32(u32(contents.size))
   file.extend(name)

@@ -21,12 +21,40 @@ pub fn choose(
 ) -> List<Patch> {
   claim result.size <= count
   claim every patch in result { patch.pixel < picture.pixels.size }
+  claim every patch in result { patch.color == light.to_logs(picture.pixels[patch.pixel]) }
+  claim if count > 0 {
+    are_worst_first(
+      result.map(patch => patch.pixel),
+      measure(picture, preview, Painter(preview, gains, peak, F32.infinity())),
+      count,
+    )
+  }
 
   if count == 0 { return [] }
   errors = measure(picture, preview, Painter(preview, gains, peak, F32.infinity()))
   floor = max(shortlist_floor(errors, count), patch_precision.bits())
   worst_first(errors, floor, count)
     .map(pixel => { Patch { pixel, color: light.to_logs(picture.pixels[pixel]) } })
+}
+
+spec fn are_worst_first(pixels: [u32], errors: [u32], count: Int) -> Bool {
+  (every pixel in pixels {
+    pixel < errors.size and errors[pixel] >= patch_precision.bits()
+  })
+    and (every j in 0..pixels.size {
+      every i in 0..j { outranks(errors, pixels[i], pixels[j]) }
+    })
+    and every left_out in 0..errors.size {
+      pixels.any(pixel => pixel == left_out)
+        or errors[left_out] < patch_precision.bits()
+        or (pixels.size == count and pixels.all(pixel => outranks(errors, pixel, left_out)))
+    }
+}
+
+spec fn outranks(errors: [u32], a: Int, b: Int) -> Bool {
+  require 0 <= a < errors.size, 0 <= b < errors.size
+
+  errors[a] > errors[b] or (errors[a] == errors[b] and a < b)
 }
 
 // Light that's dimmer than the preview's first level is measured against that level. Otherwise
@@ -42,6 +70,8 @@ inline fn relative_error(original: Rgb, decoded: Rgb) -> F32 {
 
 // Returns the bits of each pixel's error, which are in the same order as the errors.
 fn measure(picture: Picture, preview: Preview, painter: Painter) -> List<u32> {
+  claim result.size == picture.pixels.size
+
   var errors = List.filled(picture.pixels.size, u32(0))
   parallel.each_index(picture.height, y => {
     var decoded = List.filled(picture.width, [F32(0); 3])
@@ -61,11 +91,21 @@ simd fn compare_row(original: [Rgb], decoded: [Rgb], edit errors: [u32]) {
 // Returns a value that the `count` largest errors all reach, and that few others do, so that the
 // rest needn't be sorted.
 fn shortlist_floor(errors: [u32], count: Size) -> u32 {
+  claim result == 0 or errors.count(error => error >= result) >= count
+
   var histogram = List.filled(1 << 12, 0)
-  for error in errors { histogram[error >> 20] += 1 }
+  for at, error in errors {
+    invariant every bucket in 0..1 << 12 {
+      histogram[bucket] == errors[..at].count(each => each >> 20 == bucket)
+    }
+
+    histogram[error >> 20] += 1
+  }
 
   var reached = 0
   for bucket, size in reverse histogram {
+    invariant reached == errors.count(error => error >> 20 >= bucket)
+
     reached += size
     if reached >= count { return u32(bucket) << 20 }
   }
@@ -76,15 +116,17 @@ fn shortlist_floor(errors: [u32], count: Size) -> u32 {
 // Returns the positions of the `count` largest errors that reach `floor`. A tie goes to the
 // earlier.
 fn worst_first(errors: [u32], floor: u32, count: Size) -> List<u32> {
-  claim result.size <= count
+  claim result.size == min(count, errors.count(error => error >= floor))
   claim every pixel in result { pixel < errors.size and errors[pixel] >= floor }
-  claim every i in 1..result.size { errors[result[i - 1]] >= errors[result[i]] }
+  claim every j in 0..result.size {
+    every i in 0..j { outranks(errors, result[i], result[j]) }
+  }
 
   // A pixel is only left out if none that's chosen has a smaller error, and it's under the floor or
   // there's no room.
   claim every left_out in 0..errors.size {
     result.any(pixel => pixel == left_out)
-      or (result.all(pixel => errors[pixel] >= errors[left_out])
+      or (result.all(pixel => outranks(errors, pixel, left_out))
         and (errors[left_out] < floor or result.size == count))
   }
 
@@ -96,6 +138,11 @@ fn worst_first(errors: [u32], floor: u32, count: Size) -> List<u32> {
 
 fn shortlist(errors: [u32], floor: u32) -> List<u32> {
   claim every pixel in result { pixel < errors.size and errors[pixel] >= floor }
+  claim result.size == errors.count(error => error >= floor)
+  claim every j in 0..result.size {
+    every i in 0..j { result[i] < result[j] }
+  }
+
   claim every i, error in errors { error < floor or result.any(pixel => pixel == i) }
 
   var pixels = List<u32>()

@@ -3,10 +3,12 @@
 
 pub module
 
+part rules
+
 import parallel
 import system
 import ./layers/layer { GainLayer }
-import ./layers/pictures { brightness, is_within, larger }
+import ./layers/pictures { brightness, is_black, is_within, larger }
 import ./layers/plan
 import ./layers/render
 import ./layers/tone
@@ -82,6 +84,10 @@ spec fn is_real_light(color: Rgb) -> Bool {
 
 // Returns the two layers that `encode` writes.
 fn split(picture: Picture, allowance: Int) -> (Preview, GainLayer) fails EncodeError {
+  claim if succeeds {
+    picture.has_size_of(result.0) and result.1.fits(picture.width, picture.height)
+  }
+
   if allowance < min_allowance { fail :allowance_too_small }
   if picture.pixels.size > max_encoded_pixels { fail :picture_too_large }
   peak = checked_peak(picture)

@@ -35,6 +35,10 @@ pub spec fn GainLayer.fits(self, width: Int, height: Int) -> Bool {
     and every patch in @patches { patch.pixel < width * height }
 }
 
+pub spec fn GainLayer.has_patch_for(self, pixel: Int) -> Bool {
+  any patch in @patches { patch.pixel == pixel }
+}
+
 pub type LayerError = unknown_version(u8) | malformed
 
 pub LayerError is Shown {

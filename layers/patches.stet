@@ -4,7 +4,7 @@ import parallel
 import ./grid { Grid }
 import ./layer { Patch }
 import ./light
-import ./pictures { Picture, Preview, Rgb, brightness, larger }
+import ./pictures { Picture, Preview, Rgb, brightness, is_black, larger }
 import ./render { Painter }
 
 // A patch is itself rounded by up to this much, so it couldn't be counted on to mend a smaller
@@ -19,9 +19,15 @@ pub fn choose(
   gains: Grid,
   count: Size,
 ) -> List<Patch> {
+  proved require picture.has_size_of(preview)
+
   claim result.size <= count
   claim every patch in result { patch.pixel < picture.pixels.size }
   claim every patch in result { patch.color == light.to_logs(picture.pixels[patch.pixel]) }
+  claim every patch in result {
+    not (is_black(picture.pixels[patch.pixel]) and preview.is_black_at(patch.pixel))
+  }
+
   claim if count > 0 {
     are_worst_first(
       result.map(patch => patch.pixel),
@@ -60,6 +66,8 @@ spec fn outranks(errors: [u32], a: Int, b: Int) -> Bool {
 // Light that's dimmer than the preview's first level is measured against that level. Otherwise
 // every invisible speck that rounds to black would outrank the highlights.
 inline fn relative_error(original: Rgb, decoded: Rgb) -> F32 {
+  claim if is_black(original) and is_black(decoded) { result.bits() == 0 }
+
   var miss = F32(0)
   for channel in 0..3 {
     miss = larger(miss, (decoded[channel] - original[channel]).abs())
@@ -70,7 +78,20 @@ inline fn relative_error(original: Rgb, decoded: Rgb) -> F32 {
 
 // Returns the bits of each pixel's error, which are in the same order as the errors.
 fn measure(picture: Picture, preview: Preview, painter: Painter) -> List<u32> {
+  proved require picture.has_size_of(preview), painter.is_for(preview)
+
   claim result.size == picture.pixels.size
+  claim every pixel, color in picture.pixels {
+    result[pixel]
+      == relative_error(
+        color,
+        painter.color_at(preview, pixel % picture.width, pixel / picture.width),
+      ).bits()
+  }
+
+  claim every pixel, color in picture.pixels {
+    if is_black(color) and preview.is_black_at(pixel) { result[pixel] == 0 }
+  }
 
   var errors = List.filled(picture.pixels.size, u32(0))
   parallel.each_index(picture.height, y => {
@@ -84,6 +105,8 @@ fn measure(picture: Picture, preview: Preview, painter: Painter) -> List<u32> {
 
 simd fn compare_row(original: [Rgb], decoded: [Rgb], edit errors: [u32]) {
   require original.size == errors.size, decoded.size == errors.size
+
+  claim every x in 0..errors.size { errors[x] == relative_error(original[x], decoded[x]).bits() }
 
   for x in 0..errors.size { errors[x] = relative_error(original[x], decoded[x]).bits() }
 }

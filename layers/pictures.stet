@@ -18,9 +18,21 @@ pub fn Picture.filled_by(width: Side, height: Side, color_at: fn(Int, Int) -> Rg
   Picture { width, height, pixels }
 }
 
+pub spec fn Picture.has_size_of(self, preview: Preview) -> Bool {
+  @width == preview.width and @height == preview.height
+}
+
 pub fn Picture.row(self, y: Size) -> [Rgb] { @pixels.chunk(y, @width) }
 
 pub fn Preview.row(self, y: Size) -> [u8] { @bytes.chunk(y, 3 * @width) }
+
+pub spec fn is_black(color: Rgb) -> Bool { color[0] == 0.0 and color[1] == 0.0 and color[2] == 0.0 }
+
+pub spec fn Preview.is_black_at(self, pixel: Int) -> Bool {
+  require 0 <= pixel < @width * @height
+
+  @bytes[3 * pixel] == 0 and @bytes[3 * pixel + 1] == 0 and @bytes[3 * pixel + 2] == 0
+}
 
 // Whether no channel is above `peak`, or is NaN.
 pub spec fn is_within(color: Rgb, peak: F32) -> Bool {

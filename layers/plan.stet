@@ -8,7 +8,7 @@ import ./fit { Layout }
 import ./grid { Grid, Shape }
 import ./layer { GainLayer, patch_size, size_without_patches }
 import ./patches
-import ./pictures { Picture, Preview }
+import ./pictures { Picture, Preview, is_black }
 import ./survey { Survey }
 
 // From 4 on, these put a node at the center of each of the preview's regions, where the gains bend.
@@ -24,9 +24,13 @@ pub const min_budget = size_without_patches(smallest_shape)
 
 pub fn make_layer(picture: Picture, peak: F32, preview: Preview, budget: Size) -> GainLayer {
   require budget >= min_budget
+  proved require picture.has_size_of(preview)
 
   claim result.byte_size() <= budget
   claim result.fits(picture.width, picture.height)
+  claim every pixel, color in picture.pixels {
+    if is_black(color) and preview.is_black_at(pixel) { not result.has_patch_for(pixel) }
+  }
 
   survey = Survey(picture, preview)
   shapes = candidates(picture, survey.to_fit.size, budget)

@@ -5,10 +5,10 @@
 
 import parallel
 import ./axis { Between }
-import ./grid { Curves, Grid }
+import ./grid { Curve, Curves, Grid }
 import ./layer { GainLayer }
 import ./light { LogLight, level_lights }
-import ./pictures { Picture, Preview, Rgb, is_within, level_at, smaller }
+import ./pictures { Picture, Preview, Rgb, is_black, is_within, level_at, smaller }
 
 // The brightest light that a display can show, as a multiple of white. It may be infinite.
 pub type DisplayPeak = F32 where it > 0.0
@@ -19,6 +19,9 @@ pub fn with_gains(preview: Preview, gains: GainLayer, display_peak: DisplayPeak)
   claim never panics
   claim result.width == preview.width and result.height == preview.height
   claim every color in result.pixels { is_within(color, display_peak) }
+  claim every pixel, color in result.pixels {
+    if preview.is_black_at(pixel) and not gains.has_patch_for(pixel) { is_black(color) }
+  }
 
   picture_peak = max(gains.peak, 1.0)
   if display_peak < picture_peak and display_peak <= 1.0 {
@@ -45,6 +48,9 @@ pub fn with_gains(preview: Preview, gains: GainLayer, display_peak: DisplayPeak)
 pub fn without_gains(preview: Preview, display_peak: DisplayPeak) -> Picture {
   claim result.width == preview.width and result.height == preview.height
   claim every color in result.pixels { is_within(color, display_peak) }
+  claim every pixel, color in result.pixels {
+    if preview.is_black_at(pixel) { is_black(color) }
+  }
 
   lights = level_lights.map(light => light * min(display_peak, 1.0))
   pixels = parallel.filled_by(preview.width * preview.height, i => {
@@ -71,7 +77,7 @@ pub fn Painter.new(preview: Preview, gains: Grid, peak: F32, display_peak: F32) 
   require display_peak >= 1.0
 
   claim result.ceiling <= display_peak
-  claim result.across.size == preview.width and result.down.size == preview.height
+  claim result.is_for(preview)
 
   weight: F32 = if display_peak >= peak { 1.0 } else { display_peak.log2() / peak.log2() }
   ceiling = min(display_peak, max(peak, 1.0))
@@ -85,6 +91,17 @@ pub fn Painter.new(preview: Preview, gains: Grid, peak: F32, display_peak: F32) 
   }
 }
 
+pub spec fn Painter.is_for(self, preview: Preview) -> Bool {
+  @across.size == preview.width and @down.size == preview.height
+}
+
+// What the grid alone makes of one pixel.
+pub spec fn Painter.color_at(self, preview: Preview, x: Int, y: Int) -> Rgb {
+  require @is_for(preview), 0 <= x < preview.width, 0 <= y < preview.height
+
+  @paint(@curves.for_row(@down[y]), @across[x], preview.row(y), x)
+}
+
 // Brightens row `y` of the preview by the grid alone.
 pub simd fn Painter.paint_row(self, row: [u8], y: Size, edit out: [Rgb]) {
   require row.size == 3 * out.size, out.size == @across.size, y < @down.size
@@ -92,23 +109,33 @@ pub simd fn Painter.paint_row(self, row: [u8], y: Size, edit out: [Rgb]) {
   claim never panics
   claim every color in out { is_within(color, @ceiling) }
 
-  // Whatever the grid holds, it can't lift black.
   claim every x in 0..out.size {
-    if row[3 * x] == 0 and row[3 * x + 1] == 0 and row[3 * x + 2] == 0 {
-      every channel in 0..3 { out[x][channel] == 0.0 }
-    }
+    if row[3 * x] == 0 and row[3 * x + 1] == 0 and row[3 * x + 2] == 0 { is_black(out[x]) }
+  }
+
+  claim every x in 0..out.size {
+    identical(out[x], @paint(@curves.for_row(@down[y]), @across[x], row, x))
   }
 
   curves = @curves.for_row(@down[y])
-  for x, at in @across {
-    level = level_at(row, x)
+  for x, at in @across { out[x] = @paint(curves, at, row, x) }
+}
 
-    // Limiting the gain keeps the hue of a pixel that the grid makes too bright.
-    gain = smaller(grid.gain(curves, at, level), @max_gains[level])
-    for channel in 0..3 {
-      out[x][channel] = brighten(row[3 * x + channel], gain, @ceiling)
-    }
-  }
+inline fn Painter.paint(self, row_curves: [Curve], at: Between, row: [u8], x: Size) -> Rgb {
+  claim is_within(result, @ceiling)
+
+  // Whatever the grid holds, it can't lift black.
+  claim if row[3 * x] == 0 and row[3 * x + 1] == 0 and row[3 * x + 2] == 0 { is_black(result) }
+
+  level = level_at(row, x)
+
+  // Limiting the gain keeps the hue of a pixel that the grid makes too bright.
+  gain = smaller(grid.gain(row_curves, at, level), @max_gains[level])
+  [
+    brighten(row[3 * x], gain, @ceiling),
+    brighten(row[3 * x + 1], gain, @ceiling),
+    brighten(row[3 * x + 2], gain, @ceiling),
+  ]
 }
 
 // There's no offset here, as other gain maps have, since that would lift black.

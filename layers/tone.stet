@@ -8,7 +8,7 @@
 import parallel
 import ./axis { Between }
 import ./light { LogLight, log_of_one, mix, steps_per_stop }
-import ./pictures { Picture, Preview, Rgb, brightness }
+import ./pictures { Picture, Preview, Rgb, brightness, is_black }
 
 // Light up to an eighth of white is never dimmed.
 const midtone_stops = 3
@@ -31,6 +31,11 @@ data Bins { count: Size, width: F32 } where count >= 1
 
 // `peak` is the brightness of the picture's brightest pixel.
 pub fn make_preview(picture: Picture, peak: F32) -> Preview {
+  claim picture.has_size_of(result)
+  claim every pixel, color in picture.pixels {
+    if is_black(color) { result.is_black_at(pixel) }
+  }
+
   span = max(Int(light.to_log(peak)), log_of_one) - knee
   count = span.ceil_div(steps_per_stop)
   bins = Bins { count, width: F32(span) / F32(count) }
@@ -126,6 +131,12 @@ fn curves_for_row(curves: [List<F32>], at: Between) -> List<F32> {
 // This takes several short passes, since one long chain of lookups would leave the processor idle.
 simd fn dim_row(row: [Rgb], across: [Between], curves: [F32], bins: Bins, edit out: [u8]) {
   require across.size == row.size, out.size == 3 * row.size
+
+  claim every x, color in row {
+    if is_black(color) {
+      out[3 * x] == 0 and out[3 * x + 1] == 0 and out[3 * x + 2] == 0
+    }
+  }
 
   var logs = List<LogLight>.filled(row.size, 0)
   for x, color in row { logs[x] = light.to_log(brightness(color)) }

@@ -8,7 +8,8 @@ part rules
 import parallel
 import system
 import ./layers/layer { GainLayer }
-import ./layers/pictures { brightness, is_black, is_within, larger }
+import ./layers/pictures { brightness, is_black, is_real_light, is_within, larger }
+import ./layers/patches
 import ./layers/plan
 import ./layers/render
 import ./layers/tone
@@ -78,12 +79,9 @@ spec fn can_be_stored(picture: Picture, allowance: Int) -> Bool {
     and every color in picture.pixels { is_real_light(color) }
 }
 
-spec fn is_real_light(color: Rgb) -> Bool {
-  every light in color { light.is_finite() and light >= 0.0 }
-}
-
 // Returns the two layers that `encode` writes.
 fn split(picture: Picture, allowance: Int) -> (Preview, GainLayer) fails EncodeError {
+  claim succeeds == can_be_stored(picture, allowance)
   claim if succeeds {
     picture.has_size_of(result.0) and result.1.fits(picture.width, picture.height)
   }

@@ -16,3 +16,57 @@ pub proof fn black_stays_black(
       and is_black(Layers { preview, gains: none }.render(display_peak).pixels[pixel])
   }
 }
+
+// How far off the decoder would be at a pixel, at full brightness, if there were no patches.
+fn error_without_patches(picture: Picture, preview: Preview, gains: GainLayer, pixel: Size) -> F32 {
+  proved require picture.has_size_of(preview), gains.fits(preview.width, preview.height)
+
+  claim if is_real_light(picture.pixels[pixel]) { result.bits() <= F32.infinity().bits() }
+
+  // The encoder measures just this.
+  claim if patches.measure(picture, gains.peak, preview, gains.grid) returns errors {
+    result.bits() == errors[pixel]
+  }
+
+  unpatched = Layers { preview, gains: GainLayer { ..gains, patches: [] } }
+  patches.relative_error(picture.pixels[pixel], unpatched.render().pixels[pixel])
+}
+
+// No pixel is patched while one with a larger relative error goes without.
+pub proof fn worst_pixels_are_patched(
+  picture: Picture,
+  allowance: Int,
+  patched: Size,
+  left_out: Size,
+) {
+  require patched < picture.pixels.size, left_out < picture.pixels.size
+
+  claim if split(picture, allowance) returns (preview, gains) {
+    if gains.has_patch_for(patched) and not gains.has_patch_for(left_out) {
+      error_without_patches(picture, preview, gains, patched)
+        >= error_without_patches(picture, preview, gains, left_out)
+    }
+  }
+
+  if split(picture, allowance) returns (preview, gains) {
+    bits_keep_order(
+      error_without_patches(picture, preview, gains, patched),
+      error_without_patches(picture, preview, gains, left_out),
+    )
+  }
+}
+
+proof fn bits_keep_order(a: F32, b: F32) {
+  claim if b.bits() <= a.bits() <= F32.infinity().bits() { b <= a }
+}
+
+// A pixel only goes without a patch if it's already within 0.15%, or no more patches would fit.
+pub proof fn spare_bytes_go_to_patches(picture: Picture, allowance: Int, left_out: Size) {
+  require left_out < picture.pixels.size
+
+  claim if split(picture, allowance) returns (preview, gains) {
+    gains.has_patch_for(left_out)
+      or error_without_patches(picture, preview, gains, left_out) < 0.0015
+      or gains.byte_size() + 10 > min(allowance - png.chunk_overhead, png.max_chunk_size)
+  }
+}

@@ -4,12 +4,12 @@ import parallel
 import ./grid { Grid }
 import ./layer { Patch }
 import ./light
-import ./pictures { Picture, Preview, Rgb, brightness, is_black, larger }
+import ./pictures { Picture, Preview, Rgb, brightness, is_black, is_real_light, is_within, larger }
 import ./render { Painter }
 
 // A patch is itself rounded by up to this much, so it couldn't be counted on to mend a smaller
 // error.
-const patch_precision: F32 = 0.0015
+pub const patch_precision: F32 = 0.0015
 
 // Returns at most `count` patches, with the one for the largest relative error first.
 pub fn choose(
@@ -28,22 +28,20 @@ pub fn choose(
     not (is_black(picture.pixels[patch.pixel]) and preview.is_black_at(patch.pixel))
   }
 
-  claim if count > 0 {
-    are_worst_first(
-      result.map(patch => patch.pixel),
-      measure(picture, preview, Painter(preview, gains, peak, F32.infinity())),
-      count,
-    )
-  }
+  claim are_worst_first(
+    result.map(patch => patch.pixel),
+    measure(picture, peak, preview, gains),
+    count,
+  )
 
   if count == 0 { return [] }
-  errors = measure(picture, preview, Painter(preview, gains, peak, F32.infinity()))
+  errors = measure(picture, peak, preview, gains)
   floor = max(shortlist_floor(errors, count), patch_precision.bits())
   worst_first(errors, floor, count)
     .map(pixel => { Patch { pixel, color: light.to_logs(picture.pixels[pixel]) } })
 }
 
-spec fn are_worst_first(pixels: [u32], errors: [u32], count: Int) -> Bool {
+pub spec fn are_worst_first(pixels: [u32], errors: [u32], count: Int) -> Bool {
   (every pixel in pixels {
     pixel < errors.size and errors[pixel] >= patch_precision.bits()
   })
@@ -57,7 +55,7 @@ spec fn are_worst_first(pixels: [u32], errors: [u32], count: Int) -> Bool {
     }
 }
 
-spec fn outranks(errors: [u32], a: Int, b: Int) -> Bool {
+pub spec fn outranks(errors: [u32], a: Int, b: Int) -> Bool {
   require 0 <= a < errors.size, 0 <= b < errors.size
 
   errors[a] > errors[b] or (errors[a] == errors[b] and a < b)
@@ -65,8 +63,13 @@ spec fn outranks(errors: [u32], a: Int, b: Int) -> Bool {
 
 // Light that's dimmer than the preview's first level is measured against that level. Otherwise
 // every invisible speck that rounds to black would outrank the highlights.
-inline fn relative_error(original: Rgb, decoded: Rgb) -> F32 {
+pub inline fn relative_error(original: Rgb, decoded: Rgb) -> F32 {
   claim if is_black(original) and is_black(decoded) { result.bits() == 0 }
+
+  // It's never negative or NaN, so errors can be ranked by their bits.
+  claim if is_real_light(original) and is_within(decoded, F32.infinity()) {
+    result.bits() <= F32.infinity().bits()
+  }
 
   var miss = F32(0)
   for channel in 0..3 {
@@ -76,12 +79,14 @@ inline fn relative_error(original: Rgb, decoded: Rgb) -> F32 {
   miss / larger(brightness(original), light.level_lights[1])
 }
 
-// Returns the bits of each pixel's error, which are in the same order as the errors.
-fn measure(picture: Picture, preview: Preview, painter: Painter) -> List<u32> {
-  proved require picture.has_size_of(preview), painter.is_for(preview)
+// Returns the bits of each pixel's error under the grid alone, which are in the same order as the
+// errors.
+pub fn measure(picture: Picture, peak: F32, preview: Preview, gains: Grid) -> List<u32> {
+  proved require picture.has_size_of(preview)
 
   claim result.size == picture.pixels.size
   claim every pixel, color in picture.pixels {
+    painter = Painter(preview, gains, peak, F32.infinity())
     result[pixel]
       == relative_error(
         color,
@@ -93,6 +98,7 @@ fn measure(picture: Picture, preview: Preview, painter: Painter) -> List<u32> {
     if is_black(color) and preview.is_black_at(pixel) { result[pixel] == 0 }
   }
 
+  painter = Painter(preview, gains, peak, F32.infinity())
   var errors = List.filled(picture.pixels.size, u32(0))
   parallel.each_index(picture.height, y => {
     var decoded = List.filled(picture.width, [F32(0); 3])

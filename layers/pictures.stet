@@ -26,6 +26,10 @@ pub fn Picture.row(self, y: Size) -> [Rgb] { @pixels.chunk(y, @width) }
 
 pub fn Preview.row(self, y: Size) -> [u8] { @bytes.chunk(y, 3 * @width) }
 
+pub spec fn is_real_light(color: Rgb) -> Bool {
+  every light in color { light.is_finite() and light >= 0.0 }
+}
+
 pub spec fn is_black(color: Rgb) -> Bool { color[0] == 0.0 and color[1] == 0.0 and color[2] == 0.0 }
 
 pub spec fn Preview.is_black_at(self, pixel: Int) -> Bool {

@@ -32,6 +32,13 @@ pub fn make_layer(picture: Picture, peak: F32, preview: Preview, budget: Size) -
     if is_black(color) and preview.is_black_at(pixel) { not result.has_patch_for(pixel) }
   }
 
+  // The patches fill the room that the grid leaves.
+  claim patches.are_worst_first(
+    result.patches.map(patch => patch.pixel),
+    patches.measure(picture, result.peak, preview, result.grid),
+    (budget - size_without_patches(result.grid.shape)) / patch_size,
+  )
+
   survey = Survey(picture, preview)
   shapes = candidates(picture, survey.to_fit.size, budget)
   errors = parallel.map(shapes, shape => {

@@ -23,6 +23,14 @@ pub fn with_gains(preview: Preview, gains: GainLayer, display_peak: DisplayPeak)
     if preview.is_black_at(pixel) and not gains.has_patch_for(pixel) { is_black(color) }
   }
 
+  // At full brightness and without patches, it's what the encoder measures its errors on.
+  claim if display_peak == F32.infinity() and gains.patches.is_empty() {
+    painter = Painter(preview, gains.grid, gains.peak, F32.infinity())
+    every pixel, color in result.pixels {
+      identical(color, painter.color_at(preview, pixel % preview.width, pixel / preview.width))
+    }
+  }
+
   picture_peak = max(gains.peak, 1.0)
   if display_peak < picture_peak and display_peak <= 1.0 {
     return without_gains(preview, display_peak)

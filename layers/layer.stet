@@ -58,25 +58,67 @@ pub fn GainLayer.byte_size(self) -> Size {
   size_without_patches(@grid.shape) + patch_size * @patches.size
 }
 
+// The format above, for the writer's and the reader's claims.
+spec fn layer_bytes(gains: GainLayer) -> [u8] {
+  header_bytes(gains.peak, gains.grid.shape)
+    + gains.grid.scales.flat_map(scale_bytes)
+    + gains.grid.nodes
+    + gains.patches.flat_map(patch_bytes)
+}
+
+spec fn header_bytes(peak: Peak, shape: Shape) -> [u8] {
+  [u8(version)]
+    + big_endian_bytes(Int(peak.bits()), 4)
+    + [u8(shape.columns - 1), u8(shape.rows - 1), u8(shape.planes - 1)]
+}
+
+spec fn scale_bytes(scale: Scale) -> [u8] { log_bytes(scale.base) + [scale.step] }
+
+spec fn patch_bytes(patch: Patch) -> [u8] {
+  big_endian_bytes(Int(patch.pixel), 4)
+    + log_bytes(patch.color[0])
+    + log_bytes(patch.color[1])
+    + log_bytes(patch.color[2])
+}
+
+spec fn log_bytes(log: LogLight) -> [u8] { big_endian_bytes(Int(log), 2) }
+
 pub fn GainLayer.to_bytes(self) -> List<u8> {
+  claim result == layer_bytes(self)
   claim result.size == @byte_size()
 
   shape = @grid.shape
   var out: List<u8> = [version]
   out.put_be32(@peak.bits())
   out.extend([u8(shape.columns - 1), u8(shape.rows - 1), u8(shape.planes - 1)])
-  for scale in @grid.scales {
+  put_scales(edit out, @grid.scales)
+  out.extend(@grid.nodes)
+  put_patches(edit out, @patches)
+  out
+}
+
+fn put_scales(edit out: List<u8>, scales: [Scale]) {
+  claim out == old out + scales.flat_map(scale_bytes)
+  claim out.size == old out.size + scale_size * scales.size
+
+  for i, scale in scales {
+    invariant out == old out + scales[..i].flat_map(scale_bytes)
+
     out.put_be16(scale.base)
     out.push(scale.step)
   }
+}
 
-  out.extend(@grid.nodes)
-  for patch in @patches {
+fn put_patches(edit out: List<u8>, patches: [Patch]) {
+  claim out == old out + patches.flat_map(patch_bytes)
+  claim out.size == old out.size + patch_size * patches.size
+
+  for i, patch in patches {
+    invariant out == old out + patches[..i].flat_map(patch_bytes)
+
     out.put_be32(patch.pixel)
     for log in patch.color { out.put_be16(log) }
   }
-
-  out
 }
 
 // Reads the layer of a picture of this size.
@@ -86,37 +128,132 @@ pub fn parse(bytes: [u8], width: Side, height: Side) -> GainLayer fails LayerErr
   read_fields(bytes, width, height) catch cursor.Error(_) { fail LayerError.malformed }
 }
 
+// Any layer that fits its picture is accepted, and comes back as it was written.
+pub proof fn reads_back(gains: GainLayer, width: Side, height: Side) {
+  require gains.fits(width, height)
+
+  claim identical(parse(gains.to_bytes(), width, height), gains)
+}
+
 fn read_fields(bytes: [u8], width: Side, height: Side) -> GainLayer {
   claim if succeeds { result.fits(width, height) }
+  claim every gains: GainLayer {
+    if bytes == layer_bytes(gains) and gains.fits(width, height) {
+      succeeds and identical(result, gains)
+    }
+  }
 
   var input = cursor.new(bytes)
+  (peak, shape) = read_header(edit input)
+
+  // Rendering makes a curve for each column in each row of pixels, and one for each position in the
+  // grid. So a grid that's finer than its picture could make each pixel cost 256 times as much.
+  if shape.columns > width or shape.rows > height { fail LayerError.malformed }
+
+  scales = read_scales(edit input, shape.planes)
+  nodes = copy input.bytes(shape.node_count())
+  patches = read_patches(edit input, width * height)
+  GainLayer { peak, grid: Grid { shape, scales, nodes }, patches }
+}
+
+fn read_header(edit input: cursor.Cursor) -> (Peak, Shape) {
+  claim every peak: Peak, shape: Shape {
+    if (old input.rest).starts_with(header_bytes(peak, shape)) {
+      succeeds
+        and identical(result, (peak, shape))
+        and old input.rest == header_bytes(peak, shape) + input.rest
+    }
+  }
+
   found_version = input.u8()
   if found_version != version { fail LayerError.unknown_version(found_version) }
-  peak = Peak.of(F32.from_bits(input.be32())) else fail LayerError.malformed
+  brightest = Peak.of(F32.from_bits(input.be32())) else fail LayerError.malformed
 
   columns = Int(input.u8()) + 1
   rows = Int(input.u8()) + 1
   planes = Int(input.u8()) + 1
-  shape = Shape { columns, rows, planes }
+  (brightest, Shape { columns, rows, planes })
+}
 
-  // Rendering makes a curve for each column in each row of pixels, and one for each position in the
-  // grid. So a grid that's finer than its picture could make each pixel cost 256 times as much.
-  if columns > width or rows > height { fail LayerError.malformed }
-
-  scales = List.filled_by(planes, _ => Scale { base: read_log(edit input), step: input.u8() })
-  nodes = copy input.bytes(shape.node_count())
-
-  var patches = List<Patch>()
-  while not input.is_at_end() {
-    pixel = input.be32()
-    if pixel >= width * height { fail LayerError.malformed }
-    color = [read_log(edit input), read_log(edit input), read_log(edit input)]
-    patches.push(Patch { pixel, color })
+fn read_scales(edit input: cursor.Cursor, count: Size) -> List<Scale> {
+  claim if succeeds { result.size == count }
+  claim every scales: List<Scale> {
+    if scales.size == count and (old input.rest).starts_with(scales.flat_map(scale_bytes)) {
+      succeeds and result == scales and old input.rest == scales.flat_map(scale_bytes) + input.rest
+    }
   }
 
-  GainLayer { peak, grid: Grid { shape, scales, nodes }, patches }
+  var found = List<Scale>()
+  for i in 0..count {
+    invariant every scales: List<Scale> {
+      if scales.size == count and (old input.rest).starts_with(scales.flat_map(scale_bytes)) {
+        found == scales[..i] and old input.rest == scales[..i].flat_map(scale_bytes) + input.rest
+      }
+    }
+
+    found.push(read_scale(edit input))
+  }
+
+  found
+}
+
+fn read_scale(edit input: cursor.Cursor) -> Scale {
+  claim every scale: Scale {
+    if (old input.rest).starts_with(scale_bytes(scale)) {
+      succeeds and result == scale and old input.rest == scale_bytes(scale) + input.rest
+    }
+  }
+
+  Scale { base: read_log(edit input), step: input.u8() }
+}
+
+fn read_patches(edit input: cursor.Cursor, pixel_count: Int) -> List<Patch> {
+  claim if succeeds {
+    every patch in result { patch.pixel < pixel_count }
+  }
+
+  claim every patches: List<Patch> {
+    if old input.rest == patches.flat_map(patch_bytes)
+        and patches.all(patch => patch.pixel < pixel_count) {
+      succeeds and result == patches
+    }
+  }
+
+  var found = List<Patch>()
+  while not input.is_at_end() {
+    invariant every patches: List<Patch> {
+      if old input.rest == patches.flat_map(patch_bytes) {
+        found.size <= patches.size
+          and found == patches[..found.size]
+          and input.rest == patches[found.size..].flat_map(patch_bytes)
+      }
+    }
+
+    next = read_patch(edit input)
+    if next.pixel >= pixel_count { fail LayerError.malformed }
+    found.push(next)
+  }
+
+  found
+}
+
+fn read_patch(edit input: cursor.Cursor) -> Patch {
+  claim every patch: Patch {
+    if (old input.rest).starts_with(patch_bytes(patch)) {
+      succeeds and result == patch and old input.rest == patch_bytes(patch) + input.rest
+    }
+  }
+
+  pixel = input.be32()
+  Patch { pixel, color: [read_log(edit input), read_log(edit input), read_log(edit input)] }
 }
 
 fn read_log(edit input: cursor.Cursor) -> LogLight {
+  claim every log: LogLight {
+    if (old input.rest).starts_with(log_bytes(log)) {
+      succeeds and result == log and old input.rest == log_bytes(log) + input.rest
+    }
+  }
+
   LogLight.of(input.be16()) else fail LayerError.malformed
 }

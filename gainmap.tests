@@ -46,9 +46,8 @@ fn worst_error(picture: Picture, allowance: Int) -> F32 {
   relative_errors(picture, decoded).max() else panic("a picture has pixels")
 }
 
-test "the preview is the same with any gain layer, or none" (seed: u32, extra: u8) {
-  picture = any_picture(seed)
-  file = encode(picture, min_allowance + 4 * Int(extra))
+// In these checks, `file` is `encode(picture, allowance)`.
+fn expect_same_preview(picture: Picture, file: [u8]) {
   bare = without_gain_layer(file)
   expect bare == without_gain_layer(encode(picture, min_allowance))
   expect decode_preview(file) == decode_preview(bare)
@@ -59,17 +58,12 @@ test "the preview is the same with any gain layer, or none" (seed: u32, extra: u
   }
 }
 
-test "the gain layer stays within its allowance" (seed: u32, extra: u16) {
-  allowance = min_allowance + extra % 1000
-  file = encode(any_picture(seed), allowance)
+fn expect_within_allowance(file: [u8], allowance: Int) {
   added = file.size - without_gain_layer(file).size
   expect added <= allowance and decode(file).gain_summary()?.size == added
 }
 
-test "patches go to the largest relative errors first, and mend them" (seed: u32, extra: u8) {
-  picture = any_picture(seed)
-  allowance = min_allowance + 8 * Int(extra)
-  layers = decode(encode(picture, allowance))
+fn expect_worst_patched(picture: Picture, layers: Layers, allowance: Int) {
   gains = layers.gains else panic("encode always writes a gain layer")
   unpatched = Layers { ..layers, gains: GainLayer { ..gains, patches: [] } }
   before = relative_errors(picture, unpatched.render())
@@ -85,15 +79,114 @@ test "patches go to the largest relative errors first, and mend them" (seed: u32
   expect not has_room_left or after.all(error => error < 0.0015)
 }
 
-test "black stays black, and nothing is brighter than the display" (seed: u32, extra: u8) {
-  picture = any_picture(seed)
-  layers = decode(encode(picture, min_allowance + 8 * Int(extra)))
+fn expect_black_and_within_display(picture: Picture, layers: Layers) {
   for display_peak in displays {
     for i, color in layers.render(display_peak).pixels {
       expect color.all(light => light.is_finite() and 0.0 <= light <= display_peak)
       if picture.pixels[i] == [0.0, 0.0, 0.0] { expect color.all(light => light.bits() == 0) }
     }
   }
+}
+
+// The proofs in rules.stet take this for granted.
+fn expect_layers_read_back(picture: Picture, layers: Layers, allowance: Int) {
+  (preview, gains) = split(picture, allowance)
+  expect layers.preview == preview and layers.gains == gains
+}
+
+test "the preview is the same with any gain layer, or none" (seed: u32, extra: u8) {
+  picture = any_picture(seed)
+  expect_same_preview(picture, encode(picture, min_allowance + 4 * Int(extra)))
+}
+
+test "the gain layer stays within its allowance" (seed: u32, extra: u16) {
+  allowance = min_allowance + extra % 1000
+  expect_within_allowance(encode(any_picture(seed), allowance), allowance)
+}
+
+test "patches go to the largest relative errors first, and mend them" (seed: u32, extra: u8) {
+  picture = any_picture(seed)
+  allowance = min_allowance + 8 * Int(extra)
+  expect_worst_patched(picture, decode(encode(picture, allowance)), allowance)
+}
+
+test "black stays black, and nothing is brighter than the display" (seed: u32, extra: u8) {
+  picture = any_picture(seed)
+  expect_black_and_within_display(picture, decode(encode(picture, min_allowance + 8 * Int(extra))))
+}
+
+test "a file holds the layers that the picture was split into" (seed: u32, extra: u8) {
+  picture = any_picture(seed)
+  allowance = min_allowance + 8 * Int(extra)
+  expect_layers_read_back(picture, decode(encode(picture, allowance)), allowance)
+}
+
+// A flat wall, and a window whose light rolls in waves, with some sparks and some black. Each
+// channel loses a random share of its light, up to `grain`.
+fn any_scene(seed: u32, width: Side, height: Side, grain: F32) -> Picture {
+  var rng = random.new(seed)
+  wall = F32(rng.float() * 8.0 - 8.0).exp2()
+  window = F32(rng.float() * 10.0 + 3.0).exp2()
+  waves = F32(3 + rng.below(12))
+  Picture.filled_by(width, height, (x, y) => {
+    (across, down) = (F32(x) / F32(width), F32(y) / F32(height))
+    light = match rng.below(400) {
+      0..=7 => F32(0)
+      8 => F32(rng.float() * 32.0 - 16.0).exp2()
+      else => if across + down < 0.7 {
+        wall
+      } else {
+        window * ((waves * across).sin() + (waves * down).cos()).exp2()
+      }
+    }
+
+    [
+      light * (1.0 - grain * F32(rng.float())),
+      light * (1.0 - grain * F32(rng.float())),
+      light * (1.0 - grain * F32(rng.float())),
+    ]
+  })
+}
+
+fn expect_every_rule(picture: Picture, allowance: Int) -> List<u8> {
+  file = encode(picture, allowance)
+  layers = decode(file)
+  expect_same_preview(picture, file)
+  expect_within_allowance(file, allowance)
+  expect_worst_patched(picture, layers, allowance)
+  expect_black_and_within_display(picture, layers)
+  expect_layers_read_back(picture, layers, allowance)
+  file
+}
+
+test "the rules hold for thousands of pixels, in a frame of any shape" (seed: u32, extra: u16) {
+  set_time_limit(120s)
+  (width, height) = [(1, 3000), (3000, 1), (7, 400), (300, 10), (64, 48)][seed % 5]
+  _ = expect_every_rule(any_scene(seed, width, height, 0.0), min_allowance + extra % 8000)
+}
+
+test "the rules hold with a fine grid, and more pixels at one level than the survey takes" {
+  set_time_limit(120s)
+  picture = any_scene(each(1, 6), 160, 120, 0.0)
+  layers = decode(expect_every_rule(picture, 30_000))
+  spent = layers.gain_summary() else panic("encode always writes a gain layer")
+  expect spent.columns >= 13 and spent.levels >= 16 and spent.patches > 0
+
+  // The survey takes 384 pixels of a level to fit, and as many to judge.
+  wall_level = layers.preview.bytes[0]
+  expect wall_level > 0 and layers.preview.bytes.count(level => level == wall_level) > 3 * 2 * 384
+
+  // The rules would also hold of a grid that was fitted badly.
+  errors = relative_errors(picture, layers.render())
+  expect errors.sum() < 0.005 * F32(errors.size) and errors.all(error => error < 0.015)
+}
+
+test "the rules hold when the pixels take more than one chunk" {
+  set_time_limit(120s)
+  file = expect_every_rule(any_scene(3, 800, 520, 1.0), 2000)
+
+  // The first chunk of pixels starts well before this.
+  expect file[1000..].contains("IDAT")
 }
 
 test "a round window puts no halo on a wall 50,000 times darker" {

@@ -1,6 +1,7 @@
 import random
 import ./grid { Shape }
 import ./layer { Patch }
+import ./pictures { Side }
 
 const preview = Preview { width: 3, height: 1, bytes: [0, 0, 0, 255, 0, 255, 255, 255, 255] }
 
@@ -56,19 +57,34 @@ fn plain_light(gains: Grid, position: [F64; 3], level: u8, weight: F64) -> F64 {
   linear * (weight * (log / 256.0 - 127.0)).exp2()
 }
 
-test "the tables agree with the plain formula" (seed: u32) {
-  var rng = random.new(seed)
-  shape = Shape { columns: 1 + rng.below(4), rows: 1 + rng.below(4), planes: 1 + rng.below(6) }
+// Renders noise with a grid of random gains, for a display that has `stops` of the picture's 16.
+fn expect_plain_formula(edit rng: random.Rng, shape: Shape, width: Side, height: Side, stops: Int) {
   logs: List<LogLight> = List.filled_by(shape.node_count(), _ => u16(32_000 + rng.below(4000)))
   gains = GainLayer { peak: 65_536.0, grid: grid.quantize(shape, logs), patches: [] }
-  noise = Preview { width: 19, height: 4, bytes: rng.bytes(3 * 19 * 4) }
-  stops = rng.below(17)
+  noise = Preview { width, height, bytes: rng.bytes(3 * width * height) }
   for i, color in with_gains(noise, gains, F32(1 << stops)).pixels {
     levels = noise.bytes[3 * i..3 * i + 3]
-    position = [F64(i % 19) / 18.0, F64(i / 19) / 3.0, F64(levels.sorted()[2]) / 255.0]
+    position = [
+      F64(i % width) / F64(width - 1),
+      F64(i / width) / F64(height - 1),
+      F64(levels.sorted()[2]) / 255.0,
+    ]
     for channel in 0..3 {
       expected = plain_light(gains.grid, position, levels[channel], F64(stops) / 16.0)
       expect F64(color[channel]).is_near(expected, 0.0015 * expected)
     }
   }
+}
+
+test "the tables agree with the plain formula" (seed: u32) {
+  var rng = random.new(seed)
+  shape = Shape { columns: 1 + rng.below(4), rows: 1 + rng.below(4), planes: 1 + rng.below(6) }
+  stops = rng.below(17)
+  expect_plain_formula(edit rng, shape, 19, 4, stops)
+}
+
+test "they agree with the most nodes that an axis can have" {
+  (columns, rows, planes) = each((256, 2, 1), (2, 256, 1), (1, 2, 256))
+  var rng = random.new(1)
+  expect_plain_formula(edit rng, Shape { columns, rows, planes }, columns + 3, rows + 3, 16)
 }

@@ -31,7 +31,7 @@ fn main() {
 | `without_gain_layer(file)` | Returns the file with only its preview. |
 
 ## How it works
-1. **The preview** leaves shadows alone, and squeezes brighter light under white with curves that adapt to each region (layers/tone.stet).
+1. **The preview** leaves shadows alone, and squeezes brighter light under white with curves that are the same everywhere up to white, and adapt to each region above it (layers/tone.stet).
 2. **The grid** holds the logarithm of the missing gain, by column, row and preview level. A window and the wall beside it have different levels, so they read different nodes, and there's no halo (layers/grid.stet).
 3. **Its size** is chosen by fitting up to 63 shapes, and judging each by the error that's left once its spare bytes have gone to patches (layers/plan.stet).
 4. **A patch** stores one pixel's own color, to 0.15%, in ten bytes (layers/patches.stet).
@@ -43,11 +43,11 @@ The gain layer's format is at the top of layers/layer.stet, and NOTES.md has the
 The demo draws a room whose sun is over 100,000 times as bright as its shadows, at 1280 by 720, and saves it as room.png. Run it with `stet build demo/main.stet -o tmp/demo && tmp/demo`.
 
     allowance     used        grid  patches  mean error  worst error
-          100       96       2x2x8        2       4.51%       162.0%
-         1000      998      4x4x32       37       1.31%        25.6%
-         4000     3998      7x7x64       65       1.14%        11.1%
-        16000    15998    13x13x64      497       1.13%         4.6%
-        64000    63998    13x13x64     5297       1.11%         2.8%
+          100       96       2x2x8        2       4.33%       144.3%
+         1000      998      4x4x32       37       1.27%        24.0%
+         4000     3998      7x7x64       65       1.14%        10.5%
+        16000    15996     7x7x128      932       1.13%         4.3%
+        64000    63996     7x7x128     5732       1.11%         2.7%
 
 The last 1% is the preview's own rounding to eight bits. The grid that a picture needs doesn't grow with its resolution, but the number of patches does.
 

@@ -202,6 +202,80 @@ test "a round window puts no halo on a wall 50,000 times darker" {
   }
 }
 
+const wall_displays: [DisplayPeak; 5] = [0.5, 1.0, 5.0, 50.0, F32.infinity()]
+
+// A flat wall, with a round window of any size, anywhere. The window is from 64 to 65,536 at the
+// top of the frame, and up to 16 times that at the bottom.
+fn wall_with_window(seed: u32, wall: F32) -> Picture {
+  var rng = random.new(seed)
+  window = F32(6.0 + rng.float() * 10.0).exp2()
+  (center_x, center_y, radius) = (rng.below(160), rng.below(90), 3 + rng.below(87))
+  slope = F32(rng.float() * 4.0)
+  Picture.filled_by(160, 90, (x, y) => {
+    is_window = (x - center_x).pow(2) + (y - center_y).pow(2) < radius * radius
+    [if is_window { window * (slope * F32(y) / 90.0).exp2() } else { wall }; 3]
+  })
+}
+
+// How much brighter one pixel of a wall is than another, at most: anywhere, and side by side.
+data Unevenness { overall: F32, step: F32 }
+
+fn unevenness(picture: Picture, wall: F32, shown: Picture) -> Unevenness {
+  var darkest = F32.infinity(), brightest = F32(0), step = F32(0)
+  for y in 0..picture.height {
+    for x, color in picture.row(y) {
+      if color[0] != wall { continue }
+      light = shown.row(y)[x][0]
+      (darkest, brightest) = (min(darkest, light), max(brightest, light))
+      for (other_x, other_y) in [(max(x - 1, 0), y), (x, max(y - 1, 0))] {
+        if picture.row(other_y)[other_x][0] != wall { continue }
+        other = shown.row(other_y)[other_x][0]
+        step = max(step, max(light, other) / min(light, other) - 1.0)
+      }
+    }
+  }
+
+  Unevenness { overall: brightest / darkest - 1.0, step }
+}
+
+fn expect_even_wall(picture: Picture, wall: F32, allowance: Int) {
+  layers = decode(encode(picture, allowance))
+  for display_peak in wall_displays {
+    found = unevenness(picture, wall, layers.render(display_peak))
+    expect if display_peak <= 1.0 { found.overall == 0.0 } else { found.overall < 0.02 }
+  }
+}
+
+test "a wall that's no brighter than white is even on every display" (
+  seed: u32,
+  depth: u8,
+  extra: u16,
+) {
+  set_time_limit(120s)
+
+  // Half of them are in the top three stops, which the preview dims.
+  stops: F32 = if seed % 2 == 0 { 3.0 } else { 11.0 }
+  wall = (-stops * F32(depth) / 255.0).exp2()
+  expect_even_wall(wall_with_window(seed, wall), wall, 1000 + extra % 4000)
+}
+
+test "the regions' own curves don't shade a light wall" {
+  // They used to, by 13% and 61%.
+  picture = Picture.filled_by(640, 360, (x, _) => [if x < 400 { F32(0.5) } else { 800.0 }; 3])
+  expect_even_wall(picture, 0.5, 4000)
+  expect_even_wall(wall_with_window(30, 0.9145), 0.9145, 4000)
+}
+
+test "a surface that's brighter than white may be shaded, but gets no rim" (seed: u32, height: u8) {
+  set_time_limit(120s)
+  wall = (2.0 * F32(height) / 255.0).exp2()
+  picture = wall_with_window(seed, wall)
+  layers = decode(encode(picture, 16_000))
+  for display_peak in wall_displays {
+    expect unevenness(picture, wall, layers.render(display_peak)).step < 0.05
+  }
+}
+
 test "the extremes of a float, alone and together" {
   lights = [F32(0), -0.0, F32.from_bits(1), 1.0, F32.max_value()]
   pair = [each(lights), each(lights)]

@@ -1,9 +1,10 @@
 // Makes the preview, by dimming the bright parts of a picture until they fit under white.
 //
-// Shadows are left alone. The stops above them have to share the preview's top three, and each
-// region gives the most room to those that it uses most. The regions' curves are blended, and each
-// of them only rises. So position and preview level are enough to say how much a pixel was dimmed,
-// which is what lets a coarse grid undo it. All three channels are dimmed alike, to keep their hue.
+// Shadows are left alone. The stops above them have to share the preview's top three, and above
+// white each region gives the most room to those that it uses most. The regions' curves are
+// blended, and each of them only rises. So position and preview level are enough to say how much a
+// pixel was dimmed, which is what lets a coarse grid undo it. All three channels are dimmed alike,
+// to keep their hue.
 
 import parallel
 import ./axis { Between }
@@ -39,7 +40,7 @@ pub fn make_preview(picture: Picture, peak: F32) -> Preview {
   span = max(Int(light.to_log(peak)), log_of_one) - knee
   count = span.ceil_div(steps_per_stop)
   bins = Bins { count, width: F32(span) / F32(count) }
-  curves = histograms(picture, bins).map(histogram => dimming_curve(histogram, bins.width))
+  curves = dimming_curves(histograms(picture, bins), bins)
 
   across = axis.places(picture.width, regions)
   down = axis.places(picture.height, regions)
@@ -80,8 +81,23 @@ fn histograms(picture: Picture, bins: Bins) -> List<List<F32>> {
   counts
 }
 
-// Returns the logarithm of the factor that dims the light at each edge of the bins.
-fn dimming_curve(histogram: [F32], bin_width: F32) -> List<F32> {
+// Returns a curve for each region. As far as white they all follow their average, or a flat wall
+// would be dimmed more beside a window than far from it.
+fn dimming_curves(regional: [List<F32>], bins: Bins) -> List<List<F32>> {
+  shares = regional.map(shares_for)
+  wanted = shares.map(its_shares => share_out(F32(log_of_one - knee), its_shares, bins.width))
+  averages = List.filled_by(bins.count, bin => wanted.sum(rooms => rooms[bin]) / F32(wanted.size))
+
+  (white_bin, _) = bins.find(log_of_one - 1)
+  common = averages[..white_bin + 1]
+  room_left = averages[common.size..].sum()
+  shares.map(its_shares => {
+    dimming_curve(common + share_out(room_left, its_shares[common.size..], bins.width), bins.width)
+  })
+}
+
+// Returns the share of the preview's room that each bin asks for.
+fn shares_for(histogram: [F32]) -> List<F32> {
   // The square root keeps a large flat area from taking all of the room.
   demands = histogram.map(count => (count + 1.0).sqrt())
   total = demands.sum()
@@ -90,10 +106,14 @@ fn dimming_curve(histogram: [F32], bin_width: F32) -> List<F32> {
   })
 
   for edit share in shares[..midtone_stops] { share += midtone_share / F32(midtone_stops) }
+  shares
+}
 
+// Returns the logarithm of the factor that dims the light at each edge of the bins.
+fn dimming_curve(rooms: [F32], bin_width: F32) -> List<F32> {
   var log = F32(log_of_one)
   var curve: List<F32> = [log]
-  for room in share_out(F32(log_of_one - knee), shares, bin_width) {
+  for room in rooms {
     log -= bin_width - room
     curve.push(log)
   }

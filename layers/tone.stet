@@ -9,7 +9,7 @@
 import parallel
 import ./axis { Between }
 import ./light { LogLight, log_of_one, mix, steps_per_stop }
-import ./pictures { Picture, Preview, Rgb, brightness, is_black }
+import ./pictures { Picture, Preview, Rgb, brightness, is_black, is_real_light, is_within }
 
 // Light up to an eighth of white is never dimmed.
 const midtone_stops = 3
@@ -37,6 +37,11 @@ pub fn make_preview(picture: Picture, peak: F32) -> Preview {
     if is_black(color) { result.is_black_at(pixel) }
   }
 
+  // A shadow gets its plain sRGB whatever is around it, so the preview has no halo there.
+  claim every pixel, color in picture.pixels {
+    if is_shadow(color) { is_dimmed_by(1.0, color, result.bytes, pixel) }
+  }
+
   span = max(Int(light.to_log(peak)), log_of_one) - knee
   count = span.ceil_div(steps_per_stop)
   bins = Bins { count, width: F32(span) / F32(count) }
@@ -51,6 +56,23 @@ pub fn make_preview(picture: Picture, peak: F32) -> Preview {
   })
 
   Preview { width: picture.width, height: picture.height, bytes }
+}
+
+spec fn is_shadow(color: Rgb) -> Bool { is_real_light(color) and is_within(color, 0.125) }
+
+// Whether the preview's pixel is the plain sRGB of `color` times `factor`.
+spec fn is_dimmed_by(factor: F32, color: Rgb, bytes: [u8], pixel: Int) -> Bool {
+  require 0 <= pixel, 3 * pixel + 3 <= bytes.size
+
+  bytes[3 * pixel] == light.to_level(color[0] * factor)
+    and bytes[3 * pixel + 1] == light.to_level(color[1] * factor)
+    and bytes[3 * pixel + 2] == light.to_level(color[2] * factor)
+}
+
+proof fn shadow_is_under_knee(color: Rgb) {
+  require is_shadow(color)
+
+  claim light.to_log(brightness(color)) <= knee
 }
 
 // Returns the bin that a logarithm is in, and how far through it.
@@ -158,18 +180,37 @@ simd fn dim_row(row: [Rgb], across: [Between], curves: [F32], bins: Bins, edit o
     }
   }
 
+  claim every x, color in row {
+    if is_shadow(color) { is_dimmed_by(1.0, color, out, x) }
+  }
+
   var logs = List<LogLight>.filled(row.size, 0)
   for x, color in row { logs[x] = light.to_log(brightness(color)) }
+  prove every x, color in row {
+    if is_shadow(color) { logs[x] <= knee }
+  } by {
+    shadow_is_under_knee(color)
+  }
 
   var factors = List.filled(row.size, F32(1))
   for x, log in logs {
     if log > knee { factors[x] = dimming(log, across[x], curves, bins) }
   }
 
+  prove every x, color in row {
+    if is_shadow(color) { factors[x] == 1.0 }
+  }
+
   for x, color in row {
+    invariant every done in 0..x { is_dimmed_by(factors[done], row[done], out, done) }
+
     for channel in 0..3 {
       out[3 * x + channel] = light.to_level(color[channel] * factors[x])
     }
+  }
+
+  prove every color in row {
+    if is_black(color) { is_shadow(color) }
   }
 }
 

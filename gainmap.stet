@@ -54,7 +54,8 @@ pub fn encode(picture: Picture, allowance: Int) -> List<u8> fails EncodeError {
   // than those and the chunk that ends every PNG.
   claim if succeeds {
     start = png.begin(tone.make_preview(picture, checked_peak(picture)))
-    result.starts_with(start) and result.size <= start.size + allowance + png.chunk_overhead
+    png.has_just_pixels_of(result, start)
+      and result.size <= start.size + allowance + png.chunk_overhead
   }
 
   // It holds just what `split` returns, so the claims about that are about the file.

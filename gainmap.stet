@@ -69,8 +69,12 @@ pub fn encode(picture: Picture, allowance: Int) -> List<u8> fails EncodeError {
 
   (preview, gains) = split(picture, allowance)
   var file = png.begin(preview)
+  spec pixels_end = file.size
   png.put_chunk(edit file, chunk_name, gains.to_bytes())
   png.finish(edit file)
+
+  // The gain layer can't be taken for more pixels.
+  prove file[pixels_end..][4..8] == chunk_name.bytes
   file
 }
 
@@ -85,6 +89,11 @@ fn split(picture: Picture, allowance: Int) -> (Preview, GainLayer) fails EncodeE
   claim succeeds == can_be_stored(picture, allowance)
   claim if succeeds {
     picture.has_size_of(result.0) and result.1.fits(picture.width, picture.height)
+  }
+
+  // The allowance has no say in the preview.
+  claim if succeeds {
+    result.0 == tone.make_preview(picture, checked_peak(picture))
   }
 
   if allowance < min_allowance { fail :allowance_too_small }

@@ -101,9 +101,7 @@ fn put_scales(edit out: List<u8>, scales: [Scale]) {
   claim out == old out + scales.flat_map(scale_bytes)
   claim out.size == old out.size + scale_size * scales.size
 
-  for i, scale in scales {
-    invariant out == old out + scales[..i].flat_map(scale_bytes)
-
+  for scale in scales {
     out.put_be16(scale.base)
     out.push(scale.step)
   }

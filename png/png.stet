@@ -60,8 +60,6 @@ fn put_pixel_chunks(edit file: List<u8>, stream: [u8]) {
 
   var rest = stream
   while rest.size > piece_size {
-    invariant file + pixel_chunks(rest) == old file + pixel_chunks(stream)
-
     put_chunk(edit file, "IDAT", rest[..piece_size])
     rest = rest[piece_size..]
   }
@@ -233,7 +231,6 @@ fn join_pixel_chunks(bytes: [u8]) -> List<u8> fails PngError {
 
   var stream = List<u8>(), start: Size = 0
   loop {
-    invariant start <= bytes.size
     invariant every whole: List<u8> {
       if has_just_pixels_of(bytes, pixel_chunks(whole)) {
         whole.starts_with(stream)

@@ -129,6 +129,8 @@ fn checked_peak(picture: Picture) -> F32 fails EncodeError {
 // A file can be a thousand times smaller than its pixels, so limit them if it isn't trusted.
 pub fn decode_preview(file: [u8], max_pixels: Size = system.default_decode_limit) -> Preview
     fails PngError {
+  claim if succeeds { result.width * result.height <= max_pixels }
+
   png.read_pixels(file, max_pixels)
 }
 
@@ -145,6 +147,7 @@ pub type Layers { pub readonly preview: Preview, gains: GainLayer? }
 pub fn decode(file: [u8], max_pixels: Size = system.default_decode_limit) -> Layers
     fails PngError | LayerError {
   claim never panics
+  claim if succeeds { result.preview.width * result.preview.height <= max_pixels }
 
   preview = decode_preview(file, max_pixels)
   bytes = png.find_chunk(file, chunk_name) else return Layers { preview, gains: none }

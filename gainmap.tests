@@ -340,6 +340,13 @@ test "a forged grid can't be finer than its picture, which would multiply the wo
   expect decode(with_flat_grid(preview, columns, rows)) fails LayerError(:malformed)
 }
 
+test "max_pixels lets in a picture of just that size" {
+  file = encode(any_scene(1, 5, 4, 0.0), 100)
+  expect decode(file, 20).preview == decode_preview(file, 20)
+  expect decode(file, 19) fails PngError(:too_many_pixels(20, 19))
+  expect decode_preview(file, 19) fails :too_many_pixels(20, 19)
+}
+
 test "a refusal's message has the numbers that the caller needs" {
   expect "{EncodeError.allowance_too_small}".ends_with("at least 24 bytes")
   expect "{EncodeError.bad_pixel(2, 1)}".starts_with("the pixel at (2, 1)")

@@ -155,6 +155,8 @@ fn first_chunk(file: [u8]) -> Chunk {
 
 // Stops at the end of the pixels, so nothing that comes after them can change or spoil them.
 pub fn read_pixels(file: [u8], max_pixels: Size) -> Preview fails PngError {
+  claim if succeeds { result.width * result.height <= max_pixels }
+
   (width, height, stream) = read_stream(file, max_pixels)
   decompress(width, height, stream)
 }
@@ -171,6 +173,7 @@ pub proof fn ignores_the_rest(preview: Preview, a: [u8], b: [u8], max_pixels: Si
 }
 
 fn read_stream(file: [u8], max_pixels: Size) -> (Side, Side, List<u8>) fails PngError {
+  claim if succeeds { result.0 * result.1 <= max_pixels }
   claim every w: Side, h: Side, stream: List<u8> {
     if has_just_pixels_of(file, header_bytes(w, h) + pixel_chunks(stream)) and w * h <= max_pixels {
       succeeds and result == (w, h, stream)
@@ -183,7 +186,7 @@ fn read_stream(file: [u8], max_pixels: Size) -> (Side, Side, List<u8>) fails Png
 
 // Returns the picture's size, and where its first chunk of pixels starts.
 fn read_up_to_pixels(file: [u8], max_pixels: Size) -> (Side, Side, Size) fails PngError {
-  claim if succeeds { result.2 <= file.size }
+  claim if succeeds { result.0 * result.1 <= max_pixels and result.2 <= file.size }
   claim every w: Side, h: Side {
     if file.starts_with(header_bytes(w, h))
         and starts_pixels(file[header_size..])
@@ -247,6 +250,8 @@ fn join_pixel_chunks(bytes: [u8]) -> List<u8> fails PngError {
 }
 
 fn decompress(width: Side, height: Side, stream: [u8]) -> Preview fails PngError {
+  claim if succeeds { result.width == width and result.height == height }
+
   size = Size.of((3 * width + 1) * height) else fail :damaged
   filtered = inflate(stream, size) catch _ { fail :damaged }
   Preview { width, height, bytes: filters.undo(filtered, 3 * width) else fail :damaged }

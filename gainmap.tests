@@ -340,6 +340,12 @@ test "a forged grid can't be finer than its picture, which would multiply the wo
   expect decode(with_flat_grid(preview, columns, rows)) fails LayerError(:malformed)
 }
 
+test "the summary says what the layer holds" {
+  preview = Preview { width: 2, height: 3, bytes: List.filled(18, 200) }
+  expect decode(with_flat_grid(preview, 2, 3)).gain_summary()
+    == GainSummary { size: 29, peak: 8.0, columns: 2, rows: 3, levels: 1, patches: 0 }
+}
+
 test "max_pixels lets in a picture of just that size" {
   file = encode(any_scene(1, 5, 4, 0.0), 100)
   expect decode(file, 20).preview == decode_preview(file, 20)

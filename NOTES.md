@@ -13,7 +13,7 @@
 4. Pure black comes back exactly black, on every display.
 5. No pixel comes back brighter than my display can show.
 6. A bright window puts no halo on the wall beside it, on any display. A flat wall that's no brighter than white has one level in the preview. With an allowance of 1000 bytes or more, it comes back even to within 2% beside a smooth window.
-7. A damaged file is refused, and never crashes my program.
+7. A damaged file is refused, and never crashes my program. Nor does rendering a file that was accepted.
 
 ## Other rules
 - The allowance counts the PNG chunk's 12 bytes of framing. A layer is at most 2 GiB, which is a chunk's limit, and a picture at most 2^32 pixels.

@@ -24,7 +24,7 @@ fn main() {
 |-|-|
 | `Picture { width, height, pixels }` | Holds a `[red, green, blue]` of F32s for each pixel, row by row from the top. |
 | `encode(picture, allowance)` | Returns the file. It refuses negative, infinite and NaN pixels, and an allowance under `min_allowance`, which is 24. |
-| `decode(file, max_pixels)` | Reads both layers, and refuses a damaged file. `max_pixels` is optional, and is for files that you don't trust. |
+| `decode(file, max_pixels)` | Reads both layers, and refuses a damaged file. `max_pixels` is optional, and is for files that you don't trust. It bounds the work of `render` too. |
 | `layers.render(display_peak)` | Returns linear light for a display that reaches that multiple of white, such as 5 for 1,000 nits with white at 200. Leave it out for the full brightness. |
 | `layers.gain_summary()` | Says what the allowance was spent on. |
 | `decode_preview(file, max_pixels)` | Returns the eight-bit pixels, even if the gain layer is damaged. |
@@ -54,16 +54,22 @@ The last 1% is the preview's own rounding to eight bits. The grid that a picture
 On four cores, the same room at 3840 by 2160 takes about 140 ms to encode, 45 ms to decode and 20 ms to render. On one, it takes 435, 45 and 50.
 
 ## What's proved
-- The step that adds the gain layer to a file adds no more than the allowance, and leaves the preview's bytes as they were.
-- Given each pixel's error, those that are chosen for patches are in order, largest first, and none that's left out has a larger one. Measuring the errors, and using up the room for patches, are only tested.
-- No grid can brighten a black pixel of the preview, on any display. That a black pixel is black in the preview, and gets no patch, is only tested.
-- On a display that reaches white or more, neither the grid nor a patch gives a value above its peak.
-- No file can make `decode`, `decode_preview` or `without_gain_layer` panic, short of running out of memory.
+These hold for every input, in calls that return. The rules that follow a picture from the encoder to a display are in rules.stet.
+- **The allowance.** `encode`'s file is at most the allowance larger than a PNG of the preview alone. It refuses a picture only for a bad pixel, an allowance under 24, or more than 2^32 pixels.
+- **The preview.** Its bytes come first in the file, and don't depend on the allowance. Whatever follows them, or if nothing does, `decode_preview` reads the same pixels, unless what follows is named as another chunk of pixels.
+- **The patches.** No pixel is patched while one with a larger relative error goes without, where the errors are those of `render` at full brightness with no patches. A pixel only goes without if it's within 0.15%, or there's no room. The formula for an error is shared with the code, and is only tested.
+- **Black.** A black pixel is black in the preview, gets no patch, and is rendered black on every display, with the gain layer or without it.
+- **The display.** `render` gives no value that's NaN or above the display's peak, for any file that `decode` accepts.
+- **Shadows.** A pixel that's no brighter than an eighth of white gets the same preview, whatever is around it.
+- **Untrusted files.** No file can make `decode`, `decode_preview`, `without_gain_layer` or `render` panic, short of running out of memory, and `render` always ends. What `decode` accepts has at most `max_pixels` pixels, and a grid with no more columns or rows than the picture.
+
+The proofs about patches and black are about the two layers that `encode` writes. The gain layer's bytes are proved to read back exactly. That the compressed pixels do, and that `decode` finds the layer's chunk, are only tested.
 
 ## What's only tested
-- On generated pictures, from `encode` to `render`: the preview's pixels are the same with any gain layer or none, the allowance and the order of the patches are kept, black stays black, and nothing exceeds the display.
-- A hard edge gets no halo. Damage to any byte of a file is refused, and the preview survives it in the gain layer.
+- On generated pictures, from `encode` to `render`: both layers read back, `without_gain_layer` removes just the gain layer, patches mend their pixels, and the rules above hold. The pictures include long thin ones, fine grids, and one whose pixels take more than one chunk.
+- Halos. Beside a round window, a flat wall that's no brighter than white has one level in the preview. With an allowance of 1000 or more, it's even to within 2% on displays from half of white up. A surface that's brighter than white may be shaded (see NOTES.md), but with 16,000 bytes it has no step of 5% between neighbors.
+- Damage to any byte of a file is refused.
 - Rendering agrees with a plain version that has no tables. The PNG reader reads what the writer wrote, and streams from zlib.
-- A 4K frame comes back within 1.3% on average (test/full_size.stet).
+- How close a picture comes back. A 4K frame is within 1.3% on average (test/full_size.stet).
 
-`encode` and `render` aren't proved free of panics, so some of their indexes and sums are checked at run time.
+`encode` isn't proved free of panics, so some of its indexes and sums are checked at run time. Neither it nor `decode` is proved to end, and no call's time is proved. Measured by hand, a million pixels with the largest grid that `decode` accepts take about 60 ms to decode and render. The tables for that grid take 1 KB for each of its positions, which is at most 64 MB.

@@ -66,7 +66,7 @@ These hold for every input, in calls that return. The rules that follow a pictur
 The proofs about patches and black are about the two layers that `encode` writes. The gain layer's bytes are proved to read back exactly. That the compressed pixels do, and that `decode` finds the layer's chunk, are only tested.
 
 ## What's only tested
-- On generated pictures, from `encode` to `render`: both layers read back, `without_gain_layer` removes just the gain layer, patches mend their pixels, and the rules above hold. The pictures include long thin ones, fine grids, and one whose pixels take more than one chunk.
+- On generated pictures, from `encode` to `render`: both layers read back, `without_gain_layer` removes just the gain layer, patches mend their pixels, and the first five rules above hold. The pictures include long thin ones, fine grids, and one whose pixels take more than one chunk.
 - Halos. Beside a round window, a flat wall that's no brighter than white has one level in the preview. With an allowance of 1000 or more, it's even to within 2% on displays from half of white up. A surface that's brighter than white may be shaded (see NOTES.md), but with 16,000 bytes it has no step of 5% between neighbors.
 - Damage to any byte of a file is refused.
 - Rendering agrees with a plain version that has no tables. The PNG reader reads what the writer wrote, and streams from zlib.

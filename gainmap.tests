@@ -266,6 +266,15 @@ test "the regions' own curves don't shade a light wall" {
   expect_even_wall(wall_with_window(30, 0.9145), 0.9145, 4000)
 }
 
+test "a window that glows from its center puts no halo on the wall" {
+  picture = Picture.filled_by(160, 90, (x, y) => {
+    inward = 1.0 - F32(x - 45).hypot(F32(y - 64)) / 64.0
+    [if inward > 0.0 { 37_000.0 * (7.0 * inward).exp2() } else { 0.064 }; 3]
+  })
+
+  expect_even_wall(picture, 0.064, 1000)
+}
+
 test "a surface that's brighter than white may be shaded, but gets no rim" (seed: u32, height: u8) {
   set_time_limit(120s)
   wall = (2.0 * F32(height) / 255.0).exp2()

@@ -259,6 +259,42 @@ test "a wall that's no brighter than white is even on every display" (
   expect_even_wall(wall_with_window(seed, wall), wall, 1000 + extra % 4000)
 }
 
+// A round window of any brightness, which is flat, glows from its center or is full of noise.
+fn wall_with_any_window(seed: u32, wall: Rgb) -> Picture {
+  var rng = random.new(seed)
+  (center_x, center_y, radius) = (rng.below(48), rng.below(27), F32(2 + rng.below(25)))
+  (rim, glow, noise) = (F32(1 + rng.below(16)), F32(rng.below(9)), F32(rng.below(4)))
+  Picture.filled_by(48, 27, (x, y) => {
+    inward = 1.0 - F32(x - center_x).hypot(F32(y - center_y)) / radius
+    if inward <= 0.0 { return wall }
+    [(rim + glow * inward + noise * F32(rng.float())).exp2(); 3]
+  })
+}
+
+test "apart from its patches, a wall comes back as one color, at any allowance" (
+  seed: u32,
+  depth: u8,
+  tint: [u8; 2],
+  extra: u16,
+) {
+  set_time_limit(120s)
+  stops: F32 = if seed % 2 == 0 { 3.0 } else { 13.0 }
+  red = (-stops * F32(depth) / 255.0).exp2()
+  wall = [red, red * F32(tint[0]) / 255.0, red * F32(tint[1]) / 255.0]
+  picture = wall_with_any_window(seed, wall)
+  layers = decode(encode(picture, min_allowance + extra % 2000))
+
+  gains = layers.gains else panic("encode always writes a gain layer")
+  unpatched = Layers { ..layers, gains: GainLayer { ..gains, patches: [] } }
+  first = picture.pixels.find(wall) else panic("no window fills the frame")
+  for display_peak in wall_displays {
+    shown = unpatched.render(display_peak).pixels
+    for i, color in picture.pixels {
+      if color == wall { expect shown[i] == shown[first] }
+    }
+  }
+}
+
 test "the regions' own curves don't shade a light wall" {
   // They used to, by 13% and 61%.
   picture = Picture.filled_by(640, 360, (x, _) => [if x < 400 { F32(0.5) } else { 800.0 }; 3])

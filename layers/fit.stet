@@ -73,16 +73,25 @@ pub inline fn Layout.interpolate(self, logs: [F32], sample: Sample) -> F32 {
   log
 }
 
-pub fn Layout.fit(self, samples: [Sample]) -> Grid {
+// The levels from 1 to `wall_level` get the same gain at every position. Otherwise a window that
+// shares a plane with a wall would bend that plane to suit itself, and put a halo on the wall.
+pub fn Layout.fit(self, samples: [Sample], wall_level: u8) -> Grid {
   claim result.shape == @shape
 
   averages = @plane_averages(samples)
-  offsets = @equations(samples, averages).solve()
+  offsets = @equations(samples, averages).solve(@planes_read_up_to(wall_level))
   logs = List.filled_by(offsets.size, node => {
     light.nearest_log(averages[node / @shape.plane_size()] + F32(offsets[node]))
   })
 
   grid.quantize(@shape, logs)
+}
+
+// How many planes have a say in the levels from 1 to `level`. No gain can brighten level 0.
+fn Layout.planes_read_up_to(self, level: u8) -> Size {
+  if level == 0 { return 0 }
+  at = @levels[level]
+  1 + Int(if at.share > 0.0 { at.high } else { at.low })
 }
 
 fn Layout.plane_averages(self, samples: [Sample]) -> List<F32> {
@@ -132,8 +141,9 @@ simd fn Layout.equations(self, samples: [Sample], averages: [F32]) -> Equations 
   Equations { shape: @shape, cells }
 }
 
-// Conjugate gradients, preconditioned by the matrix's diagonal.
-simd fn Equations.solve(self) -> List<F64> {
+// Conjugate gradients, preconditioned by the matrix's diagonal. In each of the first `flat_planes`,
+// the nodes move as one.
+simd fn Equations.solve(self, flat_planes: Size) -> List<F64> {
   size = @shape.node_count()
   var diagonal = List.filled(size, 6.0 * smoothness), residual = List.filled(size, 0.0)
   for cell in @cells {
@@ -145,7 +155,8 @@ simd fn Equations.solve(self) -> List<F64> {
 
   good_enough = tolerance * tolerance * diagonal.sum()
   var solution = List.filled(size, 0.0), product = List.filled(size, 0.0)
-  var scaled = List.filled_by(size, i => residual[i] / diagonal[i])
+  var scaled = List.filled(size, 0.0)
+  @precondition(residual, diagonal, flat_planes, edit scaled)
   var direction = copy scaled
   var energy = math.dot(residual, scaled)
   for _ in 0..max_iterations {
@@ -155,9 +166,9 @@ simd fn Equations.solve(self) -> List<F64> {
     for i in 0..size {
       solution[i] += step * direction[i]
       residual[i] -= step * product[i]
-      scaled[i] = residual[i] / diagonal[i]
     }
 
+    @precondition(residual, diagonal, flat_planes, edit scaled)
     next_energy = math.dot(residual, scaled)
     momentum = next_energy / energy
     for i in 0..size { direction[i] = scaled[i] + momentum * direction[i] }
@@ -165,6 +176,23 @@ simd fn Equations.solve(self) -> List<F64> {
   }
 
   solution
+}
+
+// Every step of the solver is made of these, so a plane that's flat in them all ends up flat.
+simd fn Equations.precondition(
+  self,
+  residual: [F64],
+  diagonal: [F64],
+  flat_planes: Size,
+  edit scaled: [F64],
+) {
+  size = @shape.plane_size()
+  for plane in 0..flat_planes {
+    shared_step = residual.chunk(plane, size).sum() / diagonal.chunk(plane, size).sum()
+    scaled.chunk(plane, size).fill(shared_step)
+  }
+
+  for i in flat_planes * size..scaled.size { scaled[i] = residual[i] / diagonal[i] }
 }
 
 simd fn Equations.multiply(self, values: [F64], edit product: [F64]) {

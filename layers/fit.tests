@@ -8,7 +8,7 @@ fn samples_of(level_and_steps: fn(Int, Int) -> (Int, Int)) -> List<Sample> {
 // In 256ths of a stop.
 fn worst_miss(shape: Shape, fitted: [Sample], judged: [Sample]) -> F32 {
   layout = Layout(shape, 20, 20)
-  logs = layout.fit(fitted).logs()
+  logs = layout.fit(fitted, 0).logs()
   misses = judged.map(sample => (layout.interpolate(logs, sample) - F32(sample.gain)).abs())
   misses.max() else panic("no samples")
 }
@@ -36,7 +36,20 @@ test "nodes with no samples follow their neighbors" {
   expect worst_miss(Shape { columns: 20, rows: 1, planes: 1 }, fitted, judged) < 2.0
 }
 
+test "the planes that a wall reads are flat, and the others still follow the samples" {
+  samples = samples_of((x, y) => (85 * (y % 4), 40 * x))
+
+  // The planes are at the levels 0, 85, 170 and 255.
+  (wall_level, flat_planes) = each((0, 0), (1, 2), (85, 2), (86, 3), (255, 4))
+  layout = Layout(Shape { columns: 2, rows: 1, planes: 4 }, 20, 20)
+  logs = layout.fit(samples, u8(wall_level)).logs()
+  for plane in 0..4 {
+    slope = logs[2 * plane + 1] - logs[2 * plane]
+    expect if plane < flat_planes { slope == 0.0 } else { slope.is_near(760.0, 8.0) }
+  }
+}
+
 test "with no samples, nothing is brightened" {
-  fitted = Layout(Shape { columns: 2, rows: 2, planes: 2 }, 5, 5).fit([])
+  fitted = Layout(Shape { columns: 2, rows: 2, planes: 2 }, 5, 5).fit([], 0)
   expect fitted.logs().all(log => log == F32(light.log_of_one))
 }

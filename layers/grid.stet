@@ -1,7 +1,7 @@
 // The grid of gains, indexed by column, row and preview level.
 //
 // A pixel's gain is interpolated between the eight nodes around it. Pixels on the two sides of an
-// edge have different levels, so they read different nodes, however coarse the grid is.
+// edge have different levels, so they read different nodes, unless the grid has very few planes.
 
 import ./axis { Between, NodeCount }
 import ./light { LogLight, mix }

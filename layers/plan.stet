@@ -43,11 +43,12 @@ pub fn make_layer(picture: Picture, peak: F32, preview: Preview, budget: Size) -
   shapes = candidates(picture, survey.to_fit.size, budget)
   errors = parallel.map(shapes, shape => {
     layout = Layout(shape, picture.width, picture.height)
-    error_left(layout, layout.fit(survey.to_fit), survey, patch_count(shape, budget))
+    fitted = layout.fit(survey.to_fit, survey.wall_level)
+    error_left(layout, fitted, survey, patch_count(shape, budget))
   })
 
   shape = shapes[errors.find_min_by(error => error) else panic("the smallest shape always fits")]
-  gains = Layout(shape, picture.width, picture.height).fit(survey.to_fit)
+  gains = Layout(shape, picture.width, picture.height).fit(survey.to_fit, survey.wall_level)
   chosen = patches.choose(picture, peak, preview, gains, patch_count(shape, budget))
   GainLayer { peak, grid: gains, patches: chosen }
 }

@@ -17,7 +17,14 @@ pub data Sample { x: u32, y: u32, level: u8, gain: LogLight }
 
 // The two lists have different pixels where a level has enough of them, so that a grid gets no
 // credit for learning its samples' noise.
-pub data Survey { to_fit: List<Sample>, to_judge: List<Sample>, level_counts: [Int; 256] }
+pub data Survey {
+  to_fit: List<Sample>,
+  to_judge: List<Sample>,
+  level_counts: [Int; 256],
+
+  // The highest level of any pixel that's no brighter than white, or 0 if there's none.
+  wall_level: u8,
+}
 
 // How many of the picture's pixels a sample stands for.
 pub inline fn Survey.weight(self, level: u8) -> F64 {
@@ -28,6 +35,7 @@ pub fn Survey.new(picture: Picture, preview: Preview) -> Survey {
   require picture.width == preview.width, picture.height == preview.height
 
   level_counts = count_levels(preview)
+  wall_level = find_wall_level(picture, preview)
 
   // A pixel is picked if its hash is this near one end of the range. No gain can brighten level 0.
   var reaches = [0; 256]
@@ -38,7 +46,7 @@ pub fn Survey.new(picture: Picture, preview: Preview) -> Survey {
   parallel.fold(
     picture.height,
     bands,
-    Survey { to_fit: [], to_judge: [], level_counts },
+    Survey { to_fit: [], to_judge: [], level_counts, wall_level },
     (edit survey, y) => {
       row = preview.row(y)
       for x in 0..picture.width {
@@ -56,6 +64,23 @@ pub fn Survey.new(picture: Picture, preview: Preview) -> Survey {
       survey.to_fit.extend(later.to_fit)
       survey.to_judge.extend(later.to_judge)
     },
+  )
+}
+
+// This looks at every pixel, since the samples could miss a small wall.
+fn find_wall_level(picture: Picture, preview: Preview) -> u8 {
+  parallel.fold(
+    picture.height,
+    bands,
+    u8(0),
+    (edit top, y) => {
+      row = preview.row(y)
+      for x, color in picture.row(y) {
+        level = level_at(row, x)
+        if level > top and brightness(color) <= 1.0 { top = level }
+      }
+    },
+    (edit top, take later) => { top = max(top, later) },
   )
 }
 

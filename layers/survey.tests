@@ -18,4 +18,5 @@ test "a lone highlight is always sampled, a wall is thinned out, and black is sk
 
   expect survey.to_fit.filter(sample => survey.to_judge.has(sample)) == [highlight]
   expect survey.weight(255) == 1.0
+  expect survey.wall_level == light.to_level(0.1)
 }

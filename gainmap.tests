@@ -328,6 +328,14 @@ test "the extremes of a float, alone and together" {
   expect worst_error(picture, Int.max_value()) < 0.003
 }
 
+test "a window of the largest float is white in the preview, and comes back without patches" {
+  // This is what a caller gets by clamping a renderer's infinities, which encode refuses.
+  window = F32.max_value()
+  picture = Picture.filled_by(64, 64, (x, _) => [if x < 32 { F32(0.05) } else { window }; 3])
+  expect decode_preview(encode(picture, 1000)).row(63).last() == 255
+  expect worst_error(picture, 1000) < 0.01
+}
+
 test "what can't be stored is refused" {
   bad = each(F32(-0.001), F32.infinity(), F32.nan())
   picture = Picture.filled_by(4, 3, (x, y) => [1.0, if x >= 2 and y >= 1 { bad } else { 1.0 }, 1.0])

@@ -46,6 +46,11 @@ fn worst_error(picture: Picture, allowance: Int) -> F32 {
   relative_errors(picture, decoded).max() else panic("a picture has pixels")
 }
 
+fn without_patches(layers: Layers) -> Layers {
+  gains = layers.gains else panic("encode always writes a gain layer")
+  Layers { ..layers, gains: GainLayer { ..gains, patches: [] } }
+}
+
 // In these checks, `file` is `encode(picture, allowance)`.
 fn expect_same_preview(picture: Picture, file: [u8]) {
   bare = without_gain_layer(file)
@@ -65,8 +70,7 @@ fn expect_within_allowance(file: [u8], allowance: Int) {
 
 fn expect_worst_patched(picture: Picture, layers: Layers, allowance: Int) {
   gains = layers.gains else panic("encode always writes a gain layer")
-  unpatched = Layers { ..layers, gains: GainLayer { ..gains, patches: [] } }
-  before = relative_errors(picture, unpatched.render())
+  before = relative_errors(picture, without_patches(layers).render())
   after = relative_errors(picture, layers.render())
 
   ranked = before.sorted_indexes((a, b) => a > b)
@@ -283,9 +287,7 @@ test "apart from its patches, a wall comes back as one color, at any allowance" 
   wall = [red, red * F32(tint[0]) / 255.0, red * F32(tint[1]) / 255.0]
   picture = wall_with_any_window(seed, wall)
   layers = decode(encode(picture, min_allowance + extra % 2000))
-
-  gains = layers.gains else panic("encode always writes a gain layer")
-  unpatched = Layers { ..layers, gains: GainLayer { ..gains, patches: [] } }
+  unpatched = without_patches(layers)
   first = picture.pixels.find(wall) else panic("no window fills the frame")
   for display_peak in wall_displays {
     shown = unpatched.render(display_peak).pixels
@@ -334,6 +336,13 @@ test "a window of the largest float is white in the preview, and comes back with
   picture = Picture.filled_by(64, 64, (x, _) => [if x < 32 { F32(0.05) } else { window }; 3])
   expect decode_preview(encode(picture, 1000)).row(63).last() == 255
   expect worst_error(picture, 1000) < 0.01
+}
+
+test "the grid alone brings back a window in any stop above white" {
+  window = F32(each(0..128)).exp2() * each(F32(1), 1.9999999)
+  picture = Picture.filled_by(8, 1, (x, _) => [if x < 4 { F32(0.05) } else { window }; 3])
+  shown = without_patches(decode(encode(picture, 60))).render()
+  expect relative_errors(picture, shown).all(error => error < 0.01)
 }
 
 test "what can't be stored is refused" {

@@ -20,6 +20,15 @@ test "highlights stay apart, and in order" {
   }
 }
 
+test "for a peak in any stop, the peak is white and no light is dimmed into the shadows" {
+  peak = F32(each(0..128)).exp2() * each(F32(1), 1.5, 1.9999999)
+
+  // The light falls from the peak to white, by the same factor at each pixel.
+  picture = Picture.filled_by(33, 1, (x, _) => gray(peak.pow(1.0 - F32(x) / 32.0)))
+  levels = make_preview(picture, peak).bytes
+  expect levels[0] == 255 and levels.all(level => level >= light.to_level(0.125))
+}
+
 test "a bright color keeps its hue" {
   picture = Picture.filled_by(1, 1, (_, _) => [800.0, 200.0, 0.0])
   expect make_preview(picture, 800.0).bytes == [255, light.to_level(0.25), 0]

@@ -220,5 +220,11 @@ inline fn dimming(log: LogLight, at: Between, curves: [F32], bins: Bins) -> F32 
   right = Int(at.high) * (bins.count + 1) + bin
   on_left = mix(curves[left], curves[left + 1], share)
   on_right = mix(curves[right], curves[right + 1], share)
-  light.from_log(light.nearest_log(mix(on_left, on_right, at.share)))
+  factor_for(mix(on_left, on_right, at.share))
+}
+
+// The largest float has to be dimmed by 128 stops, but a LogLight is only true down to 126.
+inline fn factor_for(log: F32) -> F32 {
+  if log >= F32(steps_per_stop) { return light.from_log(light.nearest_log(log)) }
+  light.from_log(light.nearest_log(log + F32(3 * steps_per_stop))) / 8.0
 }

@@ -367,6 +367,13 @@ test "damage anywhere is refused, but the preview survives it in the gain layer"
   }
 }
 
+test "a gain layer whose name is damaged isn't passed off as removed" {
+  var file = encode(any_picture(3), 60)
+  name_start = without_gain_layer(file).size - png.chunk_overhead + 4
+  file[name_start] ^= 0x01
+  expect without_gain_layer(file) fails :damaged
+}
+
 // Its checksums are right, whatever its gain layer holds.
 fn forged_file(preview: Preview, layer_bytes: [u8]) -> List<u8> {
   var file = png.begin(preview)

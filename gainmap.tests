@@ -367,6 +367,29 @@ test "damage anywhere is refused, but the preview survives it in the gain layer"
   }
 }
 
+test "no reader gives a wrong answer for a damaged file" (seed: u32, flipped: u8) {
+  set_time_limit(120s)
+  file = encode(any_picture(seed), 60)
+  (preview, bare) = (decode_preview(file), without_gain_layer(file))
+
+  // The gain layer's contents and checksum, which are thrown away when it's removed.
+  (removed_start, removed_end) =
+    (bare.size - png.chunk_overhead + 8, file.size - png.chunk_overhead)
+  for at in 0..file.size {
+    var damaged = copy file
+    damaged[at] ^= max(flipped, 1)
+    expect decode(damaged) fails PngError(_)
+    if removed_start <= at < removed_end {
+      expect without_gain_layer(damaged) == bare
+    } else {
+      expect without_gain_layer(damaged) fails _
+    }
+
+    read = decode_preview(damaged) catch _ { continue }
+    expect read == preview
+  }
+}
+
 test "a gain layer whose name is damaged isn't passed off as removed" {
   var file = encode(any_picture(3), 60)
   name_start = without_gain_layer(file).size - png.chunk_overhead + 4

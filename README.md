@@ -28,7 +28,7 @@ fn main() {
 | `layers.render(display_peak)` | Returns linear light for a display that reaches that multiple of white, such as 5 for 1,000 nits with white at 200. Leave it out for the full brightness. |
 | `layers.gain_summary()` | Says what the allowance was spent on. |
 | `decode_preview(file, max_pixels)` | Returns the eight-bit pixels, even if the gain layer is damaged. |
-| `without_gain_layer(file)` | Returns the file with only its preview. |
+| `without_gain_layer(file)` | Returns the file with only its preview. It refuses damage, except inside the gain layer. |
 
 ## How it works
 1. **The preview** leaves shadows alone, and squeezes brighter light under white with curves that are the same everywhere up to white, and adapt to each region above it (layers/tone.stet).
@@ -68,7 +68,7 @@ The proofs about patches and black are about the two layers that `encode` writes
 ## What's only tested
 - On generated pictures, from `encode` to `render`: both layers read back, `without_gain_layer` removes just the gain layer, patches mend their pixels, and the first five rules above hold. The pictures include long thin ones, fine grids, and one whose pixels take more than one chunk.
 - Halos. Beside a round window, a flat wall that's no brighter than white comes back as one color apart from its patches, at any allowance and on displays from half of white up. With 1000 bytes or more, a gray one is even to within 2%, patches and all. A surface that's brighter than white may be shaded (see NOTES.md), but with 16,000 bytes it has no step of 5% between neighbors.
-- Damage to any byte of a file is refused.
+- Damage to any byte of a file is refused by `decode`. The other two readers refuse it, or give what they would for the undamaged file.
 - Rendering agrees with a plain version that has no tables. The PNG reader reads what the writer wrote, and streams from zlib.
 - How close a picture comes back. A 4K frame is within 1.3% on average (test/full_size.stet).
 

@@ -134,7 +134,7 @@ pub fn decode_preview(file: [u8], max_pixels: Size = system.default_decode_limit
   png.read_pixels(file, max_pixels)
 }
 
-// Returns the file with only its preview.
+// Returns the file with only its preview. It refuses damage, except inside the gain layer.
 pub fn without_gain_layer(file: [u8]) -> List<u8> fails PngError {
   png.without_chunk(file, chunk_name)
 }

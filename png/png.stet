@@ -290,15 +290,19 @@ pub fn find_chunk(file: [u8], name: [u8]) -> [u8]? fails PngError {
 }
 
 // Returns the file without the chunks that have this name. Every other byte stays as it was.
+// Only the chunks that are kept are verified, so that a damaged one can be removed.
 pub fn without_chunk(file: [u8], name: [u8]) -> List<u8> fails PngError {
   claim never panics
 
   var chunk = first_chunk(file)
+  chunk.verify()
   var out = copy file[..chunk.end]
   while chunk.name != "IEND" {
     start = chunk.end
     chunk = chunk_at(file, start)
-    if chunk.name != name { out.extend(file[start..chunk.end]) }
+    if chunk.name == name { continue }
+    chunk.verify()
+    out.extend(file[start..chunk.end])
   }
 
   out.extend(file[chunk.end..])

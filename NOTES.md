@@ -1,9 +1,13 @@
 # Notes
 
 ## Open questions
-- **How even does a wall have to be?** SPEC.md only says that halos are kept away from edges. Here, a wall that's no brighter than white isn't shaded at all, by the preview or by the grid (rule 6). A surface that's brighter than white does follow its region's curve. So on a limited display, a flat one can be nearly twice as bright in one part of the frame as in another, though it changes gradually. Removing that would take one curve for the whole picture, and cost contrast in the highlights.
+- **How even does a wall have to be?** SPEC.md only says that halos are kept away from edges. Here, a wall that's no brighter than white isn't shaded at all, by the preview or by the grid (rule 6). A surface that's brighter than white does follow its region's curve. So on a limited display, a flat one can be nearly twice as bright in one part of the frame as in another, though it changes gradually. Removing that would take one curve for the whole picture, and cost contrast in the highlights. The grid can also put a rim on such a surface. Beside a glowing window, neighboring pixels differed by up to 34% with 1000 bytes, 13% with 4000 and 5% with 16,000.
+- **May patches stripe a flat wall?** The preview rounds a dark, colored wall's hue, and that can be the picture's largest error. Patches then mend its top rows until they run out, as SPEC.md's order requires. The step is up to 4% on a wall at 0.02 of white, and 28% on one at 0.0007. Avoiding it would mean leaving a tie unpatched unless all of it fits.
+- **Should one stray pixel dim the whole picture?** A limited display's share of each gain is set by the brightest pixel. With one pixel of ten million in the demo's room, its sun of 5000 shows as 1.7 on a display of 5, and as 77 on one of 5000. Setting the share by a high percentile would avoid that, and clip whatever is brighter.
+- **Should a dim picture be exposed first?** It isn't, so its shadows get only the preview's few darkest levels, and no gain brings back what rounds to black. At a hundredth of its brightness, the demo's room comes back 19% off on average, and not 1%. For now the caller has to scale it.
+- **Should the time to decode have a limit of its own?** `max_pixels` doesn't bound it. A forged file of one pixel and many empty blocks takes about 2 seconds a megabyte, which is 13 times what zlib takes. For now the caller has to limit the file's size.
 - **What is a relative error, near black?** SPEC.md doesn't say. Here it's the largest difference in any channel, divided by the original pixel's brightest channel. A pixel that's dimmer than the preview's first level (1/3295 of white) is measured against that level instead. Otherwise invisible specks that round to black would all be 100% wrong, and take every patch from the highlights.
-- **What if the allowance is too small for any grid?** Encoding fails and names the minimum. It doesn't silently write a file that has lost its brightness.
+- **What if the allowance is too small for any grid?** Encoding fails and names the minimum. It doesn't silently write a file that has lost its brightness. But an allowance just over the minimum is accepted, however poor the result: the demo's room is 430% off on average with 24 bytes, and 17% with 40. The alternative is a higher minimum.
 - **Should negative samples be accepted?** Some renderers' filters leave them. They're refused, like NaN and infinity, with the pixel's position, since neither layer can store them. -0 is black.
 
 ## Rules that must always hold
@@ -20,9 +24,10 @@
 - Spare bytes go to patches until every error is under 0.15%, so a very large allowance costs up to ten bytes a pixel. A tie goes to the earlier pixel.
 - Errors are measured at full brightness, before any patch.
 - An allowance of a few dozen bytes can't hold enough levels to keep a wall and a window apart, and gives large errors in both. The encoder still writes the best layer that it finds.
-- Colors have sRGB's primaries. There's no automatic exposure, so a picture that fits under white gets its plain sRGB as its preview.
+- Colors have sRGB's primaries, and a file is read as sRGB even if it names another gamma or profile. There's no automatic exposure, so a picture that fits under white gets its plain sRGB as its preview.
 - A display gets the share of each gain's stops that it has of the stops from white to the picture's brightest pixel. So one very bright pixel makes the rest dimmer on a limited display.
 - A display that reaches the picture's brightest pixel, and white, gets the whole layer. Otherwise one that reaches just white gets the preview, and a dimmer one gets the preview scaled down. A display's peak has to be above 0.
 - A file with no gain layer renders as its preview.
+- Damage that turns all four letters of the gain layer's name into IDAT is an exception to rule 1. The preview is then refused.
 - A gain layer whose grid has more columns or rows than its picture is refused as malformed. The encoder never writes one, and it would let a small file take far longer to render than `max_pixels` suggests.
-- Only eight-bit RGB PNGs without interlacing are read. Another program may recompress the file or move the gain layer. If it moves it ahead of the pixels, damage to that chunk's length spoils the preview too.
+- Only eight-bit RGB PNGs without interlacing are read. Another program may recompress the file or move the gain layer, though PNG's rules tell one that rewrites the pixels to drop that chunk, which leaves just the preview. If it moves it ahead of the pixels, damage to that chunk's length spoils the preview too.

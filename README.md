@@ -24,7 +24,7 @@ fn main() {
 |-|-|
 | `Picture { width, height, pixels }` | Holds a `[red, green, blue]` of F32s for each pixel, row by row from the top. |
 | `encode(picture, allowance)` | Returns the file. It refuses negative, infinite and NaN pixels, and an allowance under `min_allowance`, which is 24. |
-| `decode(file, max_pixels)` | Reads both layers, and refuses a damaged file. `max_pixels` is optional, and is for files that you don't trust. It bounds the work of `render` too. |
+| `decode(file, max_pixels)` | Reads both layers, and refuses a damaged file. `max_pixels` is optional, and is for files that you don't trust. It bounds the work of `render` too. Limit such a file's size as well, since a forged one can take 2 seconds a megabyte to decode. |
 | `layers.render(display_peak)` | Returns linear light for a display that reaches that multiple of white, such as 5 for 1,000 nits with white at 200. Leave it out for the full brightness. |
 | `layers.gain_summary()` | Says what the allowance was spent on. |
 | `decode_preview(file, max_pixels)` | Returns the eight-bit pixels, even if the gain layer is damaged. |
@@ -67,9 +67,9 @@ The proofs about patches and black are about the two layers that `encode` writes
 
 ## What's only tested
 - On generated pictures, from `encode` to `render`: both layers read back, `without_gain_layer` removes just the gain layer, patches mend their pixels, and the first five rules above hold. The pictures include long thin ones, fine grids, and one whose pixels take more than one chunk.
-- Halos. Beside a round window, a flat wall that's no brighter than white comes back as one color apart from its patches, at any allowance and on displays from half of white up. With 1000 bytes or more, a gray one is even to within 2%, patches and all. A surface that's brighter than white may be shaded (see NOTES.md), but with 16,000 bytes it has no step of 5% between neighbors.
+- Halos. Beside a round window, a flat wall that's no brighter than white comes back as one color apart from its patches, at any allowance and on displays from half of white up. With 1000 bytes or more, a gray one is even to within 2%, patches and all. A surface that's brighter than white may be shaded (see NOTES.md), but with 16,000 bytes it has no step of 5% between neighbors. With fewer, it can get a rim.
 - Damage to any byte of a file is refused by `decode`. The other two readers refuse it, or give what they would for the undamaged file.
 - Rendering agrees with a plain version that has no tables. The PNG reader reads what the writer wrote, and streams from zlib.
-- How close a picture comes back. A 4K frame is within 1.3% on average (test/full_size.stet).
+- How close a picture comes back, and even that bright light stays bright. A 4K frame is within 1.3% on average (test/full_size.stet). A flat window of any brightness, up to the largest float, is within 1%.
 
 `encode` isn't proved free of panics, so some of its indexes and sums are checked at run time. Neither it nor `decode` is proved to end, and no call's time is proved. Measured by hand, a million pixels with the largest grid that `decode` accepts take about 60 ms to decode and render. The tables for that grid take 1 KB for each of its positions, which is at most 64 MB.

@@ -297,6 +297,26 @@ test "apart from its patches, a wall comes back as one color, at any allowance" 
   }
 }
 
+fn expect_one_color(picture: Picture, surface: Rgb, layers: Layers) {
+  first = picture.pixels.find(surface) else panic("no window fills the frame")
+  for display_peak in wall_displays {
+    shown = layers.render(display_peak).pixels
+    for i, color in picture.pixels {
+      if color == surface { expect shown[i] == shown[first] }
+    }
+  }
+}
+
+test "a dark, colored wall is patched all over or not at all" {
+  wall: Rgb = [0.002, 0.0015, 0.001]
+  picture = Picture.filled_by(160, 90, (x, _) => if x < 100 { wall } else { [800.0; 3] })
+  (allowance, wall_patches) = each((4000, 0), (200_000, 9000))
+  layers = decode(encode(picture, allowance))
+  expect_one_color(picture, wall, layers)
+  expect layers.gains?.patches.count(patch => patch.pixel % 160 < 100) == wall_patches
+  if wall_patches > 0 { expect relative_errors(picture, layers.render())[0] < 0.0015 }
+}
+
 test "the regions' own curves don't shade a light wall" {
   // They used to, by 13% and 61%.
   picture = Picture.filled_by(640, 360, (x, _) => [if x < 400 { F32(0.5) } else { 800.0 }; 3])

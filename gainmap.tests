@@ -275,7 +275,17 @@ fn wall_with_any_window(seed: u32, wall: Rgb) -> Picture {
   })
 }
 
-test "apart from its patches, a wall comes back as one color, at any allowance" (
+fn expect_one_color(picture: Picture, surface: Rgb, layers: Layers) {
+  first = picture.pixels.find(surface) else panic("no window fills the frame")
+  for display_peak in wall_displays {
+    shown = layers.render(display_peak).pixels
+    for i, color in picture.pixels {
+      if color == surface { expect shown[i] == shown[first] }
+    }
+  }
+}
+
+test "a wall comes back as one color, patches and all, at any allowance" (
   seed: u32,
   depth: u8,
   tint: [u8; 2],
@@ -286,25 +296,10 @@ test "apart from its patches, a wall comes back as one color, at any allowance" 
   red = (-stops * F32(depth) / 255.0).exp2()
   wall = [red, red * F32(tint[0]) / 255.0, red * F32(tint[1]) / 255.0]
   picture = wall_with_any_window(seed, wall)
-  layers = decode(encode(picture, min_allowance + extra % 2000))
-  unpatched = without_patches(layers)
-  first = picture.pixels.find(wall) else panic("no window fills the frame")
-  for display_peak in wall_displays {
-    shown = unpatched.render(display_peak).pixels
-    for i, color in picture.pixels {
-      if color == wall { expect shown[i] == shown[first] }
-    }
-  }
-}
-
-fn expect_one_color(picture: Picture, surface: Rgb, layers: Layers) {
-  first = picture.pixels.find(surface) else panic("no window fills the frame")
-  for display_peak in wall_displays {
-    shown = layers.render(display_peak).pixels
-    for i, color in picture.pixels {
-      if color == surface { expect shown[i] == shown[first] }
-    }
-  }
+  layers =
+    decode(encode(picture, min_allowance + extra % if seed % 3 == 0 { 16_000 } else { 2000 }))
+  expect_one_color(picture, wall, layers)
+  expect_one_color(picture, wall, without_patches(layers))
 }
 
 test "a dark, colored wall is patched all over or not at all" {

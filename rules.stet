@@ -32,7 +32,8 @@ fn error_without_patches(picture: Picture, preview: Preview, gains: GainLayer, p
   patches.relative_error(picture.pixels[pixel], unpatched.render().pixels[pixel])
 }
 
-// No pixel is patched while one with a larger relative error goes without.
+// No pixel is patched while one with a larger relative error goes without, or one with the same.
+// So pixels that are alike in both layers can't be told apart by their patches.
 pub proof fn worst_pixels_are_patched(
   picture: Picture,
   allowance: Int,
@@ -44,7 +45,7 @@ pub proof fn worst_pixels_are_patched(
   claim if split(picture, allowance) returns (preview, gains) {
     if gains.has_patch_for(patched) and not gains.has_patch_for(left_out) {
       error_without_patches(picture, preview, gains, patched)
-        >= error_without_patches(picture, preview, gains, left_out)
+        > error_without_patches(picture, preview, gains, left_out)
     }
   }
 
@@ -57,7 +58,7 @@ pub proof fn worst_pixels_are_patched(
 }
 
 proof fn bits_keep_order(a: F32, b: F32) {
-  claim if b.bits() <= a.bits() <= F32.infinity().bits() { b <= a }
+  claim if b.bits() < a.bits() <= F32.infinity().bits() { b < a }
 }
 
 // A pixel only goes without a patch if it's already within 0.15%, or no more patches would fit.

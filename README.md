@@ -34,7 +34,7 @@ fn main() {
 1. **The preview** leaves shadows alone, and squeezes brighter light under white with curves that are the same everywhere up to white, and adapt to each region above it (layers/tone.stet).
 2. **The grid** holds the logarithm of the missing gain, by column, row and preview level. A window and the wall beside it have different levels, so they read different nodes (layers/grid.stet). Up to white, a level's gain is the same at every position, so a window can't put a halo there even in a coarse grid (layers/fit.stet).
 3. **Its size** is chosen by fitting up to 63 shapes, and judging each by the error that's left once its spare bytes have gone to patches (layers/plan.stet).
-4. **A patch** stores one pixel's own color, to 0.15%, in ten bytes (layers/patches.stet).
+4. **A patch** stores one pixel's own color, to 0.15%, in ten bytes. Pixels with equal errors all get one or all go without, so a flat wall is never striped, though some of the allowance may go unspent (layers/patches.stet).
 5. **Rendering** looks each gain up in tables that are made once for the display (layers/render.stet).
 
 The gain layer's format is at the top of layers/layer.stet, and NOTES.md has the finer rules.
@@ -57,7 +57,7 @@ On four cores, the same room at 3840 by 2160 takes about 140 ms to encode, 45 ms
 These hold for every input, in calls that return. The rules that follow a picture from the encoder to a display are in rules.stet.
 - **The allowance.** `encode`'s file is at most the allowance larger than a PNG of the preview alone. It refuses a picture only for a bad pixel, an allowance under 24, or more than 2^32 pixels.
 - **The preview.** Its bytes come first in the file, and don't depend on the allowance. Whatever follows them, or if nothing does, `decode_preview` reads the same pixels, unless what follows is named as another chunk of pixels.
-- **The patches.** No pixel is patched while one with a larger relative error goes without, where the errors are those of `render` at full brightness with no patches. A pixel only goes without if it's within 0.15%, or there's no room. The formula for an error is shared with the code, and is only tested.
+- **The patches.** No pixel is patched while one with a larger or equal relative error goes without, where the errors are those of `render` at full brightness with no patches. A pixel only goes without if it's within 0.15%, or there's no room for all of the pixels whose errors are at least as large. The formula for an error is shared with the code, and is only tested.
 - **Black.** A black pixel is black in the preview, gets no patch, and is rendered black on every display, with the gain layer or without it.
 - **The display.** `render` gives no value that's NaN or above the display's peak, for any file that `decode` accepts.
 - **Shadows.** A pixel that's no brighter than an eighth of white gets the same preview, whatever is around it.
@@ -67,7 +67,7 @@ The proofs about patches and black are about the two layers that `encode` writes
 
 ## What's only tested
 - On generated pictures, from `encode` to `render`: both layers read back, `without_gain_layer` removes just the gain layer, patches mend their pixels, and the first five rules above hold. The pictures include long thin ones, fine grids, and one whose pixels take more than one chunk.
-- Halos. Beside a round window, a flat wall that's no brighter than white comes back as one color apart from its patches, at any allowance and on displays from half of white up. With 1000 bytes or more, a gray one is even to within 2%, patches and all. A surface that's brighter than white may be shaded (see NOTES.md), but with 16,000 bytes it has no step of 5% between neighbors. With fewer, it can get a rim.
+- Halos. Beside a round window, a flat wall that's no brighter than white comes back as one color, patches and all, at any allowance and on displays from half of white up. A surface that's brighter than white may be shaded (see NOTES.md), but with 16,000 bytes it has no step of 5% between neighbors. With fewer, it can get a rim.
 - Damage to any byte of a file is refused by `decode`. The other two readers refuse it, or give what they would for the undamaged file.
 - Rendering agrees with a plain version that has no tables. The PNG reader reads what the writer wrote, and streams from zlib.
 - How close a picture comes back, and even that bright light stays bright. A 4K frame is within 1.3% on average (test/full_size.stet). A flat window of any brightness, up to the largest float, is within 1%.

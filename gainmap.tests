@@ -79,8 +79,11 @@ fn expect_worst_patched(picture: Picture, layers: Layers, allowance: Int) {
   expect ranked[..count].all(pixel => after[pixel] < 0.0015 <= before[pixel])
   expect ranked[count..].all(pixel => after[pixel] == before[pixel])
 
-  has_room_left = 12 + gains.to_bytes().size + 10 <= allowance
-  expect not has_room_left or after.all(error => error < 0.0015)
+  // The next pixel is left out along with all that tie with it, and only if they wouldn't fit.
+  next = ranked.get(count) else return
+  tied = before.count(error => error == before[next])
+  expect ranked[..count].all(pixel => before[pixel] > before[next])
+  expect before[next] < 0.0015 or 12 + gains.to_bytes().size + 10 * tied > allowance
 }
 
 fn expect_black_and_within_display(picture: Picture, layers: Layers) {

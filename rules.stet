@@ -44,16 +44,26 @@ pub proof fn worst_pixels_are_patched(
 
   claim if split(picture, allowance) returns (preview, gains) {
     if gains.has_patch_for(patched) and not gains.has_patch_for(left_out) {
-      error_without_patches(picture, preview, gains, patched)
-        > error_without_patches(picture, preview, gains, left_out)
+      if error_without_patches(picture, preview, gains, patched) returns mended {
+        if error_without_patches(picture, preview, gains, left_out) returns kept { mended > kept }
+      }
     }
   }
 
   if split(picture, allowance) returns (preview, gains) {
-    bits_keep_order(
-      error_without_patches(picture, preview, gains, patched),
-      error_without_patches(picture, preview, gains, left_out),
-    )
+    if error_without_patches(picture, preview, gains, patched) returns mended {
+      if error_without_patches(picture, preview, gains, left_out) returns kept {
+        if patches.measure(picture, gains.peak, preview, gains.grid) returns errors {
+          prove mended.bits() == errors[patched] and kept.bits() == errors[left_out]
+        }
+
+        prove if gains.has_patch_for(patched) and not gains.has_patch_for(left_out) {
+          mended.bits() > kept.bits()
+        }
+
+        bits_keep_order(mended, kept)
+      }
+    }
   }
 }
 
@@ -61,13 +71,18 @@ proof fn bits_keep_order(a: F32, b: F32) {
   claim if b.bits() < a.bits() <= F32.infinity().bits() { b < a }
 }
 
-// A pixel only goes without a patch if it's already within 0.15%, or no more patches would fit.
+// A pixel only goes without a patch if it's already within 0.15%, or there's no room for all of the
+// pixels whose errors are at least as large.
 pub proof fn spare_bytes_go_to_patches(picture: Picture, allowance: Int, left_out: Size) {
   require left_out < picture.pixels.size
 
   claim if split(picture, allowance) returns (preview, gains) {
-    gains.has_patch_for(left_out)
-      or error_without_patches(picture, preview, gains, left_out) < 0.0015
-      or gains.byte_size() + 10 > min(allowance - png.chunk_overhead, png.max_chunk_size)
+    if patches.measure(picture, gains.peak, preview, gains.grid) returns errors {
+      wanted = patches.count_reaching(errors, errors[left_out])
+      gains.has_patch_for(left_out)
+        or error_without_patches(picture, preview, gains, left_out) < 0.0015
+        or gains.byte_size() + 10 * (wanted - gains.patches.size)
+          > min(allowance - png.chunk_overhead, png.max_chunk_size)
+    }
   }
 }

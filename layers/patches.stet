@@ -11,7 +11,8 @@ import ./render { Painter }
 // error.
 pub const patch_precision: F32 = 0.0015
 
-// Returns at most `count` patches, with the one for the largest relative error first.
+// Returns at most `count` patches, with the one for the largest relative error first. Pixels with
+// equal errors all get one or all go without, since patching just some would stripe a flat wall.
 pub fn choose(
   picture: Picture,
   peak: F32,
@@ -36,8 +37,7 @@ pub fn choose(
 
   if count == 0 { return [] }
   errors = measure(picture, peak, preview, gains)
-  floor = max(shortlist_floor(errors, count), patch_precision.bits())
-  worst_first(errors, floor, count)
+  worst_first(errors, patch_precision.bits(), count)
     .map(pixel => { Patch { pixel, color: light.to_logs(picture.pixels[pixel]) } })
 }
 
@@ -51,8 +51,13 @@ pub spec fn are_worst_first(pixels: [u32], errors: [u32], count: Int) -> Bool {
     and every left_out in 0..errors.size {
       pixels.any(pixel => pixel == left_out)
         or errors[left_out] < patch_precision.bits()
-        or (pixels.size == count and pixels.all(pixel => outranks(errors, pixel, left_out)))
+        or (count_reaching(errors, errors[left_out]) > count
+          and pixels.all(pixel => errors[pixel] > errors[left_out]))
     }
+}
+
+pub spec fn count_reaching(errors: [u32], floor: Int) -> Int {
+  errors.count(error => error >= floor)
 }
 
 pub spec fn outranks(errors: [u32], a: Int, b: Int) -> Bool {
@@ -117,10 +122,10 @@ simd fn compare_row(original: [Rgb], decoded: [Rgb], edit errors: [u32]) {
   for x in 0..errors.size { errors[x] = relative_error(original[x], decoded[x]).bits() }
 }
 
-// Returns a value that the `count` largest errors all reach, and that few others do, so that the
-// rest needn't be sorted.
+// Returns a value that more than `count` errors reach, but few more, so that the rest needn't be
+// sorted.
 fn shortlist_floor(errors: [u32], count: Size) -> u32 {
-  claim result == 0 or errors.count(error => error >= result) >= count
+  claim result == 0 or count_reaching(errors, result) > count
 
   var histogram = List.filled(1 << 12, 0)
   for at, error in errors {
@@ -136,32 +141,41 @@ fn shortlist_floor(errors: [u32], count: Size) -> u32 {
     invariant reached == errors.count(error => error >> 20 >= bucket)
 
     reached += size
-    if reached >= count { return u32(bucket) << 20 }
+    if reached > count { return u32(bucket) << 20 }
   }
 
   0
 }
 
-// Returns the positions of the `count` largest errors that reach `floor`. A tie goes to the
-// earlier.
-fn worst_first(errors: [u32], floor: u32, count: Size) -> List<u32> {
-  claim result.size == min(count, errors.count(error => error >= floor))
-  claim every pixel in result { pixel < errors.size and errors[pixel] >= floor }
+// Returns the positions of the largest errors that reach `least`, as far as the first tie that
+// would take them past `count`.
+fn worst_first(errors: [u32], least: u32, count: Size) -> List<u32> {
+  claim result.size <= count
+  claim every pixel in result { pixel < errors.size and errors[pixel] >= least }
   claim every j in 0..result.size {
     every i in 0..j { outranks(errors, result[i], result[j]) }
   }
 
-  // A pixel is only left out if none that's chosen has a smaller error, and it's under the floor or
-  // there's no room.
   claim every left_out in 0..errors.size {
     result.any(pixel => pixel == left_out)
-      or (result.all(pixel => outranks(errors, pixel, left_out))
-        and (errors[left_out] < floor or result.size == count))
+      or errors[left_out] < least
+      or (count_reaching(errors, errors[left_out]) > count
+        and result.all(pixel => errors[pixel] > errors[left_out]))
   }
 
-  var pixels = shortlist(errors, floor)
+  var pixels = shortlist(errors, max(shortlist_floor(errors, count), least))
   pixels.sort_by_int(pixel => -Int(errors[pixel]))
-  pixels.truncate(count)
+  if pixels.size <= count { return pixels }
+
+  cutoff = errors[pixels[count]]
+  prove pixels[..count + 1].count(pixel => errors[pixel] >= cutoff) == count + 1
+  prove pixels.count(pixel => errors[pixel] >= cutoff) > count
+  prove pixels.count(pixel => errors[pixel] >= cutoff) == count_reaching(errors, cutoff)
+  prove every error in errors {
+    if error <= cutoff { count_reaching(errors, error) > count }
+  }
+
+  pixels.truncate(pixels.partition_point(pixel => errors[pixel] > cutoff))
   pixels
 }
 
@@ -173,6 +187,11 @@ fn shortlist(errors: [u32], floor: u32) -> List<u32> {
   }
 
   claim every i, error in errors { error < floor or result.any(pixel => pixel == i) }
+  claim every higher: u32 {
+    if higher >= floor {
+      result.count(pixel => errors[pixel] >= higher) == count_reaching(errors, higher)
+    }
+  }
 
   var pixels = List<u32>()
   for pixel, error in errors {

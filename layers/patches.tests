@@ -25,8 +25,12 @@ test "an invisible speck doesn't take a highlight's patch" {
   expect patched_pixels([0.00001, 500.0], 1) == [1]
 }
 
-test "a tie goes to the earlier pixel" {
-  expect patched_pixels([2.0, 3.0, 2.0, 3.0, 2.0], 3) == [1, 3, 0]
+test "a tie that doesn't fit gets no patches, and nor does any smaller error" {
+  lights: List<F32> = [2.0, 3.0, 2.0, 3.0, 2.0, 1.5]
+  expect patched_pixels(lights, 1) == []
+  expect patched_pixels(lights, each(2, 3, 4)) == [1, 3]
+  expect patched_pixels(lights, 5) == [1, 3, 0, 2, 4]
+  expect patched_pixels(lights, 6) == [1, 3, 0, 2, 4, 5]
 }
 
 test "the error is of the channel that's furthest off" {
@@ -36,7 +40,8 @@ test "the error is of the channel that's furthest off" {
 test "the shortlist gives what a full sort would" (numbers: List<u32>, count: u8) {
   // Small numbers would all share a bucket, so they're spread out as well.
   errors = numbers + numbers.map(number => number.rotate_left(18))
-  expected = errors.sorted_indexes((a, b) => a > b)
-  found = worst_first(errors, shortlist_floor(errors, count), count)
-  expect found.map(pixel => Int(pixel)) == expected.first_items(count)
+  expected = errors
+    .sorted_indexes((a, b) => a > b)
+    .filter(pixel => errors.count(error => error >= errors[pixel]) <= count)
+  expect worst_first(errors, 0, count).map(pixel => Int(pixel)) == expected
 }

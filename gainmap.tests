@@ -341,6 +341,24 @@ test "a surface that's brighter than white may be shaded, but gets no rim" (seed
   }
 }
 
+test "a flat sky beside a glowing window has no bands" {
+  set_time_limit(120s)
+  (width, height, center_x, center_y, radius, stops, allowance) = each(
+    (1280, 720, 148, 156, F32(352), F32(3), 16_000),
+    (1280, 720, 148, 156, F32(352), F32(3), 64_000),
+    (320, 180, 89, 134, F32(49), F32(8), 16_000),
+  )
+  picture = Picture.filled_by(width, height, (x, y) => {
+    inward = 1.0 - F32(x - center_x).hypot(F32(y - center_y)) / radius
+    [if inward > 0.0 { 5000.0 * (stops * inward).exp2() } else { 50.0 }; 3]
+  })
+
+  layers = decode(encode(picture, allowance))
+  for display_peak in [F32.infinity(), 1.0, 5.0, 1000.0] {
+    expect unevenness(picture, 50.0, layers.render(display_peak)).step < 0.05
+  }
+}
+
 test "the extremes of a float, alone and together" {
   lights = [F32(0), -0.0, F32.from_bits(1), 1.0, F32.max_value()]
   pair = [each(lights), each(lights)]

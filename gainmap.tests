@@ -341,6 +341,35 @@ test "a surface that's brighter than white may be shaded, but gets no rim" (seed
   }
 }
 
+// A round window of any size, anywhere, that's flat or glows up to ten million. Its rim may be
+// dimmer than the surface around it, barely brighter, or far brighter.
+fn surface_with_window(seed: u32, surface: Rgb) -> Picture {
+  var rng = random.new(seed)
+  (width, height) = [(160, 90), (48, 27), (90, 160), (400, 12), (9, 7)][rng.below(5)]
+  (center_x, center_y) = (rng.below(width), rng.below(height))
+  radius = F32(1 + rng.below(max(width, height) / 2))
+  rim = brightness(surface) * F32([-1.0, 0.3, 16.0][rng.below(3)] * rng.float()).exp2()
+  glow = (1e7 / rim).log2() * F32([0.0, 1.0, rng.float()][rng.below(3)])
+  Picture.filled_by(width, height, (x, y) => {
+    inward = 1.0 - F32(x - center_x).hypot(F32(y - center_y)) / radius
+    if inward > 0.0 { [rim * (glow * inward).exp2(); 3] } else { surface }
+  })
+}
+
+test "a flat surface up to 100 times white has no bands, beside any round window" (
+  seed: u32,
+  depth: u8,
+  extra: u16,
+) {
+  set_time_limit(120s)
+  surface = F32(100).pow(1.0 - F32(depth) / 255.0)
+  picture = surface_with_window(seed, [surface; 3])
+  layers = decode(encode(picture, 16_000 + Int(extra)))
+  for display_peak in wall_displays {
+    expect unevenness(picture, surface, layers.render(display_peak)).step < 0.05
+  }
+}
+
 test "a flat sky beside a glowing window has no bands" {
   set_time_limit(120s)
   (width, height, center_x, center_y, radius, stops, allowance) = each(

@@ -1,7 +1,6 @@
 # Notes
 
 ## Open questions
-- **How even does a wall have to be?** SPEC.md only says that halos are kept away from edges. Here, a wall that's no brighter than white isn't shaded at all, by the preview or by the grid (rule 6). A surface that's brighter than white does follow its region's curve. So on a limited display, a flat one can be nearly twice as bright in one part of the frame as in another, though it changes gradually. Removing that would take one curve for the whole picture, and cost contrast in the highlights. The grid can also put a rim on such a surface. Beside a glowing window, neighboring pixels differed by up to 34% with 1000 bytes, 13% with 4000 and 5% with 16,000.
 - **Should one stray pixel dim the whole picture?** A limited display's share of each gain is set by the brightest pixel. With one pixel of ten million in the demo's room, its sun of 5000 shows as 1.7 on a display of 5, and as 77 on one of 5000. Setting the share by a high percentile would avoid that, and clip whatever is brighter.
 - **Should a dim picture be exposed first?** It isn't, so its shadows get only the preview's few darkest levels, and no gain brings back what rounds to black. At a hundredth of its brightness, the demo's room comes back 19% off on average, and not 1%. For now the caller has to scale it.
 - **Should the time to decode have a limit of its own?** `max_pixels` doesn't bound it. A forged file of one pixel and many empty blocks takes about 2 seconds a megabyte, which is 13 times what zlib takes. For now the caller has to limit the file's size.
@@ -15,12 +14,13 @@
 3. No pixel is patched while one with a larger relative error goes without. Pixels whose errors are exactly equal are patched all together or not at all.
 4. Pure black comes back exactly black, on every display.
 5. No pixel comes back brighter than my display can show.
-6. A bright window puts no halo on the wall beside it, on any display. A flat wall that's no brighter than white comes back as one color, patches and all, at any allowance.
+6. A bright window puts no halo on the wall beside it, on any display. A flat wall that's no brighter than white comes back as one color, patches and all, at any allowance. With 16,000 bytes or more, a flat gray surface up to 100 times white has no step of 5% between neighbors, beside a round window that's flat or glows smoothly up to ten million.
 7. A damaged file is refused, and never crashes my program. Nor does rendering a file that was accepted.
 
 ## Other rules
 - The allowance counts the PNG chunk's 12 bytes of framing. A layer is at most 2 GiB, which is a chunk's limit, and a picture at most 2^32 pixels.
 - Spare bytes go to patches until every error is under 0.15%, so a very large allowance costs up to ten bytes a pixel. If the pixels of a tie don't all fit, neither they nor any pixel with a smaller error gets a patch, and those bytes go unspent.
+- A surface that's brighter than white counts as flat where pixels of exactly one color fill a square of two by two, or two places along the frame's edge. Its level then gets one gain everywhere, even in a smooth gradient that shares that level.
 - Errors are measured at full brightness, before any patch.
 - An allowance of a few dozen bytes can't hold enough levels to keep a wall and a window apart, and gives large errors in both. The encoder still writes the best layer that it finds.
 - Colors have sRGB's primaries, and a file is read as sRGB even if it names another gamma or profile. There's no automatic exposure, so a picture that fits under white gets its plain sRGB as its preview.

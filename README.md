@@ -31,8 +31,8 @@ fn main() {
 | `without_gain_layer(file)` | Returns the file with only its preview. It refuses damage, except inside the gain layer. |
 
 ## How it works
-1. **The preview** leaves shadows alone, and squeezes brighter light under white with curves that are the same everywhere up to white, and adapt to each region above it (layers/tone.stet).
-2. **The grid** holds the logarithm of the missing gain, by column, row and preview level. A window and the wall beside it have different levels, so they read different nodes (layers/grid.stet). Up to white, a level's gain is the same at every position, so a window can't put a halo there even in a coarse grid (layers/fit.stet).
+1. **The preview** leaves shadows alone, and squeezes brighter light under white with one curve, which gives the most room to the stops that the picture uses most (layers/tone.stet).
+2. **The grid** holds the logarithm of the missing gain, by column, row and preview level. A window and the wall beside it have different levels, so they read different nodes (layers/grid.stet). A level that holds a flat surface, or any light up to white, has the same gain at every position, so a window can't put a halo or bands there even in a coarse grid (layers/fit.stet).
 3. **Its size** is chosen by fitting up to 63 shapes, and judging each by the error that's left once its spare bytes have gone to patches (layers/plan.stet).
 4. **A patch** stores one pixel's own color, to 0.15%, in ten bytes. Pixels with equal errors all get one or all go without, so a flat wall is never striped, though some of the allowance may go unspent (layers/patches.stet).
 5. **Rendering** looks each gain up in tables that are made once for the display (layers/render.stet).
@@ -43,11 +43,11 @@ The gain layer's format is at the top of layers/layer.stet, and NOTES.md has the
 The demo draws a room whose sun is over 100,000 times as bright as its shadows, at 1280 by 720, and saves it as room.png. Run it with `stet build demo/main.stet -o tmp/demo && tmp/demo`.
 
     allowance     used        grid  patches  mean error  worst error
-          100       96       2x2x8        2       4.35%       144.3%
-         1000      998      4x4x32       37       1.26%        24.0%
-         4000     3998      7x7x64       65       1.13%        10.5%
-        16000    15998    13x13x64      497       1.11%         4.5%
-        64000    63998    13x13x64     5297       1.10%         2.7%
+          100       94      1x1x16        1       2.01%        34.9%
+         1000      996     2x2x128        8       1.19%        10.1%
+         4000     3992     2x2x256      218       1.18%         6.5%
+        16000    15994     4x4x256     1111       1.16%         4.1%
+        64000    63994     4x4x256     5911       1.14%         2.7%
 
 The last 1% is the preview's own rounding to eight bits. The grid that a picture needs doesn't grow with its resolution, but the number of patches does.
 
@@ -67,7 +67,8 @@ The proofs about patches and black are about the two layers that `encode` writes
 
 ## What's only tested
 - On generated pictures, from `encode` to `render`: both layers read back, `without_gain_layer` removes just the gain layer, patches mend their pixels, and the first five rules above hold. The pictures include long thin ones, fine grids, and one whose pixels take more than one chunk.
-- Halos. Beside a round window, a flat wall that's no brighter than white comes back as one color, patches and all, at any allowance and on displays from half of white up. A surface that's brighter than white may be shaded (see NOTES.md), but with 16,000 bytes it has no step of 5% between neighbors. With fewer, it can get a rim.
+- Halos. Beside a round window, a flat wall that's no brighter than white comes back as one color, patches and all, at any allowance and on displays from half of white up.
+- Bands. With 16,000 bytes or more, a flat gray surface up to 100 times white has no step of 5% between neighbors on any display, beside a round window that's flat or glows smoothly up to ten million. That's the limit of the promise, though the tests find no step at all in brighter or colored surfaces, or with fewer bytes. A surface has to be exactly one color to count as flat.
 - Damage to any byte of a file is refused by `decode`. The other two readers refuse it, or give what they would for the undamaged file.
 - Rendering agrees with a plain version that has no tables. The PNG reader reads what the writer wrote, and streams from zlib.
 - How close a picture comes back, and even that bright light stays bright. A 4K frame is within 1.3% on average (test/full_size.stet). A flat window of any brightness, up to the largest float, is within 1%.

@@ -177,7 +177,8 @@ test "the rules hold with a fine grid, and more pixels at one level than the sur
   picture = any_scene(each(1, 6), 160, 120, 0.0)
   layers = decode(expect_every_rule(picture, 30_000))
   spent = layers.gain_summary() else panic("encode always writes a gain layer")
-  expect spent.columns >= 13 and spent.levels >= 16 and spent.patches > 0
+  expect spent.columns >= 13 and spent.columns * spent.rows * spent.levels >= 13 * 13 * 16
+  expect spent.patches > 0
 
   // The survey takes 384 pixels of a level to fit, and as many to judge.
   wall_level = layers.preview.bytes[0]
@@ -315,8 +316,7 @@ test "a dark, colored wall is patched all over or not at all" {
   if wall_patches > 0 { expect relative_errors(picture, layers.render())[0] < 0.0015 }
 }
 
-test "the regions' own curves don't shade a light wall" {
-  // They used to, by 13% and 61%.
+test "the preview's curve doesn't shade a light wall" {
   picture = Picture.filled_by(640, 360, (x, _) => [if x < 400 { F32(0.5) } else { 800.0 }; 3])
   expect_even_wall(picture, 0.5, 4000)
   expect_even_wall(wall_with_window(30, 0.9145), 0.9145, 4000)
@@ -367,6 +367,22 @@ test "a flat surface up to 100 times white has no bands, beside any round window
   layers = decode(encode(picture, 16_000 + Int(extra)))
   for display_peak in wall_displays {
     expect unevenness(picture, surface, layers.render(display_peak)).step < 0.05
+  }
+}
+
+test "a flat surface of any color and brightness has no steps, at any allowance" (
+  seed: u32,
+  depth: u8,
+  tint: [u8; 2],
+  extra: u16,
+) {
+  set_time_limit(120s)
+  red = (F32(depth) / 12.0).exp2()
+  surface = [red, red * F32(tint[0]) / 255.0, red * F32(tint[1]) / 255.0]
+  picture = surface_with_window(seed, surface)
+  layers = decode(encode(picture, min_allowance + extra % 4000))
+  for display_peak in wall_displays {
+    expect unevenness(picture, red, layers.render(display_peak)).step == 0.0
   }
 }
 

@@ -73,13 +73,13 @@ pub inline fn Layout.interpolate(self, logs: [F32], sample: Sample) -> F32 {
   log
 }
 
-// The levels from 1 to `wall_level` get the same gain at every position. Otherwise a window that
-// shares a plane with a wall would bend that plane to suit itself, and put a halo on the wall.
-pub fn Layout.fit(self, samples: [Sample], wall_level: u8) -> Grid {
+// The `flat_levels` get the same gain at every position. Otherwise a window that shares a plane
+// with a wall or a sky would bend that plane to suit itself, and put a halo on them.
+pub fn Layout.fit(self, samples: [Sample], flat_levels: [Bool; 256]) -> Grid {
   claim result.shape == @shape
 
   averages = @plane_averages(samples)
-  offsets = @equations(samples, averages).solve(@planes_read_up_to(wall_level))
+  offsets = @equations(samples, averages).solve(@planes_read_by(flat_levels))
   logs = List.filled_by(offsets.size, node => {
     light.nearest_log(averages[node / @shape.plane_size()] + F32(offsets[node]))
   })
@@ -87,11 +87,16 @@ pub fn Layout.fit(self, samples: [Sample], wall_level: u8) -> Grid {
   grid.quantize(@shape, logs)
 }
 
-// How many planes have a say in the levels from 1 to `level`. No gain can brighten level 0.
-fn Layout.planes_read_up_to(self, level: u8) -> Size {
-  if level == 0 { return 0 }
-  at = @levels[level]
-  1 + Int(if at.share > 0.0 { at.high } else { at.low })
+// Whether each plane has a say in any of these levels. No gain can brighten level 0.
+fn Layout.planes_read_by(self, levels: [Bool; 256]) -> List<Bool> {
+  var is_read = List.filled(@shape.planes, false)
+  for level in 1..256 {
+    for (plane, weight) in @levels[level].weights() {
+      if levels[level] and weight > 0.0 { is_read[plane] = true }
+    }
+  }
+
+  is_read
 }
 
 fn Layout.plane_averages(self, samples: [Sample]) -> List<F32> {
@@ -141,9 +146,9 @@ simd fn Layout.equations(self, samples: [Sample], averages: [F32]) -> Equations 
   Equations { shape: @shape, cells }
 }
 
-// Conjugate gradients, preconditioned by the matrix's diagonal. In each of the first `flat_planes`,
-// the nodes move as one.
-simd fn Equations.solve(self, flat_planes: Size) -> List<F64> {
+// Conjugate gradients, preconditioned by the matrix's diagonal. In each of the `flat_planes`, the
+// nodes move as one.
+simd fn Equations.solve(self, flat_planes: [Bool]) -> List<F64> {
   size = @shape.node_count()
   var diagonal = List.filled(size, 6.0 * smoothness), residual = List.filled(size, 0.0)
   for cell in @cells {
@@ -183,16 +188,18 @@ simd fn Equations.precondition(
   self,
   residual: [F64],
   diagonal: [F64],
-  flat_planes: Size,
+  flat_planes: [Bool],
   edit scaled: [F64],
 ) {
   size = @shape.plane_size()
-  for plane in 0..flat_planes {
-    shared_step = residual.chunk(plane, size).sum() / diagonal.chunk(plane, size).sum()
-    scaled.chunk(plane, size).fill(shared_step)
+  for plane, is_flat in flat_planes {
+    if is_flat {
+      shared_step = residual.chunk(plane, size).sum() / diagonal.chunk(plane, size).sum()
+      scaled.chunk(plane, size).fill(shared_step)
+    } else {
+      for i in plane * size..(plane + 1) * size { scaled[i] = residual[i] / diagonal[i] }
+    }
   }
-
-  for i in flat_planes * size..scaled.size { scaled[i] = residual[i] / diagonal[i] }
 }
 
 simd fn Equations.multiply(self, values: [F64], edit product: [F64]) {

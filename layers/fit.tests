@@ -8,7 +8,7 @@ fn samples_of(level_and_steps: fn(Int, Int) -> (Int, Int)) -> List<Sample> {
 // In 256ths of a stop.
 fn worst_miss(shape: Shape, fitted: [Sample], judged: [Sample]) -> F32 {
   layout = Layout(shape, 20, 20)
-  logs = layout.fit(fitted, 0).logs()
+  logs = layout.fit(fitted, [false; 256]).logs()
   misses = judged.map(sample => (layout.interpolate(logs, sample) - F32(sample.gain)).abs())
   misses.max() else panic("no samples")
 }
@@ -40,16 +40,19 @@ test "the planes that a wall reads are flat, and the others still follow the sam
   samples = samples_of((x, y) => (85 * (y % 4), 40 * x))
 
   // The planes are at the levels 0, 85, 170 and 255.
-  (wall_level, flat_planes) = each((0, 0), (1, 2), (85, 2), (86, 3), (255, 4))
+  (level, flat_planes) =
+    each((0, 0b0000), (1, 0b0011), (85, 0b0010), (86, 0b0110), (171, 0b1100), (255, 0b1000))
+  var flat_levels = [false; 256]
+  flat_levels[level] = true
   layout = Layout(Shape { columns: 2, rows: 1, planes: 4 }, 20, 20)
-  logs = layout.fit(samples, u8(wall_level)).logs()
+  logs = layout.fit(samples, flat_levels).logs()
   for plane in 0..4 {
     slope = logs[2 * plane + 1] - logs[2 * plane]
-    expect if plane < flat_planes { slope == 0.0 } else { slope.is_near(760.0, 8.0) }
+    expect if ((flat_planes >> plane) & 1) == 1 { slope == 0.0 } else { slope.is_near(760.0, 8.0) }
   }
 }
 
 test "with no samples, nothing is brightened" {
-  fitted = Layout(Shape { columns: 2, rows: 2, planes: 2 }, 5, 5).fit([], 0)
+  fitted = Layout(Shape { columns: 2, rows: 2, planes: 2 }, 5, 5).fit([], [false; 256])
   expect fitted.logs().all(log => log == F32(light.log_of_one))
 }

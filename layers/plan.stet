@@ -11,7 +11,6 @@ import ./patches
 import ./pictures { Picture, Preview, is_black }
 import ./survey { Survey }
 
-// From 4 on, these put a node at the center of each of the preview's regions, where the gains bend.
 const side_counts = [1, 2, 3, 4, 7, 13, 25]
 const plane_counts = [1, 2, 4, 8, 16, 32, 64, 128, 256]
 
@@ -43,12 +42,12 @@ pub fn make_layer(picture: Picture, peak: F32, preview: Preview, budget: Size) -
   shapes = candidates(picture, survey.to_fit.size, budget)
   errors = parallel.map(shapes, shape => {
     layout = Layout(shape, picture.width, picture.height)
-    fitted = layout.fit(survey.to_fit, survey.wall_level)
+    fitted = layout.fit(survey.to_fit, survey.flat_levels)
     error_left(layout, fitted, survey, patch_count(shape, budget))
   })
 
   shape = shapes[errors.find_min_by(error => error) else panic("the smallest shape always fits")]
-  gains = Layout(shape, picture.width, picture.height).fit(survey.to_fit, survey.wall_level)
+  gains = Layout(shape, picture.width, picture.height).fit(survey.to_fit, survey.flat_levels)
   chosen = patches.choose(picture, peak, preview, gains, patch_count(shape, budget))
   GainLayer { peak, grid: gains, patches: chosen }
 }

@@ -22,8 +22,8 @@ pub data Survey {
   to_judge: List<Sample>,
   level_counts: [Int; 256],
 
-  // The highest level of any pixel that's no brighter than white, or 0 if there's none.
-  wall_level: u8,
+  // Whether each level has a pixel that's no brighter than white, or is in a flat surface.
+  flat_levels: [Bool; 256],
 }
 
 // How many of the picture's pixels a sample stands for.
@@ -35,7 +35,7 @@ pub fn Survey.new(picture: Picture, preview: Preview) -> Survey {
   require picture.width == preview.width, picture.height == preview.height
 
   level_counts = count_levels(preview)
-  wall_level = find_wall_level(picture, preview)
+  flat_levels = find_flat_levels(picture, preview)
 
   // A pixel is picked if its hash is this near one end of the range. No gain can brighten level 0.
   var reaches = [0; 256]
@@ -46,7 +46,7 @@ pub fn Survey.new(picture: Picture, preview: Preview) -> Survey {
   parallel.fold(
     picture.height,
     bands,
-    Survey { to_fit: [], to_judge: [], level_counts, wall_level },
+    Survey { to_fit: [], to_judge: [], level_counts, flat_levels },
     (edit survey, y) => {
       row = preview.row(y)
       for x in 0..picture.width {
@@ -68,20 +68,34 @@ pub fn Survey.new(picture: Picture, preview: Preview) -> Survey {
 }
 
 // This looks at every pixel, since the samples could miss a small wall.
-fn find_wall_level(picture: Picture, preview: Preview) -> u8 {
+fn find_flat_levels(picture: Picture, preview: Preview) -> [Bool; 256] {
   parallel.fold(
     picture.height,
     bands,
-    u8(0),
-    (edit top, y) => {
+    [false; 256],
+    (edit found, y) => {
       row = preview.row(y)
       for x, color in picture.row(y) {
         level = level_at(row, x)
-        if level > top and brightness(color) <= 1.0 { top = level }
+        if not found[level] and (brightness(color) <= 1.0 or is_flat_at(picture, x, y)) {
+          found[level] = true
+        }
       }
     },
-    (edit top, take later) => { top = max(top, later) },
+    (edit found, take later) => {
+      for level in 0..256 { found[level] = found[level] or later[level] }
+    },
   )
+}
+
+// One equal neighbor isn't enough, since a sky that only changes from row to row needs gains that
+// follow it. But at the frame's edge, a window may leave just a sliver of a flat surface.
+inline fn is_flat_at(picture: Picture, x: Size, y: Size) -> Bool {
+  pixel = y * picture.width + x
+  matches_left = x > 0 and picture.pixels[pixel - 1] == picture.pixels[pixel]
+  matches_above = y > 0 and picture.pixels[pixel - picture.width] == picture.pixels[pixel]
+  (matches_left and (matches_above or y == 0 or y == picture.height - 1))
+    or (matches_above and (x == 0 or x == picture.width - 1))
 }
 
 fn count_levels(preview: Preview) -> [Int; 256] {

@@ -18,5 +18,28 @@ test "a lone highlight is always sampled, a wall is thinned out, and black is sk
 
   expect survey.to_fit.filter(sample => survey.to_judge.has(sample)) == [highlight]
   expect survey.weight(255) == 1.0
-  expect survey.wall_level == light.to_level(0.1)
+  for level, is_flat in survey.flat_levels {
+    expect is_flat == (level == 0 or level == light.to_level(0.1))
+  }
+}
+
+// The preview is clipped, so all light above white has the top level.
+fn has_flat_highlight(light_at: fn(Int, Int) -> F32) -> Bool {
+  picture = Picture.filled_by(6, 6, (x, y) => [light_at(x, y); 3])
+  bytes = picture.pixels.flat_map(color => color.map(light.to_level))
+  Survey(picture, Preview { width: 6, height: 6, bytes }).flat_levels[255]
+}
+
+test "a bright surface is flat if it has two pixels each way, or two along the frame's edge" {
+  (left, top, width, height) =
+    each((2, 2, 2, 2), (2, 0, 2, 1), (2, 5, 2, 1), (0, 2, 1, 2), (5, 2, 1, 2))
+  expect has_flat_highlight((x, y) => {
+    if left <= x < left + width and top <= y < top + height { 50.0 } else { F32(2 + x + 6 * y) }
+  })
+}
+
+test "a sky that only changes along one axis isn't flat" {
+  // Its first and last lines are left out, since they're slivers along the frame's edge.
+  expect not has_flat_highlight((x, _) => if 0 < x < 5 { F32(2 + x) } else { 0.1 })
+  expect not has_flat_highlight((_, y) => if 0 < y < 5 { F32(2 + y) } else { 0.1 })
 }

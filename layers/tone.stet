@@ -1,13 +1,11 @@
 // Makes the preview, by dimming the bright parts of a picture until they fit under white.
 //
-// Shadows are left alone. The stops above them have to share the preview's top three, and above
-// white each region gives the most room to those that it uses most. The regions' curves are
-// blended, and each of them only rises. So position and preview level are enough to say how much a
-// pixel was dimmed, which is what lets a coarse grid undo it. All three channels are dimmed alike,
-// to keep their hue.
+// Shadows are left alone. The stops above them have to share the preview's top three, and those
+// that the picture uses most get the most room. One rising curve serves the whole picture, since a
+// curve that changed with position would spread a flat sky over several levels, and band it. All
+// three channels are dimmed alike, to keep their hue.
 
 import parallel
-import ./axis { Between }
 import ./light { LogLight, log_of_one, mix, steps_per_stop }
 import ./pictures { Picture, Preview, Rgb, brightness, is_black, is_real_light, is_within }
 
@@ -15,11 +13,11 @@ import ./pictures { Picture, Preview, Rgb, brightness, is_black, is_real_light, 
 const midtone_stops = 3
 const knee = log_of_one - midtone_stops * steps_per_stop
 
-// How many curves there are along each side. With more, their changes would show as blotches.
-const regions = 4
-
-// The histograms look at about this many pixels along each side.
+// The histogram looks at about this many pixels along each side.
 const surveyed_side = 256
+
+// Each bin is counted as having this many more, so that a few pixels can't sway the curve much.
+const extra_pixels: F32 = 16.0
 
 // The share of the room that's spread evenly, so that a rare highlight still gets some levels.
 const even_share: F32 = 0.25
@@ -45,14 +43,11 @@ pub fn make_preview(picture: Picture, peak: F32) -> Preview {
   span = max(Int(light.to_log(peak)), log_of_one) - knee
   count = span.ceil_div(steps_per_stop)
   bins = Bins { count, width: F32(span) / F32(count) }
-  curves = dimming_curves(histograms(picture, bins), bins)
+  curve = dimming_curve(histogram(picture, bins), bins)
 
-  across = axis.places(picture.width, regions)
-  down = axis.places(picture.height, regions)
   var bytes = List.filled(3 * picture.width * picture.height, u8(0))
   parallel.each_index(picture.height, y => {
-    row_curves = curves_for_row(curves, down[y])
-    dim_row(picture.row(y), across, row_curves, bins, edit bytes.chunk(y, 3 * picture.width))
+    dim_row(picture.row(y), curve, bins, edit bytes.chunk(y, 3 * picture.width))
   })
 
   Preview { width: picture.width, height: picture.height, bytes }
@@ -82,46 +77,25 @@ inline fn Bins.find(self, log: LogLight) -> (Int, F32) {
   (bin, position - F32(bin))
 }
 
-// Counts the pixels in each bin around each region's center, with nearer ones counting for more.
-fn histograms(picture: Picture, bins: Bins) -> List<List<F32>> {
-  var counts = List.filled(regions * regions, List.filled(bins.count, F32(0)))
-  across = axis.places(picture.width, regions)
-  down = axis.places(picture.height, regions)
+// Counts the pixels in each bin.
+fn histogram(picture: Picture, bins: Bins) -> List<F32> {
+  var counts = List.filled(bins.count, F32(0))
   for y in 0..picture.height by picture.height.ceil_div(surveyed_side) {
     for x in 0..picture.width by picture.width.ceil_div(surveyed_side) {
       log = light.to_log(brightness(picture.row(y)[x]))
       if log <= knee { continue }
       (bin, _) = bins.find(log)
-      for (row, row_weight) in down[y].weights() {
-        for (column, column_weight) in across[x].weights() {
-          counts[row * regions + column][bin] += row_weight * column_weight
-        }
-      }
+      counts[bin] += 1.0
     }
   }
 
   counts
 }
 
-// Returns a curve for each region. As far as white they all follow their average, or a flat wall
-// would be dimmed more beside a window than far from it.
-fn dimming_curves(regional: [List<F32>], bins: Bins) -> List<List<F32>> {
-  shares = regional.map(shares_for)
-  wanted = shares.map(its_shares => share_out(F32(log_of_one - knee), its_shares, bins.width))
-  averages = List.filled_by(bins.count, bin => wanted.sum(rooms => rooms[bin]) / F32(wanted.size))
-
-  (white_bin, _) = bins.find(log_of_one - 1)
-  common = averages[..white_bin + 1]
-  room_left = averages[common.size..].sum()
-  shares.map(its_shares => {
-    dimming_curve(common + share_out(room_left, its_shares[common.size..], bins.width), bins.width)
-  })
-}
-
 // Returns the share of the preview's room that each bin asks for.
-fn shares_for(histogram: [F32]) -> List<F32> {
+fn shares_for(counts: [F32]) -> List<F32> {
   // The square root keeps a large flat area from taking all of the room.
-  demands = histogram.map(count => (count + 1.0).sqrt())
+  demands = counts.map(count => (count + extra_pixels).sqrt())
   total = demands.sum()
   var shares = demands.map(demand => {
     (1.0 - even_share - midtone_share) * demand / total + even_share / F32(demands.size)
@@ -132,11 +106,11 @@ fn shares_for(histogram: [F32]) -> List<F32> {
 }
 
 // Returns the logarithm of the factor that dims the light at each edge of the bins.
-fn dimming_curve(rooms: [F32], bin_width: F32) -> List<F32> {
+fn dimming_curve(counts: [F32], bins: Bins) -> List<F32> {
   var log = F32(log_of_one)
   var curve: List<F32> = [log]
-  for room in rooms {
-    log -= bin_width - room
+  for room in share_out(F32(log_of_one - knee), shares_for(counts), bins.width) {
+    log -= bins.width - room
     curve.push(log)
   }
 
@@ -157,22 +131,9 @@ fn share_out(room: F32, shares: [F32], limit: F32) -> List<F32> {
   given
 }
 
-// Blends the curves above and below a row of pixels, and puts them end to end.
-fn curves_for_row(curves: [List<F32>], at: Between) -> List<F32> {
-  var blended = List<F32>()
-  for column in 0..regions {
-    below = curves[Int(at.high) * regions + column]
-    for i, above in curves[Int(at.low) * regions + column] {
-      blended.push(mix(above, below[i], at.share))
-    }
-  }
-
-  blended
-}
-
 // This takes several short passes, since one long chain of lookups would leave the processor idle.
-simd fn dim_row(row: [Rgb], across: [Between], curves: [F32], bins: Bins, edit out: [u8]) {
-  require across.size == row.size, out.size == 3 * row.size
+simd fn dim_row(row: [Rgb], curve: [F32], bins: Bins, edit out: [u8]) {
+  require out.size == 3 * row.size
 
   claim every x, color in row {
     if is_black(color) {
@@ -194,7 +155,7 @@ simd fn dim_row(row: [Rgb], across: [Between], curves: [F32], bins: Bins, edit o
 
   var factors = List.filled(row.size, F32(1))
   for x, log in logs {
-    if log > knee { factors[x] = dimming(log, across[x], curves, bins) }
+    if log > knee { factors[x] = dimming(log, curve, bins) }
   }
 
   prove every x, color in row {
@@ -214,13 +175,9 @@ simd fn dim_row(row: [Rgb], across: [Between], curves: [F32], bins: Bins, edit o
   }
 }
 
-inline fn dimming(log: LogLight, at: Between, curves: [F32], bins: Bins) -> F32 {
+inline fn dimming(log: LogLight, curve: [F32], bins: Bins) -> F32 {
   (bin, share) = bins.find(log)
-  left = Int(at.low) * (bins.count + 1) + bin
-  right = Int(at.high) * (bins.count + 1) + bin
-  on_left = mix(curves[left], curves[left + 1], share)
-  on_right = mix(curves[right], curves[right + 1], share)
-  factor_for(mix(on_left, on_right, at.share))
+  factor_for(mix(curve[bin], curve[bin + 1], share))
 }
 
 // The largest float has to be dimmed by 128 stops, but a LogLight is only true down to 126.

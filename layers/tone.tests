@@ -12,6 +12,20 @@ test "a wall is the same beside a window as far from it" {
   expect preview.bytes[60..].all(level => level == 255)
 }
 
+test "light of any brightness gets one level, wherever it is" (stops: u8) {
+  sky = gray((F32(stops) / 8.0 - 8.0).exp2())
+  picture = Picture.filled_by(40, 40, (x, y) => if x < 20 and y < 20 {
+    gray(F32(x + 5).exp2())
+  } else {
+    sky
+  })
+
+  bytes = make_preview(picture, F32(24).exp2()).bytes
+  for i, color in picture.pixels {
+    if color == sky { expect bytes[3 * i] == bytes[bytes.size - 1] }
+  }
+}
+
 test "highlights stay apart, and in order" {
   picture = Picture.filled_by(160, 1, (x, _) => gray(F32(x % 16 - 3).exp2()))
   row = make_preview(picture, 4096.0).bytes

@@ -1,5 +1,6 @@
 // The rules in NOTES.md, tried on whole files.
 
+import crc
 import random
 import ./layers/axis { NodeCount }
 import ./layers/grid
@@ -517,6 +518,32 @@ test "the summary says what the layer holds" {
   preview = Preview { width: 2, height: 3, bytes: List.filled(18, 200) }
   expect decode(with_flat_grid(preview, 2, 3)).gain_summary()
     == GainSummary { size: 29, peak: 8.0, columns: 2, rows: 3, levels: 1, patches: 0 }
+}
+
+// These were written before there were highlight levels, and can't be made again.
+const old_firefly: [u8] = embed "golden/firefly.png"
+const old_patched: [u8] = embed "golden/patched.png"
+const old_dim: [u8] = embed "golden/dim.png"
+
+// A checksum of every bit that's rendered, for each of the `wall_displays`.
+fn rendered_checksums(file: [u8]) -> List<u32> {
+  layers = decode(file)
+  wall_displays.map(display_peak => {
+    var bytes = List<u8>()
+    for color in layers.render(display_peak).pixels {
+      for light in color { bytes.put_be32(light.bits()) }
+    }
+
+    crc.crc32(0, bytes)
+  })
+}
+
+test "old files render exactly as they did when they were written" {
+  expect rendered_checksums(old_firefly)
+    == [0xb998e053, 0x60b8d5d3, 0x01696bce, 0x55cb92c8, 0xa01f3849]
+  expect rendered_checksums(old_patched)
+    == [0xf84d6278, 0x315d1ae1, 0xada9531a, 0x66f83a94, 0xdf9d65b9]
+  expect rendered_checksums(old_dim) == [0x663e03b9, 0x249101a0, 0x249101a0, 0x249101a0, 0x249101a0]
 }
 
 test "max_pixels lets in a picture of just that size" {

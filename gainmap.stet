@@ -7,7 +7,8 @@ part rules
 
 import parallel
 import system
-import ./layers/layer { GainLayer }
+import ./layers/highlight
+import ./layers/layer { GainLayer, HighlightLevel }
 import ./layers/pictures { brightness, is_black, is_real_light, is_within, larger }
 import ./layers/patches
 import ./layers/plan
@@ -30,6 +31,9 @@ const chunk_name = "gaIN"
 
 // The size of the smallest gain layer.
 pub const min_allowance: Int = png.chunk_overhead + plan.min_budget
+
+// With a smaller allowance, the grid needs the highlight level's bytes more.
+const min_highlight_allowance = 100
 
 // A patch names its pixel in 32 bits.
 const max_encoded_pixels = 1 << 32
@@ -100,9 +104,17 @@ fn split(picture: Picture, allowance: Int) -> (Preview, GainLayer) fails EncodeE
   if picture.pixels.size > max_encoded_pixels { fail :picture_too_large }
   peak = checked_peak(picture)
   preview = tone.make_preview(picture, peak)
-  budget = min(allowance - png.chunk_overhead, png.max_chunk_size)
+  level = highlight_to_store(picture, peak, allowance)
+  budget = min(allowance - png.chunk_overhead, png.max_chunk_size) - layer.highlight_size(level)
   gains = plan.make_layer(picture, peak, preview, budget)
-  (preview, gains)
+  (preview, GainLayer { ..gains, highlight: level })
+}
+
+// Returns none if the peak can stand in for the highlight level.
+fn highlight_to_store(picture: Picture, peak: F32, allowance: Int) -> HighlightLevel? {
+  if allowance < min_highlight_allowance { return none }
+  level = highlight.find_level(picture)
+  if level < peak { level } else { none }
 }
 
 // Returns the brightness of the brightest pixel, or fails at the first that isn't real light.
@@ -168,9 +180,11 @@ pub fn Layers.render(self, display_peak: DisplayPeak = F32.infinity()) -> Pictur
 }
 
 // `size` is the bytes that the layer adds to its file, and `peak` is the picture's brightest light.
+// A display that reaches `highlight_level` gets the whole layer.
 pub data GainSummary {
   size: Size,
   peak: F32,
+  highlight_level: F32,
   columns: Size,
   rows: Size,
   levels: Size,
@@ -183,6 +197,7 @@ pub fn Layers.gain_summary(self) -> GainSummary? {
   GainSummary {
     size: png.chunk_overhead + gains.byte_size(),
     peak: gains.peak,
+    highlight_level: gains.highlight_level(),
     columns: gains.grid.shape.columns,
     rows: gains.grid.shape.rows,
     levels: gains.grid.shape.planes,

@@ -405,6 +405,41 @@ test "a flat sky beside a glowing window has no bands" {
   }
 }
 
+const firefly: Rgb = [1e7, 5e6, 2.5e6]
+
+// A wall, a sky and a brighter strip, with fireflies at the start of the top row.
+fn frame_with_fireflies(count: Int) -> Picture {
+  Picture.filled_by(400, 250, (x, y) => {
+    if y == 0 and x < count { return firefly }
+    [if x < 200 { F32(0.05) } else if x < 380 { 60.0 } else { 1024.0 }; 3]
+  })
+}
+
+fn wall_with_firefly(width: Side, height: Side) -> Picture {
+  Picture.filled_by(width, height, (x, y) => [if x + y == 0 { F32(1000) } else { 0.5 }; 3])
+}
+
+fn peak_and_highlight(file: [u8]) -> (F32, F32) {
+  summary = decode(file).gain_summary() else panic("encode always writes a gain layer")
+  (summary.peak, summary.highlight_level)
+}
+
+test "the highlight level leaves out one firefly for each 10,000 pixels" {
+  (count, level) = each((1, F32(1024)), (10, F32(1024)), (11, F32(1e7)))
+  expect peak_and_highlight(encode(frame_with_fireflies(count), 4000)) == (1e7, level)
+  expect peak_and_highlight(encode(wall_with_firefly(100, 100), 1000)) == (1000.0, 1.0)
+  expect peak_and_highlight(encode(wall_with_firefly(99, 101), 1000)) == (1000.0, 1000.0)
+}
+
+test "under 100 bytes the peak stands in for the highlight level, which otherwise fits as well" {
+  set_time_limit(120s)
+  allowance = each(24, 25, 99, 100, 101, 102, 103, 104, 105, 106, 107, 108, 109)
+  file = encode(any_scene(2, 100, 100, 0.5), allowance)
+  (peak, level) = peak_and_highlight(file)
+  expect (level == peak) == (allowance < 100)
+  expect_within_allowance(file, allowance)
+}
+
 test "the extremes of a float, alone and together" {
   lights = [F32(0), -0.0, F32.from_bits(1), 1.0, F32.max_value()]
   pair = [each(lights), each(lights)]
@@ -516,8 +551,15 @@ test "a forged grid can't be finer than its picture, which would multiply the wo
 
 test "the summary says what the layer holds" {
   preview = Preview { width: 2, height: 3, bytes: List.filled(18, 200) }
-  expect decode(with_flat_grid(preview, 2, 3)).gain_summary()
-    == GainSummary { size: 29, peak: 8.0, columns: 2, rows: 3, levels: 1, patches: 0 }
+  expect decode(with_flat_grid(preview, 2, 3)).gain_summary() == GainSummary {
+    size: 29,
+    peak: 8.0,
+    highlight_level: 8.0,
+    columns: 2,
+    rows: 3,
+    levels: 1,
+    patches: 0,
+  }
 }
 
 // These were written before there were highlight levels, and can't be made again.
@@ -546,6 +588,12 @@ test "old files render exactly as they did when they were written" {
   expect rendered_checksums(old_dim) == [0x663e03b9, 0x249101a0, 0x249101a0, 0x249101a0, 0x249101a0]
 }
 
+test "an old file's highlight level is its peak, or white if that's more" {
+  expect peak_and_highlight(old_firefly) == (1e7, 1e7)
+  expect peak_and_highlight(old_dim) == (0.7, 1.0)
+  expect decode(old_firefly).render(1024.0).row(100)[300][0].is_near(3.2, 0.05)
+}
+
 test "max_pixels lets in a picture of just that size" {
   file = encode(any_scene(1, 5, 4, 0.0), 100)
   expect decode(file, 20).preview == decode_preview(file, 20)
@@ -557,5 +605,6 @@ test "a refusal's message has the numbers that the caller needs" {
   expect "{EncodeError.allowance_too_small}".ends_with("at least 24 bytes")
   expect "{EncodeError.bad_pixel(2, 1)}".starts_with("the pixel at (2, 1)")
   expect "{PngError.too_many_pixels(80, 79)}" == "the picture has 80 pixels, and max_pixels is 79"
-  expect "{LayerError.unknown_version(2)}" == "the gain layer has version 2, and only 1 is known"
+  expect "{LayerError.unknown_version(3)}"
+    == "the gain layer has version 3, and the latest that's known is 2"
 }

@@ -1,8 +1,9 @@
 // The gain layer, and its bytes. Numbers are big-endian, as in the PNG that carries it.
 //
-//   1 byte         the version, which is 1
+//   1 byte         the version, which is 1 or 2
 //   4 bytes        the brightness of the picture's brightest pixel, as an F32
 //   3 bytes        the grid's columns, rows and planes, each less 1
+//   4 bytes        the highlight level, as an F32, only in version 2
 //   3 per plane    the plane's base (2 bytes) and step (1 byte)
 //   1 per node     by plane, then by row, then by column
 //   10 per patch   a pixel's index (4 bytes), and the logarithms of its red, green and blue
@@ -15,7 +16,7 @@ import ./grid { Grid, Scale, Shape }
 import ./light { LogLight }
 import ./pictures { Side }
 
-const version = 1
+const latest_version = 2
 const header_size = 8
 const scale_size = 3
 pub const patch_size = 10
@@ -26,7 +27,18 @@ pub data Patch { pixel: u32, color: [LogLight; 3] }
 // The brightness of a picture's brightest pixel.
 pub type Peak = F32 where 0.0 <= it <= F32.max_value()
 
-pub data GainLayer { peak: Peak, grid: Grid, patches: List<Patch> }
+// The brightness of the brightest pixel that isn't set aside as a stray, or white if that's more.
+pub type HighlightLevel = F32 where 1.0 <= it <= F32.max_value()
+
+// If `highlight` is none, the peak stands in for it.
+pub data GainLayer {
+  peak: Peak,
+  highlight: HighlightLevel? = none,
+  grid: Grid,
+  patches: List<Patch>,
+}
+
+pub fn GainLayer.highlight_level(self) -> HighlightLevel { @highlight else max(@peak, 1.0) }
 
 // Whether this can be the layer of a picture of this size.
 pub spec fn GainLayer.fits(self, width: Int, height: Int) -> Bool {
@@ -44,7 +56,8 @@ pub type LayerError = unknown_version(u8) | malformed
 pub LayerError is Shown {
   fn text(self) -> Text {
     match self {
-      :unknown_version(found) => "the gain layer has version {found}, and only {version} is known"
+      :unknown_version(found) =>
+        "the gain layer has version {found}, and the latest that's known is {latest_version}"
       :malformed => "the gain layer is malformed"
     }
   }
@@ -54,22 +67,32 @@ pub fn size_without_patches(shape: Shape) -> Size {
   header_size + scale_size * shape.planes + shape.node_count()
 }
 
+// What a highlight level adds to the sizes above.
+pub fn highlight_size(highlight: HighlightLevel?) -> Size {
+  if highlight is none { 0 } else { 4 }
+}
+
+fn version_for(highlight: HighlightLevel?) -> u8 {
+  if highlight is none { 1 } else { 2 }
+}
+
 pub fn GainLayer.byte_size(self) -> Size {
-  size_without_patches(@grid.shape) + patch_size * @patches.size
+  size_without_patches(@grid.shape) + highlight_size(@highlight) + patch_size * @patches.size
 }
 
 // The format above, for the writer's and the reader's claims.
 spec fn layer_bytes(gains: GainLayer) -> [u8] {
-  header_bytes(gains.peak, gains.grid.shape)
+  header_bytes(gains.peak, gains.highlight, gains.grid.shape)
     + gains.grid.scales.flat_map(scale_bytes)
     + gains.grid.nodes
     + gains.patches.flat_map(patch_bytes)
 }
 
-spec fn header_bytes(peak: Peak, shape: Shape) -> [u8] {
-  [u8(version)]
+spec fn header_bytes(peak: Peak, highlight: HighlightLevel?, shape: Shape) -> [u8] {
+  [version_for(highlight)]
     + big_endian_bytes(Int(peak.bits()), 4)
     + [u8(shape.columns - 1), u8(shape.rows - 1), u8(shape.planes - 1)]
+    + if highlight is some(level) { big_endian_bytes(Int(level.bits()), 4) } else { [] }
 }
 
 spec fn scale_bytes(scale: Scale) -> [u8] { log_bytes(scale.base) + [scale.step] }
@@ -88,9 +111,10 @@ pub fn GainLayer.to_bytes(self) -> List<u8> {
   claim result.size == @byte_size()
 
   shape = @grid.shape
-  var out: List<u8> = [version]
+  var out: List<u8> = [version_for(@highlight)]
   out.put_be32(@peak.bits())
   out.extend([u8(shape.columns - 1), u8(shape.rows - 1), u8(shape.planes - 1)])
+  if @highlight is some(level) { out.put_be32(level.bits()) }
   put_scales(edit out, @grid.scales)
   out.extend(@grid.nodes)
   put_patches(edit out, @patches)
@@ -142,7 +166,7 @@ fn read_fields(bytes: [u8], width: Side, height: Side) -> GainLayer {
   }
 
   var input = cursor.new(bytes)
-  (peak, shape) = read_header(edit input)
+  (peak, highlight, shape) = read_header(edit input)
 
   // Rendering makes a curve for each column in each row of pixels, and one for each position in the
   // grid. So a grid that's finer than its picture could make each pixel cost 256 times as much.
@@ -151,26 +175,29 @@ fn read_fields(bytes: [u8], width: Side, height: Side) -> GainLayer {
   scales = read_scales(edit input, shape.planes)
   nodes = copy input.bytes(shape.node_count())
   patches = read_patches(edit input, width * height)
-  GainLayer { peak, grid: Grid { shape, scales, nodes }, patches }
+  GainLayer { peak, highlight, grid: Grid { shape, scales, nodes }, patches }
 }
 
-fn read_header(edit input: cursor.Cursor) -> (Peak, Shape) {
-  claim every peak: Peak, shape: Shape {
-    if (old input.rest).starts_with(header_bytes(peak, shape)) {
+fn read_header(edit input: cursor.Cursor) -> (Peak, HighlightLevel?, Shape) {
+  claim every peak: Peak, highlight: HighlightLevel?, shape: Shape {
+    if (old input.rest).starts_with(header_bytes(peak, highlight, shape)) {
       succeeds
-        and identical(result, (peak, shape))
-        and old input.rest == header_bytes(peak, shape) + input.rest
+        and identical(result, (peak, highlight, shape))
+        and old input.rest == header_bytes(peak, highlight, shape) + input.rest
     }
   }
 
-  found_version = input.u8()
-  if found_version != version { fail LayerError.unknown_version(found_version) }
+  version = input.u8()
+  if not 1 <= version <= latest_version { fail LayerError.unknown_version(version) }
   brightest = Peak.of(F32.from_bits(input.be32())) else fail LayerError.malformed
 
   columns = Int(input.u8()) + 1
   rows = Int(input.u8()) + 1
   planes = Int(input.u8()) + 1
-  (brightest, Shape { columns, rows, planes })
+  if version == 1 { return (brightest, none, Shape { columns, rows, planes }) }
+
+  level = HighlightLevel.of(F32.from_bits(input.be32())) else fail LayerError.malformed
+  (brightest, level, Shape { columns, rows, planes })
 }
 
 fn read_scales(edit input: cursor.Cursor, count: Size) -> List<Scale> {

@@ -20,6 +20,21 @@ test "the format, worked by hand" {
   expect parse(example_bytes, 0x0103, 1) == example
 }
 
+fn with_highlight(level: F32) -> List<u8> {
+  concat([[u8(2)][..], example_bytes[1..8], level.bits().be_bytes()[..], example_bytes[8..]])
+}
+
+test "version 2 adds the highlight level" {
+  gains = GainLayer { ..example, highlight: 60.0 }
+  expect gains.to_bytes() == with_highlight(60.0) and gains.byte_size() == example_bytes.size + 4
+  expect parse(with_highlight(60.0), 0x0103, 1) == gains
+}
+
+test "a highlight level that's under white, infinite or NaN is refused" {
+  level = each(F32(0.99), -2.0, F32.infinity(), F32.nan())
+  expect parse(with_highlight(level), 999, 1) fails :malformed
+}
+
 test "a patch outside the picture is refused" {
   expect parse(example_bytes, 0x0102, 1) fails :malformed
 }
@@ -35,7 +50,8 @@ test "a layer can only end between patches" {
 }
 
 test "a later version is told apart from damage" {
-  expect parse([2], 1, 1) fails :unknown_version(2)
+  expect parse([3], 1, 1) fails :unknown_version(3)
+  expect parse([0], 1, 1) fails :unknown_version(0)
 }
 
 test "a peak that's infinite or negative, and a logarithm of infinity, are refused" {

@@ -59,7 +59,7 @@ fn expect_same_preview(picture: Picture, file: [u8]) {
   expect decode_preview(file) == decode_preview(bare)
   expect decode(file).preview == decode_preview(bare)
   expect decode(bare).gain_summary() is none
-  if picture.pixels.any(color => color.any(light => light > 1.0)) {
+  if picture.pixels.count(color => color.any(light => light > 1.0)) > picture.pixels.size / 10_000 {
     expect decode(file).render(1.0) == decode(bare).render()
   }
 }
@@ -431,6 +431,67 @@ test "the highlight level leaves out one firefly for each 10,000 pixels" {
   expect peak_and_highlight(encode(wall_with_firefly(99, 101), 1000)) == (1000.0, 1000.0)
 }
 
+fn expect_color(found: Rgb, expected: Rgb, share: F32) {
+  for channel, light in expected { expect found[channel].is_near(light, share * light) }
+}
+
+test "fireflies don't dim a frame that the display could show, and aren't lost" {
+  layers = decode(encode(frame_with_fireflies(each(1, 10)), 4000))
+  expect_color(layers.render().pixels[0], firefly, 0.0015)
+
+  shown = layers.render(1024.0)
+  expect_color(shown.pixels[0], [1024.0, 512.0, 256.0], 0.02)
+  for y in 0..250 {
+    for x in 200..400 {
+      expect_color(shown.row(y)[x], [if x < 380 { 60.0 } else { 1024.0 }; 3], 0.02)
+    }
+  }
+}
+
+test "a display with half of the stops up to the highlight level gets half of each gain's" {
+  layers = decode(encode(frame_with_fireflies(1), 4000))
+  (preview, full, shown) = (layers.render(1.0), layers.render(), layers.render(32.0))
+  expect preview == Layers { ..layers, gains: none }.render()
+  expect_color(shown.pixels[0], [32.0, 16.0, 8.0], 0.02)
+  for y in 0..250 {
+    for x in 200..380 {
+      expect_color(shown.row(y)[x], [(preview.row(y)[x][0] * full.row(y)[x][0]).sqrt(); 3], 0.01)
+    }
+  }
+}
+
+test "if only a firefly is brighter than white, any display from white up gets the whole layer" {
+  display_peak = each(F32(1), 2.0)
+  shown = decode(encode(wall_with_firefly(100, 100), 1000)).render(display_peak).pixels
+  expect_color(shown[0], [display_peak; 3], 0.01)
+  for color in shown[1..] { expect_color(color, [0.5; 3], 0.01) }
+}
+
+test "a display that reaches the highlight level shows the full picture, dimmed only to fit" (
+  seed: u32,
+  extra: u16,
+  headroom: u8,
+) {
+  set_time_limit(120s)
+  var rng = random.new(seed)
+  var picture = any_scene(seed, 200, 100, 0.5)
+  for _ in 0..2 {
+    light = F32(18.0 + 100.0 * rng.float()).exp2()
+    picture.pixels[rng.below(20_000)] = [light * F32(rng.float()), light, light * F32(rng.float())]
+  }
+
+  file = encode(picture, 100 + extra % 2000)
+  display_peak = peak_and_highlight(file).1 * (1.0 + F32(headroom) / 16.0)
+  expect display_peak < 1e7
+  for layers in [decode(file), without_patches(decode(file))] {
+    shown = layers.render(display_peak).pixels
+    for i, full in layers.render().pixels {
+      share = min(display_peak / brightness(full), 1.0)
+      expect_color(shown[i], [full[0] * share, full[1] * share, full[2] * share], 0.0001)
+    }
+  }
+}
+
 test "under 100 bytes the peak stands in for the highlight level, which otherwise fits as well" {
   set_time_limit(120s)
   allowance = each(24, 25, 99, 100, 101, 102, 103, 104, 105, 106, 107, 108, 109)
@@ -529,7 +590,9 @@ fn with_flat_grid(preview: Preview, columns: NodeCount, rows: NodeCount) -> List
 
 test "a forged gain layer is refused, or renders within the display" (seed: u32, at: u8, byte: u8) {
   layers = decode(encode(any_picture(seed), 70))
-  var forged = (layers.gains else panic("encode always writes a gain layer")).to_bytes()
+  var gains = layers.gains else panic("encode always writes a gain layer")
+  if seed % 2 == 0 { gains.highlight = 2.0 }
+  var forged = gains.to_bytes()
   forged[at % forged.size] = byte
   file = forged_file(layers.preview, forged)
 

@@ -91,7 +91,7 @@ pub fn measure(picture: Picture, peak: F32, preview: Preview, gains: Grid) -> Li
 
   claim result.size == picture.pixels.size
   claim every pixel, color in picture.pixels {
-    painter = Painter(preview, gains, peak, F32.infinity())
+    painter = Painter(preview, gains, peak, 1.0, F32.infinity())
     result[pixel]
       == relative_error(
         color,
@@ -103,7 +103,7 @@ pub fn measure(picture: Picture, peak: F32, preview: Preview, gains: Grid) -> Li
     if is_black(color) and preview.is_black_at(pixel) { result[pixel] == 0 }
   }
 
-  painter = Painter(preview, gains, peak, F32.infinity())
+  painter = Painter(preview, gains, peak, 1.0, F32.infinity())
   var errors = List.filled(picture.pixels.size, u32(0))
   parallel.each_index(picture.height, y => {
     var decoded = List.filled(picture.width, [F32(0); 3])

@@ -1,14 +1,16 @@
 // Puts the two layers back together for a display.
 //
-// A display that can show half of the stops between white and the picture's peak gets half of each
-// gain's stops. That's applied to the tables, so a pixel costs the same on any display.
+// A display that can show half of the stops between white and the picture's highlight level gets
+// half of each gain's stops. That's applied to the tables, so a pixel costs the same on any
+// display.
 
+import arrays
 import parallel
 import ./axis { Between }
 import ./grid { Curve, Curves, Grid }
 import ./layer { GainLayer }
 import ./light { LogLight, level_lights }
-import ./pictures { Picture, Preview, Rgb, is_black, is_within, level_at, smaller }
+import ./pictures { Picture, Preview, Rgb, brightness, is_black, is_within, level_at, smaller }
 
 // The brightest light that a display can show, as a multiple of white. It may be infinite.
 pub type DisplayPeak = F32 where it > 0.0
@@ -25,28 +27,27 @@ pub fn with_gains(preview: Preview, gains: GainLayer, display_peak: DisplayPeak)
 
   // At full brightness and without patches, it's what the encoder measures its errors on.
   claim if display_peak == F32.infinity() and gains.patches.is_empty() {
-    painter = Painter(preview, gains.grid, gains.peak, F32.infinity())
+    painter = Painter(preview, gains.grid, gains.peak, 1.0, F32.infinity())
     every pixel, color in result.pixels {
       identical(color, painter.color_at(preview, pixel % preview.width, pixel / preview.width))
     }
   }
 
-  picture_peak = max(gains.peak, 1.0)
-  if display_peak < picture_peak and display_peak <= 1.0 {
-    return without_gains(preview, display_peak)
-  }
+  level = gains.highlight_level()
+  if display_peak < level and display_peak <= 1.0 { return without_gains(preview, display_peak) }
 
-  painter = Painter(preview, gains.grid, gains.peak, display_peak)
+  weight: F32 = if display_peak >= level { 1.0 } else { display_peak.log2() / level.log2() }
+  painter = Painter(preview, gains.grid, gains.peak, weight, display_peak)
   var pixels = List.filled(preview.width * preview.height, [F32(0); 3])
   parallel.each_index(preview.height, y => {
     painter.paint_row(preview.row(y), y, edit pixels.chunk(y, preview.width))
   })
 
+  // No patch can pass this except by rounding, which is cut off without dimming its other channels.
+  patch_limit = if gains.highlight is none { painter.ceiling } else { gains.peak }
   for patch in gains.patches {
-    levels = preview.bytes.chunk(patch.pixel, 3)
-    for channel in 0..3 {
-      pixels[patch.pixel][channel] = painter.patched(levels[channel], patch.color[channel])
-    }
+    color = painter.patched(preview.bytes.chunk(patch.pixel, 3), patch.color, patch_limit)
+    pixels[patch.pixel] = dimmed_to_fit(color, painter.ceiling)
   }
 
   Picture { width: preview.width, height: preview.height, pixels }
@@ -81,13 +82,19 @@ pub type Painter {
   claim every at in @across { at.is_among(@curves.columns) }
   claim every at in @down { at.is_among(@curves.rows) }
 
-pub fn Painter.new(preview: Preview, gains: Grid, peak: F32, display_peak: F32) -> Painter {
+// `weight` is the share of each gain's stops to apply, from 0 to 1.
+pub fn Painter.new(
+  preview: Preview,
+  gains: Grid,
+  peak: F32,
+  weight: F32,
+  display_peak: F32,
+) -> Painter {
   require display_peak >= 1.0
 
   claim result.ceiling <= display_peak
   claim result.is_for(preview)
 
-  weight: F32 = if display_peak >= peak { 1.0 } else { display_peak.log2() / peak.log2() }
   ceiling = min(display_peak, max(peak, 1.0))
   Painter {
     weight,
@@ -154,9 +161,22 @@ inline fn brighten(level: u8, gain: F32, ceiling: F32) -> F32 {
   smaller(level_lights[level] * gain, ceiling)
 }
 
-fn Painter.patched(self, level: u8, target: LogLight) -> F32 {
-  claim result <= @ceiling
+fn Painter.patched(self, levels: [u8], targets: [LogLight; 3], limit: F32) -> Rgb {
+  require levels.size == 3
 
-  log = light.mix(F32(light.to_log(level_lights[level])), F32(target), @weight)
-  smaller(light.from_log(light.nearest_log(log)), @ceiling)
+  var color: Rgb = [0.0; 3]
+  for channel, target in targets {
+    log = light.mix(F32(light.to_log(level_lights[levels[channel]])), F32(target), @weight)
+    color[channel] = smaller(light.from_log(light.nearest_log(log)), limit)
+  }
+
+  color
+}
+
+// All three channels are dimmed alike, to keep their hue.
+fn dimmed_to_fit(color: Rgb, ceiling: F32) -> Rgb {
+  claim if not ceiling.is_nan() { is_within(result, ceiling) }
+
+  factor = smaller(ceiling / brightness(color), 1.0)
+  arrays.map(color, light => smaller(light * factor, ceiling))
 }

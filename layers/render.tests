@@ -37,6 +37,24 @@ test "a gain that overshoots stops at the display's peak, and keeps its hue" {
   expect pixels[..2] == [[8.0, 8.0 * level_lights[137], 0.0], [0.0, 0.0, 0.0]]
 }
 
+test "the highlight level sets a display's share, and what's then too bright keeps its hue" {
+  gains = GainLayer { ..even_gains(16.0), highlight: 4.0 }
+  (display_peak, plain, patched) = each(
+    (F32(1), F32(1), [F32(1), 1.0, 1.0]),
+    (F32(2), F32(2), [F32(2), 0.5, 0.25]),
+    (F32(4), F32(4), [F32(4), 0.25, 0.0625]),
+    (F32(64), F32(16), [F32(64), 4.0, 1.0]),
+    (F32.infinity(), F32(16), [F32(256), 16.0, 4.0]),
+  )
+  expect with_gains(preview, gains, display_peak).pixels
+    == [[0.0, 0.0, 0.0], [plain, 0.0, plain], patched]
+}
+
+test "a patch that's rounded over the peak keeps its other channels" {
+  gains = GainLayer { ..even_gains(16.0), peak: 255.7, highlight: 4.0 }
+  expect with_gains(preview, gains, F32.infinity()).pixels[2] == [255.7, 16.0, 4.0]
+}
+
 // The format's formula, with no tables: every node counts, by how near it is along each axis.
 fn plain_light(gains: Grid, position: [F64; 3], level: u8, weight: F64) -> F64 {
   counts = [gains.shape.columns, gains.shape.rows, gains.shape.planes]
@@ -57,10 +75,15 @@ fn plain_light(gains: Grid, position: [F64; 3], level: u8, weight: F64) -> F64 {
   linear * (weight * (log / 256.0 - 127.0)).exp2()
 }
 
-// Renders noise with a grid of random gains, for a display that has `stops` of the picture's 16.
+// Renders noise with a grid of random gains, for a display that has `stops` of the 16 up to the
+// picture's highlight level.
 fn expect_plain_formula(edit rng: random.Rng, shape: Shape, width: Side, height: Side, stops: Int) {
   logs: List<LogLight> = List.filled_by(shape.node_count(), _ => u16(32_000 + rng.below(4000)))
-  gains = GainLayer { peak: 65_536.0, grid: grid.quantize(shape, logs), patches: [] }
+  var gains = GainLayer { peak: 65_536.0, grid: grid.quantize(shape, logs), patches: [] }
+  if rng.below(2) == 0 {
+    gains = GainLayer { ..gains, peak: 1e7, highlight: 65_536.0 }
+  }
+
   noise = Preview { width, height, bytes: rng.bytes(3 * width * height) }
   for i, color in with_gains(noise, gains, F32(1 << stops)).pixels {
     levels = noise.bytes[3 * i..3 * i + 3]

@@ -1,6 +1,7 @@
 // Finds a picture's highlight level, which is how bright it gets if a few stray pixels don't count.
 
 import parallel
+import sorted
 import ./pictures { Picture, brightness }
 
 // The brightest pixels are set aside, one for each this many in the picture.
@@ -11,27 +12,37 @@ const bands = 16
 
 // Returns the brightness of the brightest pixel that isn't set aside, or white if that's more.
 pub fn find_level(picture: Picture) -> F32 {
-  // This holds the lights that are set aside and the next one, with the dimmest on top.
-  whites = Heap.of(List.filled(picture.pixels.size / pixels_per_stray + 1, F32(1)), is_dimmer)
-  brightest = parallel.fold(
+  var found = parallel.fold(
     picture.height,
     bands,
-    whites,
-    (edit lights, y) => {
-      for color in picture.row(y) { offer(edit lights, brightness(color)) }
+    Search { set_aside: picture.pixels.size / pixels_per_stray },
+    (edit search, y) => {
+      for color in picture.row(y) { search.offer(brightness(color)) }
     },
-    (edit lights, take later) => {
-      for light in later.unordered() { offer(edit lights, light) }
+    (edit search, take later) => {
+      search.floor = max(search.floor, later.floor)
+      for light in later.lights { search.offer(light) }
     },
   )
 
-  dimmest(brightest)
+  found.trim()
+  found.floor
 }
 
-inline fn offer(edit lights: Heap<F32>, light: F32) {
-  if light > dimmest(lights) { lights.replace_first(light, is_dimmer) }
+// The highlight level is known to reach `floor`, and `lights` has all that were seen above it.
+data Search { set_aside: Size, floor: F32 = 1.0, lights: List<F32> = [] }
+
+// Trimming in batches keeps this fast even in a sky where each pixel is brighter than the last.
+inline fn Search.offer(edit self, light: F32) {
+  if light <= @floor { return }
+  @lights.push(light)
+  if @lights.size > 4 * @set_aside { @trim() }
 }
 
-inline fn dimmest(lights: Heap<F32>) -> F32 { lights.peek() else panic("it starts out full") }
-
-fn is_dimmer(a: F32, b: F32) -> Bool { a < b }
+// Keeps just the lights that would be set aside, and raises the floor to the next.
+fn Search.trim(edit self) {
+  if @lights.size <= @set_aside { return }
+  sorted.select_nth(edit @lights, @set_aside, (a, b) => a > b)
+  @floor = max(@floor, @lights[@set_aside])
+  @lights.truncate(@set_aside)
+}

@@ -26,7 +26,7 @@ The rest:
 - Spare bytes go to patches until every error is under 0.15%, so a very large allowance costs up to ten bytes a pixel. If the pixels of a tie don't all fit, neither they nor any pixel with a smaller error gets a patch, and those bytes go unspent.
 - A surface that's brighter than white counts as flat where pixels of exactly one color fill a square of two by two, or two places along the frame's edge. Its level then gets one gain everywhere, even in a smooth gradient that shares that level.
 - Errors are measured at full brightness, before any patch.
-- An allowance of a few dozen bytes can't hold enough levels to keep a wall and a window apart, and gives large errors in both. The encoder still writes the best layer that it finds.
+- An allowance of a few dozen bytes can't hold enough levels to keep a wall or a flat sky apart from a window, and gives large errors in both. The encoder still writes the best layer that it finds.
 - Colors have sRGB's primaries, and a file is read as sRGB even if it names another gamma or profile.
 - A picture's brightest pixels are set aside, one for each whole 10,000 that it has. A pixel is as bright as its brightest channel. The *highlight level* is the brightness of the brightest pixel left, or white if that's more, and it's stored exactly.
 - With an allowance under 100, and in a file from before there were highlight levels, no pixel is set aside. So the highlight level is the peak, or white if that's more.

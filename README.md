@@ -26,7 +26,7 @@ fn main() {
 | `encode(picture, allowance)` | Returns the file. It refuses negative, infinite and NaN pixels, and an allowance under `min_allowance`, which is 24. |
 | `decode(file, max_pixels)` | Reads both layers, and refuses a damaged file. `max_pixels` is optional, and is for files that you don't trust. It bounds the work of `render` too. Limit such a file's size as well, since a forged one can take 2 seconds a megabyte to decode. |
 | `layers.render(display_peak)` | Returns linear light for a display that reaches that multiple of white, such as 5 for 1,000 nits with white at 200. Leave it out for the full brightness. |
-| `layers.gain_summary()` | Says what the allowance was spent on. |
+| `layers.gain_summary()` | Says what the allowance was spent on, and gives the picture's `peak` and `highlight_level`. |
 | `decode_preview(file, max_pixels)` | Returns the eight-bit pixels, even if the gain layer is damaged. |
 | `without_gain_layer(file)` | Returns the file with only its preview. It refuses damage, except inside the gain layer. |
 
@@ -38,6 +38,13 @@ fn main() {
 5. **Rendering** looks each gain up in tables that are made once for the display (layers/render.stet).
 
 The gain layer's format is at the top of layers/layer.stet, and NOTES.md has the finer rules.
+
+## Limited displays and fireflies
+Renderers leave stray bright pixels, so a picture's brightest are set aside, one for each whole 10,000. The brightest that's left is its *highlight level*, or white if that's more. A display that reaches that level gets the whole gain layer, and one that has half of the stops from white to there gets half of each gain's stops. A pixel that's still too bright is dimmed to fit, and keeps its hue.
+
+Nothing is thrown away, so a firefly comes back at full brightness. The preview makes room for it too, so **a firefly can darken the preview**, and with it a display that's well short of the highlight level.
+
+With an allowance under 100, the brightest pixel stands in for the highlight level. It does in files from before there were highlight levels too, which render as they always did. A gain layer that holds a highlight level has version 2, which that older code refuses to `decode`.
 
 ## What an allowance buys
 The demo draws a room whose sun is over 100,000 times as bright as its shadows, at 1280 by 720, and saves it as room.png. Run it with `stet build demo/main.stet -o tmp/demo && tmp/demo`.
@@ -69,8 +76,10 @@ The proofs about patches and black are about the two layers that `encode` writes
 - On generated pictures, from `encode` to `render`: both layers read back, `without_gain_layer` removes just the gain layer, patches mend their pixels, and the first five rules above hold. The pictures include long thin ones, fine grids, and one whose pixels take more than one chunk.
 - Halos. Beside a round window, a flat wall that's no brighter than white comes back as one color, patches and all, at any allowance and on displays from half of white up.
 - Bands. With 16,000 bytes or more, a flat gray surface up to 100 times white has no step of 5% between neighbors on any display, beside a round window that's flat or glows smoothly up to ten million. That's the limit of the promise, though the tests find no step at all in brighter or colored surfaces, or with fewer bytes. A surface has to be exactly one color to count as flat.
+- The highlight level is what a full sort of the pixels gives. A display that reaches it shows the full picture, apart from what's dimmed to fit, which keeps its hue.
+- Three files from before there were highlight levels render bit for bit as they did (golden/).
 - Damage to any byte of a file is refused by `decode`. The other two readers refuse it, or give what they would for the undamaged file.
 - Rendering agrees with a plain version that has no tables. The PNG reader reads what the writer wrote, and streams from zlib.
-- How close a picture comes back, and even that bright light stays bright. A 4K frame is within 1.3% on average (test/full_size.stet). A flat window of any brightness, up to the largest float, is within 1%.
+- How close a picture comes back, and even that bright light stays bright. A 4K frame is within 1.3% on average (test/full_size.stet), and test/demo_errors.stet limits the demo's mean errors. A flat window of any brightness, up to the largest float, is within 1%.
 
 `encode` isn't proved free of panics, so some of its indexes and sums are checked at run time. Neither it nor `decode` is proved to end, and no call's time is proved. Measured by hand, a million pixels with the largest grid that `decode` accepts take about 60 ms to decode and render. The tables for that grid take 1 KB for each of its positions, which is at most 64 MB.

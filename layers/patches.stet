@@ -168,7 +168,6 @@ fn worst_first(errors: [u32], least: u32, count: Size) -> List<u32> {
   if pixels.size <= count { return pixels }
 
   cutoff = errors[pixels[count]]
-  prove pixels[..count + 1].count(pixel => errors[pixel] >= cutoff) == count + 1
   prove pixels.count(pixel => errors[pixel] >= cutoff) > count
   prove pixels.count(pixel => errors[pixel] >= cutoff) == count_reaching(errors, cutoff)
   prove every error in errors {

@@ -4,7 +4,6 @@
 // half of each gain's stops. That's applied to the tables, so a pixel costs the same on any
 // display.
 
-import arrays
 import parallel
 import ./axis { Between }
 import ./grid { Curve, Curves, Grid }
@@ -178,5 +177,9 @@ fn dimmed_to_fit(color: Rgb, ceiling: F32) -> Rgb {
   claim if not ceiling.is_nan() { is_within(result, ceiling) }
 
   factor = smaller(ceiling / brightness(color), 1.0)
-  arrays.map(color, light => smaller(light * factor, ceiling))
+  [
+    smaller(color[0] * factor, ceiling),
+    smaller(color[1] * factor, ceiling),
+    smaller(color[2] * factor, ceiling),
+  ]
 }

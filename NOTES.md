@@ -5,24 +5,30 @@ None.
 
 ## Rules that must always hold
 1. My preview has the same pixels whether the gain layer is there, removed or damaged, and whatever allowance I chose.
-2. The gain layer never adds more bytes to my file than I allowed.
+2. The gain layer, exposure included, never adds more bytes to my file than I allowed.
 3. No pixel is patched while one with a larger relative error goes without. Pixels whose errors are exactly equal are patched all together or not at all.
-4. Pure black comes back exactly black, on every display.
+4. Pure black comes back exactly black at any exposure, on every display and in the frame's own light.
 5. No pixel comes back brighter than my display can show.
 6. A bright window puts no halo on the wall beside it, on any display. A flat wall that's no brighter than white comes back as one color, patches and all, at any allowance. With 16,000 bytes or more, a flat gray surface up to 100 times white has no step of 5% between neighbors, beside a round window that's flat or glows smoothly up to ten million.
 7. A damaged file is refused, and never crashes my program. Nor does rendering a file that was accepted.
 8. Files that I've already written still open, and render as they always did.
+9. With a whole exposure other than 0, my preview and my picture on every display are exactly what I'd get by scaling the frame myself and allowing four bytes less. With an exposure of 0, my file is byte for byte what it was before there were exposures.
+10. The frame's own light is finite, for any file that's accepted.
 
 ## Other rules
 The owner has settled these five:
-- Exposure isn't automatic. A picture that fits under white gets its plain sRGB as its preview, and no gain brings back what rounds to black, so the caller has to scale a dim one.
+- The exposure is 0 unless the caller asks for another. A picture that fits under white gets its plain sRGB as its preview, and no gain brings back what rounds to black, so a dim one needs an exposure.
 - The caller limits an untrusted file's size, since `max_pixels` doesn't bound the time to decode.
 - A relative error is the largest difference in any channel, divided by the original pixel's brightest channel. A pixel that's dimmer than the preview's first level (1/3295 of white) is measured against that level instead.
-- The smallest allowance is 24, however poor the result. With less, encoding fails and names the minimum.
-- Negative samples are refused, like NaN and infinity, with the pixel's position. -0 is black.
+- The smallest allowance is 24, or 28 with an exposure other than 0, however poor the result. With less, encoding fails and names the minimum.
+- Negative samples are refused, like NaN and infinity, with the pixel's position, whatever exposing would make of them. -0 is black.
 
 The rest:
-- The allowance counts the PNG chunk's 12 bytes of framing. A layer is at most 2 GiB, which is a chunk's limit, and a picture at most 2^32 pixels.
+- The exposed frame is what's stored, so a picture in these rules is the exposed one. An allowance is what's left once an exposure other than 0 has taken its four bytes.
+- An exposure is an F32, and is stored exactly. -0 is 0, and costs nothing. A sample that exposing takes under the smallest float becomes black.
+- A frame that has both a bad sample and one that would overflow is refused for the bad one, wherever they are. Either refusal names the first such pixel, row by row.
+- An automatic exposure has to be found before the smallest allowance is known. So there, a bad sample is reported ahead of an allowance that's too small.
+- The allowance counts the PNG chunk's 12 bytes of framing. A layer is at most 2 GiB, which is a chunk's limit, and a picture at most 2^32 pixels. An exposure's four bytes count toward that limit, so in rule 9 a larger allowance counts as 2 GiB before they're taken off.
 - Spare bytes go to patches until every error is under 0.15%, so a very large allowance costs up to ten bytes a pixel. If the pixels of a tie don't all fit, neither they nor any pixel with a smaller error gets a patch, and those bytes go unspent.
 - A surface that's brighter than white counts as flat where pixels of exactly one color fill a square of two by two, or two places along the frame's edge. Its level then gets one gain everywhere, even in a smooth gradient that shares that level.
 - Errors are measured at full brightness, before any patch.
@@ -37,4 +43,5 @@ The rest:
 - A file with no gain layer renders as its preview.
 - Damage that turns all four letters of the gain layer's name into IDAT is an exception to rule 1. The preview is then refused.
 - A gain layer whose grid has more columns or rows than its picture is refused as malformed. The encoder never writes one, and it would let a small file take far longer to render than `max_pixels` suggests.
+- A gain layer whose exposure isn't from -100 to 100 is refused as malformed.
 - Only eight-bit RGB PNGs without interlacing are read. Another program may recompress the file or move the gain layer, though PNG's rules tell one that rewrites the pixels to drop that chunk, which leaves just the preview. If it moves it ahead of the pixels, damage to that chunk's length spoils the preview too.

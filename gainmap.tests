@@ -630,6 +630,9 @@ const old_firefly: [u8] = embed "golden/firefly.png"
 const old_patched: [u8] = embed "golden/patched.png"
 const old_dim: [u8] = embed "golden/dim.png"
 
+// This has a highlight level and patches, and was written before there were exposures.
+const old_highlight: [u8] = embed "golden/highlight.png"
+
 // A checksum of every bit that's rendered, for each of the `wall_displays`.
 fn rendered_checksums(file: [u8]) -> List<u32> {
   layers = decode(file)
@@ -649,6 +652,14 @@ test "old files render exactly as they did when they were written" {
   expect rendered_checksums(old_patched)
     == [0xf84d6278, 0x315d1ae1, 0xada9531a, 0x66f83a94, 0xdf9d65b9]
   expect rendered_checksums(old_dim) == [0x663e03b9, 0x249101a0, 0x249101a0, 0x249101a0, 0x249101a0]
+  expect rendered_checksums(old_highlight)
+    == [0x424401ec, 0x75971bb4, 0xc809d434, 0x0461d6a3, 0x830b2d19]
+}
+
+test "with no exposure, a file has the bytes that it had before there were exposures" {
+  (allowance, checksum) =
+    each((24, 0xff83d2c9), (99, 0x994253ce), (100, 0x26f6cefe), (4000, 0x83c33b5a))
+  expect crc.crc32(0, encode(any_scene(2, 100, 100, 0.5), allowance)) == checksum
 }
 
 test "an old file's highlight level is its peak, or white if that's more" {

@@ -180,9 +180,11 @@ pub fn Layers.render(self, display_peak: DisplayPeak = F32.infinity()) -> Pictur
 }
 
 // `size` is the bytes that the layer adds to its file, and `peak` is the picture's brightest light.
-// A display that reaches `highlight_level` gets the whole layer.
+// A display that reaches `highlight_level` gets the whole layer. Both are of the picture as it was
+// stored, which is after `exposure` stops.
 pub data GainSummary {
   size: Size,
+  exposure: F32,
   peak: F32,
   highlight_level: F32,
   columns: Size,
@@ -196,6 +198,7 @@ pub fn Layers.gain_summary(self) -> GainSummary? {
   gains = try @gains
   GainSummary {
     size: png.chunk_overhead + gains.byte_size(),
+    exposure: gains.exposure(),
     peak: gains.peak,
     highlight_level: gains.highlight_level(),
     columns: gains.grid.shape.columns,

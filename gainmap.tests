@@ -592,6 +592,7 @@ test "a forged gain layer is refused, or renders within the display" (seed: u32,
   layers = decode(encode(any_picture(seed), 70))
   var gains = layers.gains else panic("encode always writes a gain layer")
   if seed % 2 == 0 { gains.highlight = 2.0 }
+  if seed % 3 == 0 { gains.stops = -100.0 }
   var forged = gains.to_bytes()
   forged[at % forged.size] = byte
   file = forged_file(layers.preview, forged)
@@ -616,6 +617,7 @@ test "the summary says what the layer holds" {
   preview = Preview { width: 2, height: 3, bytes: List.filled(18, 200) }
   expect decode(with_flat_grid(preview, 2, 3)).gain_summary() == GainSummary {
     size: 29,
+    exposure: 0.0,
     peak: 8.0,
     highlight_level: 8.0,
     columns: 2,
@@ -668,6 +670,11 @@ test "an old file's highlight level is its peak, or white if that's more" {
   expect decode(old_firefly).render(1024.0).row(100)[300][0].is_near(3.2, 0.05)
 }
 
+test "an old file's exposure is 0" {
+  layers = decode(each(old_firefly, old_patched, old_dim, old_highlight))
+  expect layers.gain_summary()?.exposure == 0.0
+}
+
 test "max_pixels lets in a picture of just that size" {
   file = encode(any_scene(1, 5, 4, 0.0), 100)
   expect decode(file, 20).preview == decode_preview(file, 20)
@@ -679,6 +686,6 @@ test "a refusal's message has the numbers that the caller needs" {
   expect "{EncodeError.allowance_too_small}".ends_with("at least 24 bytes")
   expect "{EncodeError.bad_pixel(2, 1)}".starts_with("the pixel at (2, 1)")
   expect "{PngError.too_many_pixels(80, 79)}" == "the picture has 80 pixels, and max_pixels is 79"
-  expect "{LayerError.unknown_version(3)}"
-    == "the gain layer has version 3, and the latest that's known is 2"
+  expect "{LayerError.unknown_version(5)}"
+    == "the gain layer has version 5, and the latest that's known is 4"
 }

@@ -1,9 +1,10 @@
 // The gain layer, and its bytes. Numbers are big-endian, as in the PNG that carries it.
 //
-//   1 byte         the version, which is 1 or 2
+//   1 byte         the version, from 1 to 4
 //   4 bytes        the brightness of the picture's brightest pixel, as an F32
 //   3 bytes        the grid's columns, rows and planes, each less 1
-//   4 bytes        the highlight level, as an F32, only in version 2
+//   4 bytes        the highlight level, as an F32, only in versions 2 and 4
+//   4 bytes        the exposure in stops, as an F32, only in versions 3 and 4
 //   3 per plane    the plane's base (2 bytes) and step (1 byte)
 //   1 per node     by plane, then by row, then by column
 //   10 per patch   a pixel's index (4 bytes), and the logarithms of its red, green and blue
@@ -12,14 +13,16 @@
 // columns or rows than the picture.
 
 import cursor
+import ./exposure { Stops }
 import ./grid { Grid, Scale, Shape }
 import ./light { LogLight }
 import ./pictures { Side }
 
-const latest_version = 2
+const latest_version = 4
 const header_size = 8
 const scale_size = 3
 pub const patch_size = 10
+pub const exposure_size = 4
 
 // A pixel's own color. It replaces what the preview and the grid give, so it mends hue as well.
 pub data Patch { pixel: u32, color: [LogLight; 3] }
@@ -30,15 +33,17 @@ pub type Peak = F32 where 0.0 <= it <= F32.max_value()
 // The brightness of the brightest pixel that isn't set aside as a stray, or white if that's more.
 pub type HighlightLevel = F32 where 1.0 <= it <= F32.max_value()
 
-// If `highlight` is none, the peak stands in for it.
+// If `highlight` is none, the peak stands in for it. If `stops` is none, the exposure is 0.
 pub data GainLayer {
   peak: Peak,
   highlight: HighlightLevel? = none,
+  stops: Stops? = none,
   grid: Grid,
   patches: List<Patch>,
 }
 
 pub fn GainLayer.highlight_level(self) -> HighlightLevel { @highlight else max(@peak, 1.0) }
+pub fn GainLayer.exposure(self) -> Stops { @stops else 0.0 }
 
 // Whether this can be the layer of a picture of this size.
 pub spec fn GainLayer.fits(self, width: Int, height: Int) -> Bool {
@@ -72,27 +77,32 @@ pub fn highlight_size(highlight: HighlightLevel?) -> Size {
   if highlight is none { 0 } else { 4 }
 }
 
-fn version_for(highlight: HighlightLevel?) -> u8 {
-  if highlight is none { 1 } else { 2 }
+table version_for(highlight: HighlightLevel?, stops: Stops?) -> u8 {
+  none    | none    => 1
+  some(_) | none    => 2
+  none    | some(_) => 3
+  some(_) | some(_) => 4
 }
 
 pub fn GainLayer.byte_size(self) -> Size {
-  size_without_patches(@grid.shape) + highlight_size(@highlight) + patch_size * @patches.size
+  optional = highlight_size(@highlight) + if @stops is none { 0 } else { exposure_size }
+  size_without_patches(@grid.shape) + optional + patch_size * @patches.size
 }
 
 // The format above, for the writer's and the reader's claims.
 spec fn layer_bytes(gains: GainLayer) -> [u8] {
-  header_bytes(gains.peak, gains.highlight, gains.grid.shape)
+  header_bytes(gains.peak, gains.highlight, gains.stops, gains.grid.shape)
     + gains.grid.scales.flat_map(scale_bytes)
     + gains.grid.nodes
     + gains.patches.flat_map(patch_bytes)
 }
 
-spec fn header_bytes(peak: Peak, highlight: HighlightLevel?, shape: Shape) -> [u8] {
-  [version_for(highlight)]
+spec fn header_bytes(peak: Peak, highlight: HighlightLevel?, stops: Stops?, shape: Shape) -> [u8] {
+  [version_for(highlight, stops)]
     + big_endian_bytes(Int(peak.bits()), 4)
     + [u8(shape.columns - 1), u8(shape.rows - 1), u8(shape.planes - 1)]
-    + if highlight is some(level) { big_endian_bytes(Int(level.bits()), 4) } else { [] }
+    + (if highlight is some(level) { big_endian_bytes(Int(level.bits()), 4) } else { [] })
+    + (if stops is some(given) { big_endian_bytes(Int(given.bits()), 4) } else { [] })
 }
 
 spec fn scale_bytes(scale: Scale) -> [u8] { log_bytes(scale.base) + [scale.step] }
@@ -111,10 +121,11 @@ pub fn GainLayer.to_bytes(self) -> List<u8> {
   claim result.size == @byte_size()
 
   shape = @grid.shape
-  var out: List<u8> = [version_for(@highlight)]
+  var out: List<u8> = [version_for(@highlight, @stops)]
   out.put_be32(@peak.bits())
   out.extend([u8(shape.columns - 1), u8(shape.rows - 1), u8(shape.planes - 1)])
   if @highlight is some(level) { out.put_be32(level.bits()) }
+  if @stops is some(stops) { out.put_be32(stops.bits()) }
   put_scales(edit out, @grid.scales)
   out.extend(@grid.nodes)
   put_patches(edit out, @patches)
@@ -166,7 +177,7 @@ fn read_fields(bytes: [u8], width: Side, height: Side) -> GainLayer {
   }
 
   var input = cursor.new(bytes)
-  (peak, highlight, shape) = read_header(edit input)
+  (peak, highlight, stops, shape) = read_header(edit input)
 
   // Rendering makes a curve for each column in each row of pixels, and one for each position in the
   // grid. So a grid that's finer than its picture could make each pixel cost 256 times as much.
@@ -175,15 +186,15 @@ fn read_fields(bytes: [u8], width: Side, height: Side) -> GainLayer {
   scales = read_scales(edit input, shape.planes)
   nodes = copy input.bytes(shape.node_count())
   patches = read_patches(edit input, width * height)
-  GainLayer { peak, highlight, grid: Grid { shape, scales, nodes }, patches }
+  GainLayer { peak, highlight, stops, grid: Grid { shape, scales, nodes }, patches }
 }
 
-fn read_header(edit input: cursor.Cursor) -> (Peak, HighlightLevel?, Shape) {
-  claim every peak: Peak, highlight: HighlightLevel?, shape: Shape {
-    if (old input.rest).starts_with(header_bytes(peak, highlight, shape)) {
+fn read_header(edit input: cursor.Cursor) -> (Peak, HighlightLevel?, Stops?, Shape) {
+  claim every peak: Peak, highlight: HighlightLevel?, stops: Stops?, shape: Shape {
+    if (old input.rest).starts_with(header_bytes(peak, highlight, stops, shape)) {
       succeeds
-        and identical(result, (peak, highlight, shape))
-        and old input.rest == header_bytes(peak, highlight, shape) + input.rest
+        and identical(result, (peak, highlight, stops, shape))
+        and old input.rest == header_bytes(peak, highlight, stops, shape) + input.rest
     }
   }
 
@@ -194,10 +205,17 @@ fn read_header(edit input: cursor.Cursor) -> (Peak, HighlightLevel?, Shape) {
   columns = Int(input.u8()) + 1
   rows = Int(input.u8()) + 1
   planes = Int(input.u8()) + 1
-  if version == 1 { return (brightest, none, Shape { columns, rows, planes }) }
 
-  level = HighlightLevel.of(F32.from_bits(input.be32())) else fail LayerError.malformed
-  (brightest, level, Shape { columns, rows, planes })
+  var level: HighlightLevel? = none, given: Stops? = none
+  if version is 2 | 4 {
+    level = HighlightLevel.of(F32.from_bits(input.be32())) else fail LayerError.malformed
+  }
+
+  if version is 3 | 4 {
+    given = Stops.of(F32.from_bits(input.be32())) else fail LayerError.malformed
+  }
+
+  (brightest, level, given, Shape { columns, rows, planes })
 }
 
 fn read_scales(edit input: cursor.Cursor, count: Size) -> List<Scale> {

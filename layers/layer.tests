@@ -35,6 +35,30 @@ test "a highlight level that's under white, infinite or NaN is refused" {
   expect parse(with_highlight(level), 999, 1) fails :malformed
 }
 
+fn with_exposure(stops: F32) -> List<u8> {
+  concat([[u8(3)][..], example_bytes[1..8], stops.bits().be_bytes()[..], example_bytes[8..]])
+}
+
+test "version 3 adds the exposure" {
+  stops = each(F32(-100), -7.5, 1e-40, 100.0)
+  gains = GainLayer { ..example, stops }
+  expect gains.to_bytes() == with_exposure(stops) and gains.byte_size() == example_bytes.size + 4
+  expect parse(with_exposure(stops), 0x0103, 1) == gains
+}
+
+test "version 4 has the highlight level and then the exposure" {
+  gains = GainLayer { ..example, highlight: 60.0, stops: -7.5 }
+  both: [u8; 8] = [0x42, 0x70, 0, 0, 0xc0, 0xf0, 0, 0]
+  bytes = concat([[u8(4)][..], example_bytes[1..8], both[..], example_bytes[8..]])
+  expect gains.to_bytes() == bytes and gains.byte_size() == bytes.size
+  expect parse(bytes, 0x0103, 1) == gains
+}
+
+test "an exposure that's past 100 stops or NaN is refused" {
+  stops = each(F32(100.00001), -100.00001, F32.infinity(), F32.nan())
+  expect parse(with_exposure(stops), 999, 1) fails :malformed
+}
+
 test "a patch outside the picture is refused" {
   expect parse(example_bytes, 0x0102, 1) fails :malformed
 }
@@ -50,7 +74,7 @@ test "a layer can only end between patches" {
 }
 
 test "a later version is told apart from damage" {
-  expect parse([3], 1, 1) fails :unknown_version(3)
+  expect parse([5], 1, 1) fails :unknown_version(5)
   expect parse([0], 1, 1) fails :unknown_version(0)
 }
 

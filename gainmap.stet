@@ -7,6 +7,7 @@ part rules
 
 import parallel
 import system
+import ./layers/exposure as exposing { Stops }
 import ./layers/highlight
 import ./layers/layer { GainLayer, HighlightLevel }
 import ./layers/pictures { brightness, is_black, is_real_light, is_within, larger }
@@ -29,8 +30,9 @@ pub type LayerError = layer.LayerError
 // drops it.
 const chunk_name = "gaIN"
 
-// The size of the smallest gain layer.
+// The size of the smallest gain layer, and of the smallest with an exposure other than 0.
 pub const min_allowance: Int = png.chunk_overhead + plan.min_budget
+pub const min_exposed_allowance: Int = min_allowance + layer.exposure_size
 
 // With a smaller allowance, the grid needs the highlight level's bytes more.
 const min_highlight_allowance = 100
@@ -38,40 +40,55 @@ const min_highlight_allowance = 100
 // A patch names its pixel in 32 bits.
 const max_encoded_pixels = 1 << 32
 
-pub type EncodeError = allowance_too_small | picture_too_large | bad_pixel(x: Int, y: Int)
+// Each sample is multiplied by 2 to the power of the stops, which can be from -100 to 100.
+pub type Exposure = stops(F32)
+
+pub type EncodeError =
+  | allowance_too_small
+  | allowance_too_small_for_exposure
+  | bad_exposure
+  | picture_too_large
+  | bad_pixel(x: Int, y: Int)
+  | pixel_would_overflow(x: Int, y: Int)
 
 pub EncodeError is Shown {
   fn text(self) -> Text {
     match self {
       :allowance_too_small => "a gain layer needs an allowance of at least {min_allowance} bytes"
+      :allowance_too_small_for_exposure =>
+        "an exposure other than 0 needs an allowance of at least {min_exposed_allowance} bytes"
+      :bad_exposure => "an exposure has to be a number of stops from -100 to 100"
       :picture_too_large => "a picture can't have more than {max_encoded_pixels} pixels"
       :bad_pixel(x, y) => "the pixel at ({x}, {y}) is negative, infinite or not a number"
+      :pixel_would_overflow(x, y) => "the pixel at ({x}, {y}) would overflow at this exposure"
     }
   }
 }
 
 // Returns a PNG file. Its gain layer, framing and all, takes at most `allowance` bytes.
-pub fn encode(picture: Picture, allowance: Int) -> List<u8> fails EncodeError {
-  claim succeeds == can_be_stored(picture, allowance)
+pub fn encode(picture: Picture, allowance: Int, exposure: Exposure = :stops(0.0)) -> List<u8>
+    fails EncodeError {
+  claim succeeds
+    == (stops_for(exposure) returns stops and can_be_exposed(picture, allowance, stops))
 
   // The file starts with the preview's bytes, whatever the allowance. It's at most that much larger
   // than those and the chunk that ends every PNG.
   claim if succeeds {
-    start = png.begin(tone.make_preview(picture, checked_peak(picture)))
+    start = png.begin(preview_at(picture, stops_for(exposure)))
     png.has_just_pixels_of(result, start)
       and result.size <= start.size + allowance + png.chunk_overhead
   }
 
-  // It holds just what `split` returns, so the claims about that are about the file.
+  // It holds just what `expose_and_split` returns, so the claims about that are about the file.
   claim if succeeds {
-    (shown, added) = split(picture, allowance)
+    (shown, added) = expose_and_split(picture, allowance, stops_for(exposure))
     result
       == png.begin(shown)
         + png.chunk_bytes(chunk_name, added.to_bytes())
         + png.chunk_bytes("IEND", [])
   }
 
-  (preview, gains) = split(picture, allowance)
+  (preview, gains) = expose_and_split(picture, allowance, stops_for(exposure))
   var file = png.begin(preview)
   spec pixels_end = file.size
   png.put_chunk(edit file, chunk_name, gains.to_bytes())
@@ -82,13 +99,49 @@ pub fn encode(picture: Picture, allowance: Int) -> List<u8> fails EncodeError {
   file
 }
 
+fn stops_for(exposure: Exposure) -> Stops fails EncodeError {
+  match exposure {
+    :stops(stops) => Stops.of(stops) else fail :bad_exposure
+  }
+}
+
 spec fn can_be_stored(picture: Picture, allowance: Int) -> Bool {
   allowance >= 24
     and picture.pixels.size <= 1 << 32
     and every color in picture.pixels { is_real_light(color) }
 }
 
+spec fn can_be_exposed(picture: Picture, allowance: Int, stops: Stops) -> Bool {
+  can_be_stored(picture, allowance)
+    and (stops == 0.0 or can_be_stored(exposing.apply(picture, stops), allowance - 4))
+}
+
+// For the claims that the allowance has no say in the preview.
+fn preview_at(picture: Picture, stops: Stops) -> Preview fails EncodeError {
+  if stops == 0.0 { return tone.make_preview(picture, checked_peak(picture)) }
+  exposed = exposing.apply(picture, stops)
+  tone.make_preview(exposed, checked_peak(exposed))
+}
+
 // Returns the two layers that `encode` writes.
+fn expose_and_split(picture: Picture, allowance: Int, stops: Stops) -> (Preview, GainLayer)
+    fails EncodeError {
+  if stops == 0.0 { return split(picture, allowance) }
+  if allowance < min_exposed_allowance { fail :allowance_too_small_for_exposure }
+  if picture.pixels.size > max_encoded_pixels { fail :picture_too_large }
+
+  // Exposing could round a negative sample to -0. After this check, it can only add infinities.
+  _ = checked_peak(picture)
+
+  left = min(allowance, png.chunk_overhead + png.max_chunk_size) - layer.exposure_size
+  (preview, gains) = split(exposing.apply(picture, stops), left) catch :bad_pixel(x, y) {
+    fail :pixel_would_overflow(x, y)
+  }
+
+  (preview, GainLayer { ..gains, stops })
+}
+
+// Returns the two layers of a picture that's stored as it is.
 fn split(picture: Picture, allowance: Int) -> (Preview, GainLayer) fails EncodeError {
   claim succeeds == can_be_stored(picture, allowance)
   claim if succeeds {

@@ -684,8 +684,152 @@ test "max_pixels lets in a picture of just that size" {
 
 test "a refusal's message has the numbers that the caller needs" {
   expect "{EncodeError.allowance_too_small}".ends_with("at least 24 bytes")
+  expect "{EncodeError.allowance_too_small_for_exposure}".ends_with("at least 28 bytes")
+  expect "{EncodeError.bad_exposure}".ends_with("from -100 to 100")
+  expect "{EncodeError.pixel_would_overflow(7, 3)}".starts_with(
+    "the pixel at (7, 3) would overflow"
+  )
   expect "{EncodeError.bad_pixel(2, 1)}".starts_with("the pixel at (2, 1)")
   expect "{PngError.too_many_pixels(80, 79)}" == "the picture has 80 pixels, and max_pixels is 79"
   expect "{LayerError.unknown_version(5)}"
     == "the gain layer has version 5, and the latest that's known is 4"
+}
+
+// A frame of 100 by 10, from each gray and how many columns it fills, starting at the left.
+fn gray_columns(parts: [(Int, F32)]) -> Picture {
+  row = parts.flat_map(((count, light)) => List.filled(count, light))
+  Picture.filled_by(100, 10, (x, _) => [row[x]; 3])
+}
+
+fn two_to(stops: Int) -> F32 { F32(1).ldexp(stops) }
+
+fn scaled_by_hand(picture: Picture, stops: Int) -> Picture {
+  pixels = picture.pixels.map(color => {
+    [color[0].ldexp(stops), color[1].ldexp(stops), color[2].ldexp(stops)]
+  })
+
+  Picture { ..picture, pixels }
+}
+
+// Each sample is within 1%, so black has to be exact.
+fn expect_near(found: Picture, expected: Picture) {
+  expect (found.width, found.height) == (expected.width, expected.height)
+  for i, color in expected.pixels { expect_color(found.pixels[i], color, 0.01) }
+}
+
+fn wall_and_lamp(wall: F32, lamp: F32) -> Picture {
+  gray_columns([(10, 0.0), (60, wall), (30, lamp)])
+}
+
+fn dim_room() -> Picture { wall_and_lamp(0.0001, 0.25) }
+
+fn dim_frame_with_spark() -> Picture {
+  Picture.filled_by(100, 10, (x, y) => [two_to(if (x, y) == (7, 3) { 120 } else { -20 }); 3])
+}
+
+test "an exposure saves a wall that would round to black" {
+  expect decode(encode(dim_room(), 4000)).render().row(0)[10..70].all(color => color == [0.0; 3])
+
+  file = encode(dim_room(), 4000, :stops(10.0))
+  layers = decode(file)
+  row = List.filled(30, u8(0)) + List.filled(180, u8(90)) + List.filled(90, u8(255))
+  for y in 0..10 { expect layers.preview.row(y) == row }
+  expect layers.gain_summary()?.exposure == 10.0 and peak_and_highlight(file) == (256.0, 256.0)
+  expect_near(layers.render(16.0), wall_and_lamp(0.1024, 16.0))
+  expect decode(without_gain_layer(file)).preview == layers.preview
+}
+
+test "an exposure can be a fraction" {
+  layers = decode(encode(gray_columns([(50, 20.0), (50, 100.0)]), 4000, :stops(-7.5)))
+  expect layers.gain_summary()?.exposure == -7.5
+  expect_near(layers.render(), gray_columns([(50, 0.1105), (50, 0.5524)]))
+}
+
+test "an exposure has to be from -100 to 100" {
+  expect encode(dim_room(), 4000, :stops(each(F32(-100), 100.0))) succeeds
+  bad = each(F32(100.5), 100.00001, -101.0, F32.infinity(), -F32.infinity(), F32.nan())
+  expect encode(dim_room(), 4000, :stops(bad)) fails :bad_exposure
+}
+
+test "an exposure of 0 costs nothing, and changes nothing" (seed: u32, extra: u8) {
+  (picture, allowance) = (any_picture(seed), min_allowance + extra)
+  for zero in [F32(0), -0.0] {
+    expect encode(picture, allowance, :stops(zero)) == encode(picture, allowance)
+  }
+}
+
+test "with any other exposure, the smallest allowance is 28" {
+  exposure: Exposure = each(:stops(10.0), :stops(1e-40))
+  expect_within_allowance(encode(dim_room(), 28, exposure), 28)
+  expect min_exposed_allowance == 28
+  expect encode(dim_room(), Int.max_value(), exposure) succeeds
+  for allowance in [27, 23, Int.min_value()] {
+    expect encode(dim_room(), allowance, exposure) fails :allowance_too_small_for_exposure
+  }
+}
+
+test "a sample that would overflow is refused, but not one that just fits" {
+  expect peak_and_highlight(encode(dim_frame_with_spark(), 4000, :stops(7.0))).0 == two_to(127)
+  expect encode(dim_frame_with_spark(), 4000, :stops(7.99)) succeeds
+  expect encode(dim_frame_with_spark(), 4000, :stops(8.0)) fails :pixel_would_overflow(7, 3)
+
+  half = gray_columns([(100, F32.max_value() / 2.0)])
+  expect peak_and_highlight(encode(half, 4000, :stops(1.0))).0 == F32.max_value()
+  expect encode(half, 4000, :stops(1.001)) fails :pixel_would_overflow(0, 0)
+}
+
+test "a bad sample is refused whatever exposing makes of it, and ahead of an overflow" {
+  var picture = dim_frame_with_spark()
+  picture.pixels[905][2] = each(F32(-1e-30), F32.infinity(), F32.nan())
+  expect encode(picture, 4000, each(:stops(-100.0), :stops(8.0))) fails :bad_pixel(5, 9)
+}
+
+fn expect_same_as_scaling(picture: Picture, allowance: Int, stops: Int) {
+  by_hand = encode(scaled_by_hand(picture, stops), allowance - 4) catch :bad_pixel(x, y) {
+    expect encode(picture, allowance, :stops(F32(stops))) fails :pixel_would_overflow(x, y)
+    return
+  }
+
+  file = encode(picture, allowance, :stops(F32(stops)))
+  expect file.size == by_hand.size + 4 and without_gain_layer(file) == without_gain_layer(by_hand)
+  for display_peak in displays {
+    expect decode(file).render(display_peak) == decode(by_hand).render(display_peak)
+  }
+}
+
+test "a whole exposure is the same as scaling by hand, with four bytes less" (
+  seed: u32,
+  size: u8,
+  extra: u8,
+) {
+  stops = (1 + Int(size) % 100) * if seed % 3 == 0 { -1 } else { 1 }
+  expect_same_as_scaling(any_picture(seed), 28 + 2 * Int(extra), stops)
+}
+
+test "with an exposure, the highlight level needs 104 bytes" {
+  (picture, allowance) = (any_scene(2, 100, 100, 0.5), each(100, 103, 104, 105))
+  expect_same_as_scaling(picture, allowance, 3)
+  (peak, level) = peak_and_highlight(encode(picture, allowance, :stops(3.0)))
+  expect (level == peak) == (allowance < 104)
+}
+
+// Any exposure from -100 to 100, or a lower one if the picture is bright enough to overflow.
+fn any_stops(picture: Picture, share: u16) -> F32 {
+  room = 127.0 - max(checked_peak(picture), 1.0).log2()
+  min(200.0 * F32(share) / 65_535.0 - 100.0, room)
+}
+
+test "the rules hold at any exposure" (seed: u32, share: u16, extra: u8) {
+  (picture, allowance) = (any_picture(seed), 28 + 2 * Int(extra))
+  stops = any_stops(picture, share)
+  file = encode(picture, allowance, :stops(stops))
+  layers = decode(file)
+  expect layers.gain_summary()?.exposure == stops
+  expect without_gain_layer(file) == without_gain_layer(encode(picture, 28, :stops(stops)))
+  expect_within_allowance(file, allowance)
+  expect_worst_patched(exposing.apply(picture, stops), layers, allowance)
+  expect_black_and_within_display(picture, layers)
+
+  (preview, gains) = expose_and_split(picture, allowance, stops)
+  expect layers.preview == preview and layers.gains == gains
 }

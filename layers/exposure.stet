@@ -1,4 +1,23 @@
 // Scales a picture from a renderer's own units to those in which 1 is white.
 
+import parallel
+import ./pictures { Picture, Rgb }
+
 // An exposure, which multiplies each sample by 2 to this power.
 pub type Stops = F32 where -100.0 <= it <= 100.0
+
+type Factor = F32 where 0.0 < it <= F32.max_value()
+
+// This is exact for a whole number of stops.
+fn factor_for(stops: Stops) -> Factor { stops.exp2() }
+
+// A sample that overflows becomes infinite.
+pub fn apply(picture: Picture, stops: Stops) -> Picture {
+  factor = factor_for(stops)
+  pixels = parallel.map(picture.pixels, color => scaled(color, factor))
+  Picture { width: picture.width, height: picture.height, pixels }
+}
+
+inline fn scaled(color: Rgb, factor: Factor) -> Rgb {
+  [color[0] * factor, color[1] * factor, color[2] * factor]
+}

@@ -232,6 +232,15 @@ pub fn Layers.render(self, display_peak: DisplayPeak = F32.infinity()) -> Pictur
   render.with_gains(@preview, gains, display_peak)
 }
 
+// Returns the frame in its own units, which is the picture at full brightness with the exposure
+// undone. A file with no gain layer doesn't know its exposure, and gives none.
+pub fn Layers.own_light(self) -> Picture? {
+  claim (result is none) == (@gains is none)
+
+  gains = try @gains
+  exposing.undo(@render(), gains.exposure())
+}
+
 // `size` is the bytes that the layer adds to its file, and `peak` is the picture's brightest light.
 // A display that reaches `highlight_level` gets the whole layer. Both are of the picture as it was
 // stored, which is after `exposure` stops.

@@ -52,6 +52,10 @@ fn without_patches(layers: Layers) -> Layers {
   Layers { ..layers, gains: GainLayer { ..gains, patches: [] } }
 }
 
+fn own_light_of(layers: Layers) -> Picture {
+  layers.own_light() else panic("encode always writes a gain layer")
+}
+
 // In these checks, `file` is `encode(picture, allowance)`.
 fn expect_same_preview(picture: Picture, file: [u8]) {
   bare = without_gain_layer(file)
@@ -93,6 +97,11 @@ fn expect_black_and_within_display(picture: Picture, layers: Layers) {
       expect color.all(light => light.is_finite() and 0.0 <= light <= display_peak)
       if picture.pixels[i] == [0.0, 0.0, 0.0] { expect color.all(light => light.bits() == 0) }
     }
+  }
+
+  for i, color in own_light_of(layers).pixels {
+    expect color.all(light => light.is_finite() and light >= 0.0)
+    if picture.pixels[i] == [0.0, 0.0, 0.0] { expect color.all(light => light.bits() == 0) }
   }
 }
 
@@ -604,6 +613,10 @@ test "a forged gain layer is refused, or renders within the display" (seed: u32,
       expect color.all(light => light.is_finite() and 0.0 <= light <= display_peak)
     }
   }
+
+  for color in own_light_of(accepted).pixels {
+    expect color.all(light => light.is_finite() and light >= 0.0)
+  }
 }
 
 test "a forged grid can't be finer than its picture, which would multiply the work of rendering" {
@@ -670,9 +683,9 @@ test "an old file's highlight level is its peak, or white if that's more" {
   expect decode(old_firefly).render(1024.0).row(100)[300][0].is_near(3.2, 0.05)
 }
 
-test "an old file's exposure is 0" {
+test "an old file's exposure is 0, so its own light is its picture at full brightness" {
   layers = decode(each(old_firefly, old_patched, old_dim, old_highlight))
-  expect layers.gain_summary()?.exposure == 0.0
+  expect layers.gain_summary()?.exposure == 0.0 and own_light_of(layers) == layers.render()
 }
 
 test "max_pixels lets in a picture of just that size" {
@@ -736,13 +749,18 @@ test "an exposure saves a wall that would round to black" {
   for y in 0..10 { expect layers.preview.row(y) == row }
   expect layers.gain_summary()?.exposure == 10.0 and peak_and_highlight(file) == (256.0, 256.0)
   expect_near(layers.render(16.0), wall_and_lamp(0.1024, 16.0))
-  expect decode(without_gain_layer(file)).preview == layers.preview
+  expect_near(own_light_of(layers), dim_room())
+
+  bare = decode(without_gain_layer(file))
+  expect bare.preview == layers.preview and bare.own_light() is none
+  expect bare.render() == layers.render(1.0)
 }
 
 test "an exposure can be a fraction" {
   layers = decode(encode(gray_columns([(50, 20.0), (50, 100.0)]), 4000, :stops(-7.5)))
   expect layers.gain_summary()?.exposure == -7.5
   expect_near(layers.render(), gray_columns([(50, 0.1105), (50, 0.5524)]))
+  expect_near(own_light_of(layers), gray_columns([(50, 20.0), (50, 100.0)]))
 }
 
 test "an exposure has to be from -100 to 100" {
@@ -832,4 +850,32 @@ test "the rules hold at any exposure" (seed: u32, share: u16, extra: u8) {
 
   (preview, gains) = expose_and_split(picture, allowance, stops)
   expect layers.preview == preview and layers.gains == gains
+}
+
+test "the frame's own light is the full picture with the exposure undone" (seed: u32, share: u16) {
+  picture = any_picture(seed)
+  stops = any_stops(picture, share)
+  layers = decode(encode(picture, 200, :stops(stops)))
+  own = own_light_of(layers)
+  for i, color in layers.render().pixels {
+    for channel, light in color {
+      expected = min(F64(light) * F64(2).pow(F64(-stops)), F64(F32.max_value()))
+      expect F64(own.pixels[i][channel]).is_near(expected, 1e-6 * expected + 1e-45)
+    }
+  }
+}
+
+test "light that would overflow when its exposure is undone is the largest float" {
+  picture = gray_columns([(10, 0.0), (60, 1.0), (30, two_to(100))])
+  (preview, gains) = split(picture, 4000)
+  file = forged_file(preview, GainLayer { ..gains, stops: -100.0 }.to_bytes())
+  own = own_light_of(decode(file))
+  expect_near(own, wall_and_lamp(two_to(100), F32.max_value()))
+  expect own.pixels[99] == [F32.max_value(); 3]
+}
+
+test "a frame with the largest float comes back in its own light" {
+  picture = wall_and_lamp(two_to(120), F32.max_value())
+  layers = decode(encode(picture, 4000, :stops(each(F32(-100), -99.3, -0.1))))
+  expect_near(own_light_of(layers), picture)
 }

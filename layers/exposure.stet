@@ -1,7 +1,7 @@
-// Scales a picture from a renderer's own units to those in which 1 is white.
+// Scales a picture from a renderer's own units to those in which 1 is white, and back.
 
 import parallel
-import ./pictures { Picture, Rgb }
+import ./pictures { Picture, Rgb, smaller }
 
 // An exposure, which multiplies each sample by 2 to this power.
 pub type Stops = F32 where -100.0 <= it <= 100.0
@@ -20,4 +20,20 @@ pub fn apply(picture: Picture, stops: Stops) -> Picture {
 
 inline fn scaled(color: Rgb, factor: Factor) -> Rgb {
   [color[0] * factor, color[1] * factor, color[2] * factor]
+}
+
+// A sample that overflows becomes the largest float.
+pub fn undo(take picture: Picture, stops: Stops) -> Picture {
+  factor = factor_for(stops)
+  edit pixels = picture.pixels[..]
+  parallel.each_index(pixels.size, i => { pixels[i] = unscaled(pixels[i], factor) })
+  picture
+}
+
+inline fn unscaled(color: Rgb, factor: Factor) -> Rgb {
+  [
+    smaller(color[0] / factor, F32.max_value()),
+    smaller(color[1] / factor, F32.max_value()),
+    smaller(color[2] / factor, F32.max_value()),
+  ]
 }

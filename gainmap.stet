@@ -10,6 +10,7 @@ import system
 import ./layers/exposure as exposing { Stops }
 import ./layers/highlight
 import ./layers/layer { GainLayer, HighlightLevel }
+import ./layers/metering { Histogram }
 import ./layers/pictures { brightness, is_black, is_real_light, is_within, larger }
 import ./layers/patches
 import ./layers/plan
@@ -188,6 +189,28 @@ fn checked_peak(picture: Picture) -> F32 fails EncodeError {
   })
 
   peaks.max() else panic("a picture has at least one row")
+}
+
+// Finds one exposure for all of a shot's frames, so that it doesn't flicker. It keeps the same
+// memory however many it's given.
+pub type Meter { histogram: Histogram }
+
+pub fn Meter.new() -> Meter { Meter { histogram: Histogram() } }
+
+// Counts a frame's pixels. A frame with a bad one is refused, as it is by `encode`.
+pub fn Meter.add(edit self, picture: Picture) fails EncodeError {
+  claim succeeds == every color in picture.pixels { is_real_light(color) }
+  claim if fails { identical(self, old self) }
+
+  _ = checked_peak(picture)
+  @histogram.add(picture)
+}
+
+// Returns the automatic exposure of all of the pixels so far, which is a whole number of stops.
+pub fn Meter.exposure(self) -> F32 {
+  claim -100.0 <= result <= 100.0
+
+  F32(@histogram.exposure())
 }
 
 // Returns the eight-bit preview. It doesn't read the gain layer, which may be missing or damaged.

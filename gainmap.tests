@@ -879,3 +879,30 @@ test "a frame with the largest float comes back in its own light" {
   layers = decode(encode(picture, 4000, :stops(each(F32(-100), -99.3, -0.1))))
   expect_near(own_light_of(layers), picture)
 }
+
+fn gray_square(side: Side, light: F32) -> Picture {
+  Picture.filled_by(side, side, (_, _) => [light; 3])
+}
+
+fn metered(pictures: [Picture]) -> Meter {
+  var meter = Meter()
+  for picture in pictures { meter.add(picture) }
+  meter
+}
+
+test "a meter goes by all of its frames' pixels, and by none of a frame that it refused" {
+  (bright, dim) = (gray_square(20, 1.0), gray_square(10, 1.0 / 64.0))
+  expect Meter().exposure() == 0.0
+  expect metered([bright]).exposure() == -3.0 and metered([dim]).exposure() == 3.0
+  expect metered([dim, bright]).exposure() == -1.0
+
+  var meter = metered([bright, dim])
+  expect meter.exposure() == -1.0
+  meter.add(gray_square(50, 0.0))
+  expect meter.exposure() == -1.0
+
+  var bad = gray_square(100, two_to(-20))
+  bad.pixels[9999][1] = each(F32.nan(), F32.infinity(), -1e-30)
+  expect meter.add(bad) fails :bad_pixel(99, 99)
+  expect meter.exposure() == -1.0
+}

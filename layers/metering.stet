@@ -1,0 +1,73 @@
+// Chooses an automatic exposure, from how many lit pixels there are in each stop.
+//
+// A whole exposure only changes a float's exponent, and each threshold is a power of two. So the
+// exponents are all that has to be kept, and the answer is exact.
+
+import parallel
+import ./pictures { Picture, Rgb, brightness }
+
+// Half of the lit pixels should reach 1/8 of white, and nine tenths 1/128.
+const midtone_stops = 3
+const shadow_stops = 7
+
+// The most that's added for the shadows' sake.
+const max_added_stops = 6
+
+// These are values of an F32's exponent field. Subnormals all have 0, and needn't be told apart,
+// since no exposure up to 100 takes one to either threshold.
+const exponent_of_white = 127
+const max_exponent = 254
+const exponent_count = 256
+
+// How many parts the pixels are split into, for the cores to share.
+const bands = 16
+
+// How many lit pixels have each exponent in their brightest channel.
+pub type Histogram { counts: List<Int> } where counts.size == exponent_count
+
+pub fn Histogram.new() -> Histogram { Histogram { counts: List.filled(exponent_count, 0) } }
+
+// The picture has to be real light.
+pub fn Histogram.add(edit self, picture: Picture) {
+  size = picture.pixels.size
+  found = parallel.filled_by(bands, band => {
+    count_exponents(picture.pixels[size * band / bands..size * (band + 1) / bands])
+  })
+
+  for counts in found {
+    for exponent, count in counts { @counts[exponent] += count }
+  }
+}
+
+fn count_exponents(pixels: [Rgb]) -> List<Int> {
+  var counts = List.filled(exponent_count, 0)
+  for color in pixels {
+    light = brightness(color)
+    if light > 0.0 { counts[(light.bits() >> 23) & 255] += 1 }
+  }
+
+  counts
+}
+
+pub fn Histogram.exposure(self) -> Int {
+  claim -100 <= result <= 100
+
+  lit = @counts.sum()
+  if lit == 0 { return 0 }
+
+  for_midtones = exponent_of_white - midtone_stops - @exponent_reached_by(lit.ceil_div(2))
+  for_shadows = exponent_of_white - shadow_stops - @exponent_reached_by((9 * lit).ceil_div(10))
+  wanted = for_shadows.clamp(for_midtones, for_midtones + max_added_stops)
+  min(wanted.clamp(-100, 100), max_exponent - @exponent_reached_by(1))
+}
+
+// Returns the largest exponent that this many of the lit pixels reach.
+fn Histogram.exponent_reached_by(self, pixels: Int) -> Int {
+  var reached = 0
+  for exponent, count in reverse @counts {
+    reached += count
+    if reached >= pixels { return exponent }
+  }
+
+  panic("no more pixels are asked for than are lit")
+}

@@ -41,8 +41,9 @@ const min_highlight_allowance = 100
 // A patch names its pixel in 32 bits.
 const max_encoded_pixels = 1 << 32
 
-// Each sample is multiplied by 2 to the power of the stops, which can be from -100 to 100.
-pub type Exposure = stops(F32)
+// Each sample is multiplied by 2 to the power of the stops, which can be from -100 to 100. An
+// automatic exposure is what a Meter gives for the one frame.
+pub type Exposure = automatic | stops(F32)
 
 pub type EncodeError =
   | allowance_too_small
@@ -70,26 +71,26 @@ pub EncodeError is Shown {
 pub fn encode(picture: Picture, allowance: Int, exposure: Exposure = :stops(0.0)) -> List<u8>
     fails EncodeError {
   claim succeeds
-    == (stops_for(exposure) returns stops and can_be_exposed(picture, allowance, stops))
+    == (stops_for(picture, exposure) returns stops and can_be_exposed(picture, allowance, stops))
 
   // The file starts with the preview's bytes, whatever the allowance. It's at most that much larger
   // than those and the chunk that ends every PNG.
   claim if succeeds {
-    start = png.begin(preview_at(picture, stops_for(exposure)))
+    start = png.begin(preview_at(picture, stops_for(picture, exposure)))
     png.has_just_pixels_of(result, start)
       and result.size <= start.size + allowance + png.chunk_overhead
   }
 
   // It holds just what `expose_and_split` returns, so the claims about that are about the file.
   claim if succeeds {
-    (shown, added) = expose_and_split(picture, allowance, stops_for(exposure))
+    (shown, added) = expose_and_split(picture, allowance, stops_for(picture, exposure))
     result
       == png.begin(shown)
         + png.chunk_bytes(chunk_name, added.to_bytes())
         + png.chunk_bytes("IEND", [])
   }
 
-  (preview, gains) = expose_and_split(picture, allowance, stops_for(exposure))
+  (preview, gains) = expose_and_split(picture, allowance, stops_for(picture, exposure))
   var file = png.begin(preview)
   spec pixels_end = file.size
   png.put_chunk(edit file, chunk_name, gains.to_bytes())
@@ -100,8 +101,13 @@ pub fn encode(picture: Picture, allowance: Int, exposure: Exposure = :stops(0.0)
   file
 }
 
-fn stops_for(exposure: Exposure) -> Stops fails EncodeError {
+fn stops_for(picture: Picture, exposure: Exposure) -> Stops fails EncodeError {
   match exposure {
+    :automatic => {
+      var meter = Meter()
+      meter.add(picture)
+      meter.exposure()
+    }
     :stops(stops) => Stops.of(stops) else fail :bad_exposure
   }
 }

@@ -777,7 +777,7 @@ test "an exposure of 0 costs nothing, and changes nothing" (seed: u32, extra: u8
 }
 
 test "with any other exposure, the smallest allowance is 28" {
-  exposure: Exposure = each(:stops(10.0), :stops(1e-40))
+  exposure: Exposure = each(:stops(10.0), :stops(1e-40), :automatic)
   expect_within_allowance(encode(dim_room(), 28, exposure), 28)
   expect min_exposed_allowance == 28
   expect encode(dim_room(), Int.max_value(), exposure) succeeds
@@ -799,7 +799,7 @@ test "a sample that would overflow is refused, but not one that just fits" {
 test "a bad sample is refused whatever exposing makes of it, and ahead of an overflow" {
   var picture = dim_frame_with_spark()
   picture.pixels[905][2] = each(F32(-1e-30), F32.infinity(), F32.nan())
-  expect encode(picture, 4000, each(:stops(-100.0), :stops(8.0))) fails :bad_pixel(5, 9)
+  expect encode(picture, 4000, each(:stops(-100.0), :stops(8.0), :automatic)) fails :bad_pixel(5, 9)
 }
 
 fn expect_same_as_scaling(picture: Picture, allowance: Int, stops: Int) {
@@ -905,4 +905,60 @@ test "a meter goes by all of its frames' pixels, and by none of a frame that it 
   bad.pixels[9999][1] = each(F32.nan(), F32.infinity(), -1e-30)
   expect meter.add(bad) fails :bad_pixel(99, 99)
   expect meter.exposure() == -1.0
+}
+
+fn automatic_exposure(picture: Picture) -> F32 {
+  summary = decode(encode(picture, 4000, :automatic)).gain_summary()
+  summary?.exposure else panic("encode always writes a gain layer")
+}
+
+test "automatic exposure gives the same picture whatever the renderer's units" {
+  (units, expected) = each((0, F32(11)), (-20, F32(31)), (20, F32(-9)))
+  picture = scaled_by_hand(dim_room(), units)
+  expect automatic_exposure(picture) == expected
+
+  (layers, unscaled) =
+    (decode(encode(picture, 4000, :automatic)), decode(encode(dim_room(), 4000, :automatic)))
+  expect layers.preview == unscaled.preview
+  for display_peak in displays {
+    expect layers.render(display_peak) == unscaled.render(display_peak)
+  }
+
+  expect_near(own_light_of(layers), picture)
+}
+
+test "an automatic exposure of 0 costs nothing" {
+  picture = gray_columns([(100, 0.125)])
+  expect encode(picture, 24, :automatic) == encode(picture, 24)
+  expect encode(picture, 23, :automatic) fails :allowance_too_small
+}
+
+test "automatic exposure brings half of the lit pixels to an eighth of white" {
+  expect automatic_exposure(gray_columns([(100, 0.0)])) == 0.0
+  expect automatic_exposure(gray_columns([(100, 0.124)])) == 1.0
+  expect automatic_exposure(gray_columns([(100, 0.25)])) == -1.0
+  expect automatic_exposure(gray_columns([(50, 1.0), (50, 0.25)])) == -3.0
+  expect automatic_exposure(gray_columns([(49, 1.0), (51, 0.25)])) == -1.0
+}
+
+test "automatic exposure adds up to six stops for the room beside a big window" {
+  expect automatic_exposure(gray_columns([(60, 64.0), (40, 0.25)])) == -5.0
+  expect automatic_exposure(gray_columns([(90, 64.0), (10, two_to(-20))])) == -9.0
+  expect automatic_exposure(gray_columns([(89, 64.0), (11, two_to(-20))])) == -3.0
+}
+
+test "automatic exposure stays within 100 stops, and short of an overflow" {
+  expect automatic_exposure(gray_columns([(100, two_to(-140))])) == 100.0
+  expect automatic_exposure(gray_columns([(100, two_to(120))])) == -100.0
+  expect automatic_exposure(dim_frame_with_spark()) == 7.0
+}
+
+test "automatic exposure takes any frame, and is the meter's at any allowance" (
+  seed: u32,
+  depth: u8,
+  extra: u8,
+) {
+  (picture, allowance) = (scaled_by_hand(any_picture(seed), -Int(depth) / 2), 28 + 2 * Int(extra))
+  stops = metered([picture]).exposure()
+  expect encode(picture, allowance, :automatic) == encode(picture, allowance, :stops(stops))
 }

@@ -1,6 +1,6 @@
 // Runs a 4K frame through the package, checks what comes back, and prints how long each step took.
 
-import gainmap
+import gainmap { Picture }
 import ../demo/errors
 import ../demo/room
 
@@ -31,4 +31,31 @@ fn main() {
   for i, color in picture.pixels {
     if color == [0.0; 3] and shown.pixels[i] != color { panic("black was lifted") }
   }
+
+  check_dim_room(picture)
+}
+
+// With no exposure, most of this would come back black.
+fn check_dim_room(bright: Picture) {
+  picture = dimmed(bright, 256.0)
+  file = timed("encode, automatic", () => gainmap.encode(picture, allowance, :automatic))
+  layers = gainmap.decode(file)
+  own = timed("own light", () => layers.own_light() else panic("encode always writes a gain layer"))
+
+  // Errors are measured against the preview's first level, so the dimming has to be undone.
+  (mean, worst) = errors.compare(bright, dimmed(own, 1.0 / 256.0))
+  Console.print("{file.size} bytes, mean error {mean.to_fixed(2)}%, worst {worst.to_fixed(1)}%")
+
+  if file.size - gainmap.without_gain_layer(file).size > allowance {
+    panic("the exposed gain layer is over its allowance")
+  }
+
+  if mean > 1.3 or worst > 10.0 {
+    panic("the errors in the dim room's own light are too large")
+  }
+}
+
+fn dimmed(picture: Picture, divisor: F32) -> Picture {
+  pixels = picture.pixels.map(color => [color[0] / divisor, color[1] / divisor, color[2] / divisor])
+  Picture { width: picture.width, height: picture.height, pixels }
 }

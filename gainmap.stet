@@ -11,7 +11,7 @@ import ./layers/exposure as exposing { Stops }
 import ./layers/highlight
 import ./layers/layer { GainLayer, HighlightLevel }
 import ./layers/metering { Histogram }
-import ./layers/pictures { brightness, is_black, is_real_light, is_within, larger }
+import ./layers/pictures { brightness, is_black, is_not_negative, is_real_light, is_within, larger }
 import ./layers/patches
 import ./layers/plan
 import ./layers/render
@@ -102,6 +102,14 @@ pub fn encode(picture: Picture, allowance: Int, exposure: Exposure = :stops(0.0)
 }
 
 fn stops_for(picture: Picture, exposure: Exposure) -> Stops fails EncodeError {
+  claim if exposure is :stops(given) {
+    if -100.0 <= given <= 100.0 { succeeds and result == given } else { fails }
+  }
+
+  claim if exposure is :automatic {
+    succeeds == every color in picture.pixels { is_real_light(color) }
+  }
+
   match exposure {
     :automatic => {
       var meter = Meter()
@@ -133,6 +141,25 @@ fn preview_at(picture: Picture, stops: Stops) -> Preview fails EncodeError {
 // Returns the two layers that `encode` writes.
 fn expose_and_split(picture: Picture, allowance: Int, stops: Stops) -> (Preview, GainLayer)
     fails EncodeError {
+  claim succeeds == can_be_exposed(picture, allowance, stops)
+  claim if succeeds {
+    picture.has_size_of(result.0) and result.1.fits(picture.width, picture.height)
+  }
+
+  claim if succeeds { result.0 == preview_at(picture, stops) }
+  claim if succeeds { result.1.exposure() == stops }
+  claim if succeeds {
+    every pixel, color in picture.pixels {
+      if is_black(color) {
+        result.0.is_black_at(pixel) and not result.1.has_patch_for(pixel)
+      }
+    }
+  }
+
+  claim if succeeds {
+    result.1.byte_size() <= min(allowance - png.chunk_overhead, png.max_chunk_size)
+  }
+
   if stops == 0.0 { return split(picture, allowance) }
   if allowance < min_exposed_allowance { fail :allowance_too_small_for_exposure }
   if picture.pixels.size > max_encoded_pixels { fail :picture_too_large }
@@ -237,6 +264,12 @@ pub fn without_gain_layer(file: [u8]) -> List<u8> fails PngError {
 pub type Layers { pub readonly preview: Preview, gains: GainLayer? }
   claim if @gains is some(gains) { gains.fits(@preview.width, @preview.height) }
 
+spec fn Layers.stores_black_at(self, pixel: Int) -> Bool {
+  require 0 <= pixel < @preview.width * @preview.height
+
+  @preview.is_black_at(pixel) and if @gains is some(gains) { not gains.has_patch_for(pixel) }
+}
+
 // Reads both layers. A file needn't have a gain layer, but a damaged one is refused.
 pub fn decode(file: [u8], max_pixels: Size = system.default_decode_limit) -> Layers
     fails PngError | LayerError {
@@ -256,6 +289,10 @@ pub fn Layers.render(self, display_peak: DisplayPeak = F32.infinity()) -> Pictur
   claim terminates
   claim result.width == @preview.width and result.height == @preview.height
   claim every color in result.pixels { is_within(color, display_peak) }
+  claim every color in result.pixels { is_not_negative(color) }
+  claim every pixel, color in result.pixels {
+    if @stores_black_at(pixel) { is_black(color) }
+  }
 
   gains = @gains else return render.without_gains(@preview, display_peak)
   render.with_gains(@preview, gains, display_peak)
@@ -265,6 +302,16 @@ pub fn Layers.render(self, display_peak: DisplayPeak = F32.infinity()) -> Pictur
 // undone. A file with no gain layer doesn't know its exposure, and gives none.
 pub fn Layers.own_light(self) -> Picture? {
   claim (result is none) == (@gains is none)
+  claim if result is some(own) { own.has_size_of(@preview) }
+  claim if result is some(own) {
+    every color in own.pixels { is_real_light(color) }
+  }
+
+  claim if result is some(own) {
+    every pixel, color in own.pixels {
+      if @stores_black_at(pixel) { is_black(color) }
+    }
+  }
 
   gains = try @gains
   exposing.undo(@render(), gains.exposure())

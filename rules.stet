@@ -1,20 +1,53 @@
-// Rules from NOTES.md that follow a picture through `split` and then `render`.
+// Rules from NOTES.md that follow a picture through `expose_and_split` and then `render`.
 
 part of gainmap
 
-// Pure black comes back black, on every display, with the gain layer or without it.
-pub proof fn black_stays_black(
+// Pure black comes back black at any exposure: on every display, with the gain layer or without it,
+// and in the frame's own light.
+internal proof fn black_stays_black(
   picture: Picture,
   allowance: Int,
+  stops: Stops,
   display_peak: DisplayPeak,
   pixel: Size,
 ) {
   require pixel < picture.pixels.size, is_black(picture.pixels[pixel])
 
-  claim if split(picture, allowance) returns (preview, gains) {
+  claim if expose_and_split(picture, allowance, stops) returns (preview, gains) {
     is_black(Layers { preview, gains }.render(display_peak).pixels[pixel])
       and is_black(Layers { preview, gains: none }.render(display_peak).pixels[pixel])
   }
+
+  claim if expose_and_split(picture, allowance, stops) returns (preview, gains) {
+    if Layers { preview, gains }.own_light() returns some(own) { is_black(own.pixels[pixel]) }
+  }
+}
+
+// An exposure gives the layers of the exposed frame with four bytes less, and only adds its stops.
+// So the rules below, which are about `split`, hold of an exposed frame too.
+internal proof fn exposing_is_scaling(picture: Picture, allowance: Int, stops: Stops) {
+  require stops != 0.0
+
+  claim if expose_and_split(picture, allowance, stops) returns (preview, gains) {
+    left = min(allowance, png.chunk_overhead + png.max_chunk_size) - 4
+    (plain_preview, plain_gains) = split(exposing.apply(picture, stops), left)
+    preview == plain_preview and identical(gains, GainLayer { ..plain_gains, stops })
+  }
+}
+
+// The exposure that a layer records makes no difference to any display.
+internal proof fn displays_ignore_the_exposure(
+  preview: Preview,
+  gains: GainLayer,
+  stops: Stops,
+  display_peak: DisplayPeak,
+) {
+  require gains.fits(preview.width, preview.height)
+
+  claim identical(
+    Layers { preview, gains: GainLayer { ..gains, stops } }.render(display_peak),
+    Layers { preview, gains }.render(display_peak),
+  )
 }
 
 // How far off the decoder would be at a pixel, at full brightness, if there were no patches.

@@ -1,7 +1,7 @@
 // Scales a picture from a renderer's own units to those in which 1 is white, and back.
 
 import parallel
-import ./pictures { Picture, Rgb, smaller }
+import ./pictures { Picture, Rgb, is_black, is_not_negative, is_real_light, smaller }
 
 // An exposure, which multiplies each sample by 2 to this power.
 pub type Stops = F32 where -100.0 <= it <= 100.0
@@ -13,6 +13,11 @@ fn factor_for(stops: Stops) -> Factor { stops.exp2() }
 
 // A sample that overflows becomes infinite.
 pub fn apply(picture: Picture, stops: Stops) -> Picture {
+  claim result.width == picture.width and result.height == picture.height
+  claim every pixel, color in picture.pixels {
+    if is_black(color) { is_black(result.pixels[pixel]) }
+  }
+
   factor = factor_for(stops)
   pixels = parallel.map(picture.pixels, color => scaled(color, factor))
   Picture { width: picture.width, height: picture.height, pixels }
@@ -24,6 +29,15 @@ inline fn scaled(color: Rgb, factor: Factor) -> Rgb {
 
 // A sample that overflows becomes the largest float.
 pub fn undo(take picture: Picture, stops: Stops) -> Picture {
+  claim result.width == picture.width and result.height == picture.height
+  claim every pixel, color in picture.pixels {
+    if is_black(color) { is_black(result.pixels[pixel]) }
+  }
+
+  claim every pixel, color in picture.pixels {
+    if is_not_negative(color) { is_real_light(result.pixels[pixel]) }
+  }
+
   factor = factor_for(stops)
   edit pixels = picture.pixels[..]
   parallel.each_index(pixels.size, i => { pixels[i] = unscaled(pixels[i], factor) })

@@ -23,7 +23,7 @@ const mantissa_logs = List.filled_by(4096, i => {
 })
 
 pub inline fn from_log(log: LogLight) -> F32 {
-  claim result.is_finite()
+  claim result.is_finite() and result >= 0.0
 
   F32.from_bits((u32(log >> 8) << 23) | mantissas[log & 255])
 }

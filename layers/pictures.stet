@@ -43,6 +43,11 @@ pub spec fn is_within(color: Rgb, peak: F32) -> Bool {
   color[0] <= peak and color[1] <= peak and color[2] <= peak
 }
 
+// Whether no channel is negative, or is NaN.
+pub spec fn is_not_negative(color: Rgb) -> Bool {
+  color[0] >= 0.0 and color[1] >= 0.0 and color[2] >= 0.0
+}
+
 // A pixel is as bright as its brightest channel. Unlike luminance, that says whether it will clip.
 pub inline fn brightness(color: Rgb) -> F32 { larger(larger(color[0], color[1]), color[2]) }
 

@@ -9,7 +9,9 @@ import ./axis { Between }
 import ./grid { Curve, Curves, Grid }
 import ./layer { GainLayer }
 import ./light { LogLight, level_lights }
-import ./pictures { Picture, Preview, Rgb, brightness, is_black, is_within, level_at, smaller }
+import ./pictures {
+  Picture, Preview, Rgb, brightness, is_black, is_not_negative, is_within, level_at, smaller,
+}
 
 // The brightest light that a display can show, as a multiple of white. It may be infinite.
 pub type DisplayPeak = F32 where it > 0.0
@@ -20,6 +22,7 @@ pub fn with_gains(preview: Preview, gains: GainLayer, display_peak: DisplayPeak)
   claim never panics
   claim result.width == preview.width and result.height == preview.height
   claim every color in result.pixels { is_within(color, display_peak) }
+  claim every color in result.pixels { is_not_negative(color) }
   claim every pixel, color in result.pixels {
     if preview.is_black_at(pixel) and not gains.has_patch_for(pixel) { is_black(color) }
   }
@@ -56,6 +59,7 @@ pub fn with_gains(preview: Preview, gains: GainLayer, display_peak: DisplayPeak)
 pub fn without_gains(preview: Preview, display_peak: DisplayPeak) -> Picture {
   claim result.width == preview.width and result.height == preview.height
   claim every color in result.pixels { is_within(color, display_peak) }
+  claim every color in result.pixels { is_not_negative(color) }
   claim every pixel, color in result.pixels {
     if preview.is_black_at(pixel) { is_black(color) }
   }
@@ -78,6 +82,7 @@ pub type Painter {
   pub readonly across: List<Between>,
   pub readonly down: List<Between>,
 } where ceiling > 0.0 and max_gains.size == 256 and max_gains[0] > 0.0
+  claim every gain in @max_gains { gain >= 0.0 }
   claim every at in @across { at.is_among(@curves.columns) }
   claim every at in @down { at.is_among(@curves.rows) }
 
@@ -122,6 +127,7 @@ pub simd fn Painter.paint_row(self, row: [u8], y: Size, edit out: [Rgb]) {
 
   claim never panics
   claim every color in out { is_within(color, @ceiling) }
+  claim every color in out { is_not_negative(color) }
 
   claim every x in 0..out.size {
     if row[3 * x] == 0 and row[3 * x + 1] == 0 and row[3 * x + 2] == 0 { is_black(out[x]) }
@@ -137,6 +143,7 @@ pub simd fn Painter.paint_row(self, row: [u8], y: Size, edit out: [Rgb]) {
 
 inline fn Painter.paint(self, row_curves: [Curve], at: Between, row: [u8], x: Size) -> Rgb {
   claim is_within(result, @ceiling)
+  claim is_not_negative(result)
 
   // Whatever the grid holds, it can't lift black.
   claim if row[3 * x] == 0 and row[3 * x + 1] == 0 and row[3 * x + 2] == 0 { is_black(result) }
@@ -156,12 +163,15 @@ inline fn Painter.paint(self, row_curves: [Curve], at: Between, row: [u8], x: Si
 inline fn brighten(level: u8, gain: F32, ceiling: F32) -> F32 {
   claim if level == 0 and gain.is_finite() and ceiling > 0.0 { result == 0.0 }
   claim if not ceiling.is_nan() { result <= ceiling }
+  claim if gain >= 0.0 and ceiling > 0.0 { result >= 0.0 }
 
   smaller(level_lights[level] * gain, ceiling)
 }
 
 fn Painter.patched(self, levels: [u8], targets: [LogLight; 3], limit: F32) -> Rgb {
   require levels.size == 3
+
+  claim if limit >= 0.0 { is_not_negative(result) }
 
   var color: Rgb = [0.0; 3]
   for channel, target in targets {
@@ -175,6 +185,7 @@ fn Painter.patched(self, levels: [u8], targets: [LogLight; 3], limit: F32) -> Rg
 // All three channels are dimmed alike, to keep their hue.
 fn dimmed_to_fit(color: Rgb, ceiling: F32) -> Rgb {
   claim if not ceiling.is_nan() { is_within(result, ceiling) }
+  claim if is_not_negative(color) and ceiling > 0.0 { is_not_negative(result) }
 
   factor = smaller(ceiling / brightness(color), 1.0)
   [

@@ -24,22 +24,44 @@ const bands = 16
 
 // How many lit pixels have each exponent in their brightest channel.
 pub type Histogram { counts: List<Int> } where counts.size == exponent_count
+  claim every count in @counts { count >= 0 }
 
 pub fn Histogram.new() -> Histogram { Histogram { counts: List.filled(exponent_count, 0) } }
 
 // The picture has to be real light.
 pub fn Histogram.add(edit self, picture: Picture) {
-  size = picture.pixels.size
+  // Each lit pixel is counted once, so neither the frames' order nor their sizes matter.
+  claim every exponent in 0..exponent_count {
+    @counts[exponent] == old @counts[exponent] + count_with(exponent, picture.pixels)
+  }
+
+  pixels = picture.pixels
   found = parallel.filled_by(bands, band => {
-    count_exponents(picture.pixels[size * band / bands..size * (band + 1) / bands])
+    count_exponents(pixels[band_start(band, pixels.size)..band_start(band + 1, pixels.size)])
   })
 
-  for counts in found {
+  for band, counts in found {
+    invariant every exponent in 0..exponent_count {
+      @counts[exponent]
+        == old @counts[exponent] + count_with(exponent, pixels[..band_start(band, pixels.size)])
+    }
+
     for exponent, count in counts { @counts[exponent] += count }
   }
 }
 
+fn band_start(band: Size, pixel_count: Size) -> Size { pixel_count * band / bands }
+
+spec fn count_with(exponent: Int, pixels: [Rgb]) -> Int {
+  pixels.count(
+    color => brightness(color) > 0.0 and (brightness(color).bits() >> 23) & 255 == exponent
+  )
+}
+
 fn count_exponents(pixels: [Rgb]) -> List<Int> {
+  claim result.size == exponent_count
+  claim every exponent in 0..exponent_count { result[exponent] == count_with(exponent, pixels) }
+
   var counts = List.filled(exponent_count, 0)
   for color in pixels {
     light = brightness(color)
@@ -52,6 +74,11 @@ fn count_exponents(pixels: [Rgb]) -> List<Int> {
 pub fn Histogram.exposure(self) -> Int {
   claim -100 <= result <= 100
 
+  // It takes no pixel's exponent past the largest that's finite.
+  claim every exponent in 0..=max_exponent {
+    if @counts[exponent] > 0 { exponent + result <= max_exponent }
+  }
+
   lit = @counts.sum()
   if lit == 0 { return 0 }
 
@@ -63,6 +90,11 @@ pub fn Histogram.exposure(self) -> Int {
 
 // Returns the largest exponent that this many of the lit pixels reach.
 fn Histogram.exponent_reached_by(self, pixels: Int) -> Int {
+  require pixels > 0
+
+  claim 0 <= result < exponent_count
+  claim @counts[result + 1..].sum() < pixels <= @counts[result..].sum()
+
   var reached = 0
   for exponent, count in reverse @counts {
     reached += count

@@ -170,6 +170,8 @@ fn worst_first(errors: [u32], least: u32, count: Size) -> List<u32> {
   cutoff = errors[pixels[count]]
   prove pixels.count(pixel => errors[pixel] >= cutoff) > count
   prove pixels.count(pixel => errors[pixel] >= cutoff) == count_reaching(errors, cutoff)
+
+  // So there's no room for the tie at the cutoff, or for any error under it.
   prove every error in errors {
     if error <= cutoff { count_reaching(errors, error) > count }
   }

@@ -23,12 +23,55 @@ fn main() {
 | Call | What it does |
 |-|-|
 | `Picture { width, height, pixels }` | Holds a `[red, green, blue]` of F32s for each pixel, row by row from the top. |
-| `encode(picture, allowance)` | Returns the file. It refuses negative, infinite and NaN pixels, and an allowance under `min_allowance`, which is 24. |
+| `encode(picture, allowance, exposure)` | Returns the file. It refuses negative, infinite and NaN pixels, and an allowance under `min_allowance`, which is 24. `exposure` is optional, and is `:automatic` or a number of stops, such as `:stops(-7.5)`. |
+| `Meter()`, `meter.add(picture)`, `meter.exposure()` | Finds one automatic exposure for many frames, without encoding them. |
 | `decode(file, max_pixels)` | Reads both layers, and refuses a damaged file. `max_pixels` is optional, and is for files that you don't trust. It bounds the work of `render` too. Limit such a file's size as well, since a forged one can take 2 seconds a megabyte to decode. |
 | `layers.render(display_peak)` | Returns linear light for a display that reaches that multiple of white, such as 5 for 1,000 nits with white at 200. Leave it out for the full brightness. |
-| `layers.gain_summary()` | Says what the allowance was spent on, and gives the picture's `peak` and `highlight_level`. |
+| `layers.own_light()` | Returns the frame in its own units, or none if the file has no gain layer. |
+| `layers.gain_summary()` | Says what the allowance was spent on, and gives the picture's `exposure`, `peak` and `highlight_level`. |
 | `decode_preview(file, max_pixels)` | Returns the eight-bit pixels, even if the gain layer is damaged. |
 | `without_gain_layer(file)` | Returns the file with only its preview. It refuses damage, except inside the gain layer. |
+
+## Exposure
+The package takes 1 as white, so a frame in a renderer's own units may need an exposure. That's from -100 to 100 stops, and is 0 if you leave it out. Each sample is multiplied by 2 to that power, and this *exposed frame* is what's stored. The preview, the patches, the peak, the highlight level and every display go by it. A sample that would overflow is refused, with its pixel's position.
+
+An exposure other than 0 takes four bytes of the allowance, so the smallest is then `min_exposed_allowance`, which is 28. `encode` then holds an exposed copy of the frame while it works. Its gain layer has version 3 or 4, which code from before there were exposures refuses to `decode`.
+
+`own_light` gives the picture at full brightness with the exposure undone, for compositing. A sample that would overflow there is the largest float.
+
+### Automatic exposure
+This is a whole number of stops. It goes by every *lit* pixel, which is one that isn't pure black, and a pixel is as bright as its brightest channel.
+1. Start with the least exposure at which at least half of the lit pixels reach 1/8 of white.
+2. So that a big window doesn't cost you the room, add stops, six at most, until at least nine tenths of them reach 1/128 of white.
+3. Bring the result within -100 to 100. Then lower it, if need be, until no sample would overflow.
+
+With no lit pixels it's 0, and the allowance has no say in it. **It can't know that a scene is meant to be dark,** so a night comes out as bright as a day. **The deepest shadows can still round to black.**
+
+### One exposure for a shot
+Exposing each frame separately makes a shot flicker. A `Meter` takes frames one at a time, in any order and of any sizes, and gives the automatic exposure of all their pixels so far. It keeps 2 KB, however many there are. It refuses a frame with a bad sample as `encode` does, and counts none of it.
+
+```stet
+import studio/gainmap { Meter, Picture }
+
+// A dim wall, and a lamp that's being turned up.
+fn frame(number: Int) -> Picture {
+  Picture.filled_by(640, 480, (x, _) => [if x < 400 { 0.0001 } else { 0.25 * F32(number) }; 3])
+}
+
+fn main() {
+  var meter = Meter()
+  for number in 1..=3 { meter.add(frame(number)) }
+  stops = meter.exposure()  // 11
+
+  for number in 1..=3 {
+    file = gainmap.encode(frame(number), 4000, :stops(stops))
+
+    own = gainmap.decode(file).own_light() else panic("encode always writes a gain layer")
+    (wall, lamp) = (own.row(0)[0][0], own.row(0)[500][0])
+    Console.print("{wall.to_fixed(4)} {lamp.to_fixed(2)}")  // 0.0001, and 0.25, 0.50 or 0.75
+  }
+}
+```
 
 ## How it works
 1. **The preview** leaves shadows alone, and squeezes brighter light under white with one curve, which gives the most room to the stops that the picture uses most (layers/tone.stet).
@@ -58,26 +101,31 @@ The demo draws a room whose sun is over 100,000 times as bright as its shadows, 
 
 The last 1% is the preview's own rounding to eight bits. The grid that a picture needs doesn't grow with its resolution, but the number of patches does.
 
-On four cores, the same room at 3840 by 2160 takes about 140 ms to encode, 45 ms to decode and 20 ms to render. On one, it takes 435, 45 and 50.
+On four cores, the same room at 3840 by 2160 takes about 140 ms to encode, 45 ms to decode and 20 ms to render. On one, it takes 435, 45 and 50. An automatic exposure adds about a quarter to the time to encode, and `own_light` about as much to the time to render.
 
 ## What's proved
-These hold for every input, in calls that return. The rules that follow a picture from the encoder to a display are in rules.stet.
-- **The allowance.** `encode`'s file is at most the allowance larger than a PNG of the preview alone. It refuses a picture only for a bad pixel, an allowance under 24, or more than 2^32 pixels.
+These hold for every input, in calls that return. The rules that follow a picture from the encoder to a display are in rules.stet. With an exposure, the patches and the shadows are those of the exposed frame.
+- **The allowance.** `encode`'s file is at most the allowance larger than a PNG of the preview alone. That includes the exposure. It refuses only a bad pixel, a pixel that overflows when it's exposed, an exposure that isn't from -100 to 100, an allowance under 24 (28 with an exposure other than 0), or more than 2^32 pixels.
+- **Exposure.** With an exposure other than 0, the preview and every display's picture are those of the exposed frame with four bytes less, for any allowance up to 2 GiB. The gain layer records that exposure. That exposing multiplies by 2 to its power is only tested.
 - **The preview.** Its bytes come first in the file, and don't depend on the allowance. Whatever follows them, or if nothing does, `decode_preview` reads the same pixels, unless what follows is named as another chunk of pixels.
 - **The patches.** No pixel is patched while one with a larger or equal relative error goes without, where the errors are those of `render` at full brightness with no patches. A pixel only goes without if it's within 0.15%, or there's no room for all of the pixels whose errors are at least as large. The formula for an error is shared with the code, and is only tested.
-- **Black.** A black pixel is black in the preview, gets no patch, and is rendered black on every display, with the gain layer or without it.
-- **The display.** `render` gives no value that's NaN or above the display's peak, for any file that `decode` accepts.
+- **Black.** A black pixel is black in the preview, gets no patch, and is rendered black on every display, with the gain layer or without it. That holds at any exposure, and it's black in the frame's own light too.
+- **The display.** `render` gives no value that's NaN, negative or above the display's peak, for any file that `decode` accepts.
+- **The frame's own light.** There's an answer for just the files that have a gain layer, and its samples are finite and never negative. That rests on 2 to the power of the exposure being finite and above 0, which is checked on every call.
+- **Metering.** A meter refuses just the frames that have a bad sample, and is then left as it was. Its answer is from -100 to 100. That it follows the three steps is only tested.
 - **Shadows.** A pixel that's no brighter than an eighth of white gets the same preview, whatever is around it.
 - **Untrusted files.** No file can make `decode`, `decode_preview`, `without_gain_layer` or `render` panic, short of running out of memory, and `render` always ends. What `decode` accepts has at most `max_pixels` pixels, and a grid with no more columns or rows than the picture.
 
 The proofs about patches and black are about the two layers that `encode` writes. The gain layer's bytes are proved to read back exactly. That the compressed pixels do, and that `decode` finds the layer's chunk, are only tested.
 
 ## What's only tested
-- On generated pictures, from `encode` to `render`: both layers read back, `without_gain_layer` removes just the gain layer, patches mend their pixels, and the first five rules above hold. The pictures include long thin ones, fine grids, and one whose pixels take more than one chunk.
+- On generated pictures, from `encode` to `render`: both layers read back, `without_gain_layer` removes just the gain layer, patches mend their pixels, and the rules above on the allowance, the preview, the patches, black and the display hold, with an exposure or without. Those without include long thin ones, fine grids, and one whose pixels take more than one chunk.
 - Halos. Beside a round window, a flat wall that's no brighter than white comes back as one color, patches and all, at any allowance and on displays from half of white up.
 - Bands. With 16,000 bytes or more, a flat gray surface up to 100 times white has no step of 5% between neighbors on any display, beside a round window that's flat or glows smoothly up to ten million. That's the limit of the promise, though the tests find no step at all in brighter or colored surfaces, or with fewer bytes. A surface has to be exactly one color to count as flat.
 - The highlight level is what a full sort of the pixels gives. A display that reaches it shows the full picture, apart from what's dimmed to fit, which keeps its hue.
-- Three files from before there were highlight levels render bit for bit as they did (golden/).
+- A whole exposure gives exactly what scaling the frame by hand does, and an exposure of 0 gives the bytes that were written before there were exposures. The frame's own light is the full picture with the exposure undone, and no forged layer makes it panic.
+- Automatic exposure agrees with a plain version of its three steps, on generated shots from anywhere in a float's range and in either order, and overflows no sample.
+- Three files from before there were highlight levels, and one from before there were exposures, render bit for bit as they did (golden/).
 - Damage to any byte of a file is refused by `decode`. The other two readers refuse it, or give what they would for the undamaged file.
 - Rendering agrees with a plain version that has no tables. The PNG reader reads what the writer wrote, and streams from zlib.
 - How close a picture comes back, and even that bright light stays bright. A 4K frame is within 1.3% on average (test/full_size.stet), and test/demo_errors.stet limits the demo's mean errors. A flat window of any brightness, up to the largest float, is within 1%.

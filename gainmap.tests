@@ -962,3 +962,14 @@ test "automatic exposure takes any frame, and is the meter's at any allowance" (
   stops = metered([picture]).exposure()
   expect encode(picture, allowance, :automatic) == encode(picture, allowance, :stops(stops))
 }
+
+test "a shot that's metered, encoded and read back has a steady wall, and its own light" {
+  // Exposed separately, the second frame's wall would be far darker than the first's.
+  shot = [dim_room(), gray_columns([(10, 0.0), (5, 0.0001), (85, 0.75)])]
+  expect automatic_exposure(shot[0]) == 11.0 and automatic_exposure(shot[1]) == -2.0
+
+  stops = metered(shot).exposure()
+  decoded = shot.map(picture => decode(encode(picture, 4000, :stops(stops))))
+  expect decoded[0].preview.bytes[30] == decoded[1].preview.bytes[30]
+  for i, layers in decoded { expect_near(own_light_of(layers), shot[i]) }
+}

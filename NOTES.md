@@ -1,19 +1,21 @@
 # Notes
 
 ## Open questions
-None.
+- **Should a black level lift pure black?** The ticket raises each sample under the top, which would turn pure black into the black level. SPEC.md and rule 4 say that it stays exactly black on every display, and the ticket doesn't name that rule. So it stays black for now, and every other pixel follows the ticket.
 
 ## Rules that must always hold
 1. My preview has the same pixels whether the gain layer is there, removed or damaged, and whatever allowance I chose.
 2. The gain layer, exposure included, never adds more bytes to my file than I allowed.
 3. No pixel is patched while one with a larger relative error goes without. Pixels whose errors are exactly equal are patched all together or not at all.
-4. Pure black comes back exactly black at any exposure, on every display and in the frame's own light.
+4. Pure black comes back exactly black at any exposure, on every display, with any black level and in the frame's own light.
 5. No pixel comes back brighter than my display can show.
 6. A bright window puts no halo on the wall beside it, on any display. A flat wall that's no brighter than white comes back as one color, patches and all, at any allowance. With 16,000 bytes or more, a flat gray surface up to 100 times white has no step of 5% between neighbors, beside a round window that's flat or glows smoothly up to ten million.
 7. A damaged file is refused, and never crashes my program. Nor does rendering a file that was accepted.
 8. Files that I've already written still open, and render as they always did.
 9. With a whole exposure other than 0, my preview and my picture on every display are exactly what I'd get by scaling the frame myself and allowing four bytes less. With an exposure of 0, my file is byte for byte what it was before there were exposures.
 10. The frame's own light is finite, for any file that's accepted.
+11. With a black level of 0, my picture is exactly what it is with none.
+12. A black level never makes a sample darker, and leaves those at or above the top exactly as they were. The *top* is the smaller of white and the display's peak.
 
 ## Other rules
 The owner has settled these five:
@@ -41,6 +43,9 @@ The rest:
 - A pixel that's then too bright for the display is dimmed to fit, and keeps its hue, whether it's patched or not.
 - Pixels that are set aside are stored like any others, and the preview makes room for them.
 - A file with no gain layer renders as its preview.
+- A black level is applied last, to the picture that the display would get without one. Each sample under the top becomes `black + sample × (1 − black / top)`, patched or not, and the exposure doesn't scale it. Rounding never takes a sample under what it was, or over the top.
+- A black level has to be at least 0 and less than the top, and -0 is 0. Any other number is refused with an error. So it goes to its own call, `render_lifted`, since a `render` that could fail would no longer compile in a caller that lists its failures.
+- The pixels that a black level leaves black are those that are black in the preview and have no patch. That includes light so dim that it was stored as black, which a file can't tell from pure black. Any other pixel is lifted in all three channels, even one that's 0, and even if this display would have shown it as black.
 - Damage that turns all four letters of the gain layer's name into IDAT is an exception to rule 1. The preview is then refused.
 - A gain layer whose grid has more columns or rows than its picture is refused as malformed. The encoder never writes one, and it would let a small file take far longer to render than `max_pixels` suggests.
 - A gain layer whose exposure isn't from -100 to 100 is refused as malformed.

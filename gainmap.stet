@@ -11,10 +11,13 @@ import ./layers/exposure as exposing { Stops }
 import ./layers/highlight
 import ./layers/layer { GainLayer, HighlightLevel }
 import ./layers/metering { Histogram }
-import ./layers/pictures { brightness, is_black, is_not_negative, is_real_light, is_within, larger }
+import ./layers/pictures {
+  brightness, is_black, is_not_negative, is_real_light, is_within, larger, level_at,
+}
 import ./layers/patches
 import ./layers/plan
 import ./layers/render
+import ./layers/shadows { Lift }
 import ./layers/tone
 import ./png/png
 
@@ -296,6 +299,41 @@ pub fn Layers.render(self, display_peak: DisplayPeak = F32.infinity()) -> Pictur
 
   gains = @gains else return render.without_gains(@preview, display_peak)
   render.with_gains(@preview, gains, display_peak)
+}
+
+pub type RenderError = bad_black_level
+
+pub RenderError is Shown {
+  fn text(self) -> Text {
+    "a black level has to be at least 0, and less than both white and the display's peak"
+  }
+}
+
+// Returns what `render` does, with its shadows lifted for a display that goes no darker than
+// `black_level` times white. Pure black stays black. This is a call of its own so that `render`
+// can't fail, which callers that list their failures rely on.
+pub fn Layers.render_lifted(
+  self,
+  display_peak: DisplayPeak = F32.infinity(),
+  black_level: F32 = 0.0,
+) -> Picture fails RenderError {
+  lift = Lift.for_display(display_peak, black_level) else fail :bad_black_level
+  picture = @render(display_peak)
+  if black_level == 0.0 { return picture }
+  lift.apply(picture, @black_pixels())
+}
+
+// Says which pixels are stored as pure black. A dim display can show others as black too.
+fn Layers.black_pixels(self) -> List<Bool> {
+  var is_stored_black = parallel.filled_by(@preview.width * @preview.height, pixel => {
+    level_at(@preview.bytes, pixel) == 0
+  })
+
+  if @gains is some(gains) {
+    for patch in gains.patches { is_stored_black[patch.pixel] = false }
+  }
+
+  is_stored_black
 }
 
 // Returns the frame in its own units, which is the picture at full brightness with the exposure

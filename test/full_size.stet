@@ -1,6 +1,6 @@
 // Runs a 4K frame through the package, checks what comes back, and prints how long each step took.
 
-import gainmap { Picture }
+import gainmap { Layers, Picture }
 import ../demo/errors
 import ../demo/room
 
@@ -32,7 +32,22 @@ fn main() {
     if color == [0.0; 3] and shown.pixels[i] != color { panic("black was lifted") }
   }
 
+  check_projector(picture, layers)
   check_dim_room(picture)
+}
+
+// On a display that starts at 0.02, nothing but black is left under that.
+fn check_projector(picture: Picture, layers: Layers) {
+  plain = layers.render(5.0)
+  lifted = timed("render, lifted", () => layers.render_lifted(5.0, 0.02))
+  for i, color in lifted.pixels {
+    if picture.pixels[i] == [0.0; 3] and color != [0.0; 3] { panic("a black level lifted black") }
+    if plain.pixels[i] == [0.0; 3] { continue }
+    for channel, light in plain.pixels[i] {
+      expected = if light < 1.0 { 0.02 + 0.98 * light } else { light }
+      if not color[channel].is_near(expected, 1e-6) { panic("{light} became {color[channel]}") }
+    }
+  }
 }
 
 // With no exposure, most of this would come back black.

@@ -317,6 +317,39 @@ pub fn Layers.render_lifted(
   display_peak: DisplayPeak = F32.infinity(),
   black_level: F32 = 0.0,
 ) -> Picture fails RenderError {
+  claim never panics
+  claim terminates
+  claim succeeds == (0.0 <= black_level < 1.0 and black_level < display_peak)
+  claim if succeeds { result.has_size_of(@preview) }
+  claim if succeeds {
+    every color in result.pixels { is_within(color, display_peak) and is_not_negative(color) }
+  }
+
+  claim if succeeds {
+    every pixel, color in result.pixels {
+      if @stores_black_at(pixel) { is_black(color) }
+    }
+  }
+
+  claim if succeeds and black_level == 0.0 { identical(result, @render(display_peak)) }
+
+  // No sample gets darker, and one at or above the top stays exactly as it is.
+  claim if succeeds {
+    every pixel, color in @render(display_peak).pixels {
+      every channel, sample in color {
+        shown = result.pixels[pixel][channel]
+        shown >= sample and if sample >= min(display_peak, 1.0) { identical(shown, sample) }
+      }
+    }
+  }
+
+  // Nothing but black is left where the display can't show it.
+  claim if succeeds {
+    every pixel, color in result.pixels {
+      @stores_black_at(pixel) or every sample in color { sample >= black_level }
+    }
+  }
+
   lift = Lift.for_display(display_peak, black_level) else fail :bad_black_level
   picture = @render(display_peak)
   if black_level == 0.0 { return picture }
@@ -325,6 +358,9 @@ pub fn Layers.render_lifted(
 
 // Says which pixels are stored as pure black. A dim display can show others as black too.
 fn Layers.black_pixels(self) -> List<Bool> {
+  claim result.size == @preview.width * @preview.height
+  claim every pixel, is_marked in result { is_marked == @stores_black_at(pixel) }
+
   var is_stored_black = parallel.filled_by(@preview.width * @preview.height, pixel => {
     level_at(@preview.bytes, pixel) == 0
   })

@@ -3,12 +3,13 @@
 part of gainmap
 
 // Pure black comes back black at any exposure: on every display, with the gain layer or without it,
-// and in the frame's own light.
+// with any black level, and in the frame's own light.
 internal proof fn black_stays_black(
   picture: Picture,
   allowance: Int,
   stops: Stops,
   display_peak: DisplayPeak,
+  black_level: F32,
   pixel: Size,
 ) {
   require pixel < picture.pixels.size, is_black(picture.pixels[pixel])
@@ -16,6 +17,14 @@ internal proof fn black_stays_black(
   claim if expose_and_split(picture, allowance, stops) returns (preview, gains) {
     is_black(Layers { preview, gains }.render(display_peak).pixels[pixel])
       and is_black(Layers { preview, gains: none }.render(display_peak).pixels[pixel])
+  }
+
+  claim if expose_and_split(picture, allowance, stops) returns (preview, gains) {
+    every layers in [Layers { preview, gains }, Layers { preview, gains: none }] {
+      if layers.render_lifted(display_peak, black_level) returns shown {
+        is_black(shown.pixels[pixel])
+      }
+    }
   }
 
   claim if expose_and_split(picture, allowance, stops) returns (preview, gains) {
@@ -41,6 +50,7 @@ internal proof fn displays_ignore_the_exposure(
   gains: GainLayer,
   stops: Stops,
   display_peak: DisplayPeak,
+  black_level: F32,
 ) {
   require gains.fits(preview.width, preview.height)
 
@@ -48,6 +58,11 @@ internal proof fn displays_ignore_the_exposure(
     Layers { preview, gains: GainLayer { ..gains, stops } }.render(display_peak),
     Layers { preview, gains }.render(display_peak),
   )
+
+  claim if Layers { preview, gains }.render_lifted(display_peak, black_level) returns shown {
+    exposed = Layers { preview, gains: GainLayer { ..gains, stops } }
+    identical(exposed.render_lifted(display_peak, black_level), shown)
+  }
 }
 
 // How far off the decoder would be at a pixel, at full brightness, if there were no patches.

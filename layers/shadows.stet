@@ -18,6 +18,12 @@ pub fn Lift.for_display(display_peak: DisplayPeak, black: F32) -> Lift? {
 pub fn Lift.apply(self, take picture: Picture, stays_black: [Bool]) -> Picture {
   require stays_black.size == picture.pixels.size
 
+  claim never panics
+  claim result.width == picture.width and result.height == picture.height
+  claim every pixel, color in picture.pixels {
+    identical(result.pixels[pixel], if stays_black[pixel] { color } else { @lifted(color) })
+  }
+
   edit pixels = picture.pixels[..]
   parallel.each_index(pixels.size, i => {
     if not stays_black[i] { pixels[i] = @lifted(pixels[i]) }
@@ -26,11 +32,14 @@ pub fn Lift.apply(self, take picture: Picture, stays_black: [Bool]) -> Picture {
   picture
 }
 
-inline fn Lift.lifted(self, color: Rgb) -> Rgb {
+pub inline fn Lift.lifted(self, color: Rgb) -> Rgb {
   [@raised(color[0]), @raised(color[1]), @raised(color[2])]
 }
 
 inline fn Lift.raised(self, sample: F32) -> F32 {
+  claim if sample >= @top { identical(result, sample) }
+  claim if 0.0 <= sample < @top { sample <= result <= @top and result >= @black }
+
   if sample >= @top { return sample }
 
   // Rounding alone can take this just under the sample, or just over the top.

@@ -27,6 +27,7 @@ fn main() {
 | `Meter()`, `meter.add(picture)`, `meter.exposure()` | Finds one automatic exposure for many frames, without encoding them. |
 | `decode(file, max_pixels)` | Reads both layers, and refuses a damaged file. `max_pixels` is optional, and is for files that you don't trust. It bounds the work of `render` too. Limit such a file's size as well, since a forged one can take 2 seconds a megabyte to decode. |
 | `layers.render(display_peak)` | Returns linear light for a display that reaches that multiple of white, such as 5 for 1,000 nits with white at 200. Leave it out for the full brightness. |
+| `layers.render_lifted(display_peak, black_level)` | Does the same, with the shadows lifted for a display that goes no darker than `black_level`. Both are optional. It refuses a black level that the display can't have. |
 | `layers.own_light()` | Returns the frame in its own units, or none if the file has no gain layer. |
 | `layers.gain_summary()` | Says what the allowance was spent on, and gives the picture's `exposure`, `peak` and `highlight_level`. |
 | `decode_preview(file, max_pixels)` | Returns the eight-bit pixels, even if the gain layer is damaged. |
@@ -73,6 +74,33 @@ fn main() {
 }
 ```
 
+## A display's black level
+A projector can't tell apart light under a certain level, so shadows run together on it. Give `render_lifted` that *black level* as a multiple of white, like the display's peak. Left out, it's 0, which gives exactly what `render` does.
+
+Call the smaller of white and the display's peak the *top*. In the picture that `render` gives, each sample under the top is raised to `black + sample × (1 − black / top)`, and the others stay exactly as they are. Red, green and blue are raised separately.
+
+```stet
+import studio/gainmap { Picture }
+
+fn main() {
+  // Pure black, two shadows that the projector would run together, and a lamp.
+  lights: [F32; 4] = [0.0, 0.002, 0.01, 4.0]
+  picture = Picture.filled_by(400, 100, (x, _) => [lights[x / 100]; 3])
+  layers = gainmap.decode(gainmap.encode(picture, 4000))
+
+  shown = layers.render_lifted(5.0, black_level: 0.02)
+  for x in [0, 100, 200, 300] {
+    Console.print(shown.row(0)[x][0].to_fixed(3))  // 0.000, 0.022, 0.030 and 4.000
+  }
+}
+```
+
+**Pure black stays exactly black.** So does light so dim that it was stored as black, since a file can't tell the two apart. An exposure can save that light.
+
+The black level has to be at least 0 and less than the top. Any other number, NaN included, fails with `:bad_black_level`. `render` itself still can't fail.
+
+It's only a way of viewing, and works on any file, with its gain layer or without. It's in the display's units, so the frame's exposure doesn't scale it.
+
 ## How it works
 1. **The preview** leaves shadows alone, and squeezes brighter light under white with one curve, which gives the most room to the stops that the picture uses most (layers/tone.stet).
 2. **The grid** holds the logarithm of the missing gain, by column, row and preview level. A window and the wall beside it have different levels, so they read different nodes (layers/grid.stet). A level that holds a flat surface, or any light up to white, has the same gain at every position, so a window can't put a halo or bands there even in a coarse grid (layers/fit.stet).
@@ -101,7 +129,7 @@ The demo draws a room whose sun is over 100,000 times as bright as its shadows, 
 
 The last 1% is the preview's own rounding to eight bits. The grid that a picture needs doesn't grow with its resolution, but the number of patches does.
 
-On four cores, the same room at 3840 by 2160 takes about 140 ms to encode, 45 ms to decode and 20 ms to render. On one, it takes 435, 45 and 50. An automatic exposure adds about a quarter to the time to encode, and `own_light` about as much to the time to render.
+On four cores, the same room at 3840 by 2160 takes about 140 ms to encode, 45 ms to decode and 20 ms to render. On one, it takes 435, 45 and 50. An automatic exposure adds about a quarter to the time to encode, and `own_light` about as much to the time to render. A black level adds about half, and needs a byte for each pixel while it works.
 
 ## What's proved
 These hold for every input, in calls that return. The rules that follow a picture from the encoder to a display are in rules.stet. With an exposure, the patches and the shadows are those of the exposed frame.
@@ -109,22 +137,24 @@ These hold for every input, in calls that return. The rules that follow a pictur
 - **Exposure.** With an exposure other than 0, the preview and every display's picture are those of the exposed frame with four bytes less, for any allowance up to 2 GiB. The gain layer records that exposure. That exposing multiplies by 2 to its power is only tested.
 - **The preview.** Its bytes come first in the file, and don't depend on the allowance. Whatever follows them, or if nothing does, `decode_preview` reads the same pixels, unless what follows is named as another chunk of pixels.
 - **The patches.** No pixel is patched while one with a larger or equal relative error goes without, where the errors are those of `render` at full brightness with no patches. A pixel only goes without if it's within 0.15%, or there's no room for all of the pixels whose errors are at least as large. The formula for an error is shared with the code, and is only tested.
-- **Black.** A black pixel is black in the preview, gets no patch, and is rendered black on every display, with the gain layer or without it. That holds at any exposure, and it's black in the frame's own light too.
-- **The display.** `render` gives no value that's NaN, negative or above the display's peak, for any file that `decode` accepts.
+- **Black.** A black pixel is black in the preview, gets no patch, and is rendered black on every display, with the gain layer or without it. That holds at any exposure and with any black level, and it's black in the frame's own light too.
+- **The display.** `render` and `render_lifted` give no value that's NaN, negative or above the display's peak, for any file that `decode` accepts.
+- **A black level.** `render_lifted` refuses just the levels that aren't from 0 to under the top. With 0, it gives exactly what `render` does. With any other, no sample is darker than that, those at or above the top are exactly the same, and every sample reaches the black level unless its pixel is black in the preview and has no patch. The exposure that a file records makes no difference. That the samples follow the formula is only tested.
 - **The frame's own light.** There's an answer for just the files that have a gain layer, and its samples are finite and never negative. That rests on 2 to the power of the exposure being finite and above 0, which is checked on every call.
 - **Metering.** A meter refuses just the frames that have a bad sample, and is then left as it was. Its answer is from -100 to 100. That it follows the three steps is only tested.
 - **Shadows.** A pixel that's no brighter than an eighth of white gets the same preview, whatever is around it.
-- **Untrusted files.** No file can make `decode`, `decode_preview`, `without_gain_layer` or `render` panic, short of running out of memory, and `render` always ends. What `decode` accepts has at most `max_pixels` pixels, and a grid with no more columns or rows than the picture.
+- **Untrusted files.** No file can make `decode`, `decode_preview`, `without_gain_layer`, `render` or `render_lifted` panic, short of running out of memory, and the last two always end. What `decode` accepts has at most `max_pixels` pixels, and a grid with no more columns or rows than the picture.
 
 The proofs about patches and black are about the two layers that `encode` writes. The gain layer's bytes are proved to read back exactly. That the compressed pixels do, and that `decode` finds the layer's chunk, are only tested.
 
 ## What's only tested
 - On generated pictures, from `encode` to `render`: both layers read back, `without_gain_layer` removes just the gain layer, patches mend their pixels, and the rules above on the allowance, the preview, the patches, black and the display hold, with an exposure or without. Those without include long thin ones, fine grids, and one whose pixels take more than one chunk.
-- Halos. Beside a round window, a flat wall that's no brighter than white comes back as one color, patches and all, at any allowance and on displays from half of white up.
+- Halos. Beside a round window, a flat wall that's no brighter than white comes back as one color, patches and all, at any allowance and on displays from half of white up, with a black level or without.
 - Bands. With 16,000 bytes or more, a flat gray surface up to 100 times white has no step of 5% between neighbors on any display, beside a round window that's flat or glows smoothly up to ten million. That's the limit of the promise, though the tests find no step at all in brighter or colored surfaces, or with fewer bytes. A surface has to be exactly one color to count as flat.
 - The highlight level is what a full sort of the pixels gives. A display that reaches it shows the full picture, apart from what's dimmed to fit, which keeps its hue.
 - A whole exposure gives exactly what scaling the frame by hand does, and an exposure of 0 gives the bytes that were written before there were exposures. The frame's own light is the full picture with the exposure undone, and no forged layer makes it panic.
 - Automatic exposure agrees with a plain version of its three steps, on generated shots from anywhere in a float's range and in either order, and overflows no sample.
+- A black level gives what its formula does in doubles, to a millionth or the smallest float, on generated pictures and on old files.
 - Three files from before there were highlight levels, and one from before there were exposures, render bit for bit as they did (golden/).
 - Damage to any byte of a file is refused by `decode`. The other two readers refuse it, or give what they would for the undamaged file.
 - Rendering agrees with a plain version that has no tables. The PNG reader reads what the writer wrote, and streams from zlib.

@@ -132,20 +132,22 @@ The last 1% is the preview's own rounding to eight bits. The grid that a picture
 On four cores, the same room at 3840 by 2160 takes about 140 ms to encode, 45 ms to decode and 20 ms to render. On one, it takes 435, 45 and 50. An automatic exposure adds about a quarter to the time to encode, and `own_light` about as much to the time to render. A black level adds about half, and needs a byte for each pixel while it works.
 
 ## What's proved
-These hold for every input, in calls that return. The rules that follow a picture from the encoder to a display are in rules.stet. With an exposure, the patches and the shadows are those of the exposed frame.
+These hold for every input, in calls that return. With an exposure, the rules on patches and shadows go by the exposed frame. The proofs that follow a picture from the encoder to a display are in rules.stet.
 - **The allowance.** `encode`'s file is at most the allowance larger than a PNG of the preview alone. That includes the exposure. It refuses only a bad pixel, a pixel that overflows when it's exposed, an exposure that isn't from -100 to 100, an allowance under 24 (28 with an exposure other than 0), or more than 2^32 pixels.
-- **Exposure.** With an exposure other than 0, the preview and every display's picture are those of the exposed frame with four bytes less, for any allowance up to 2 GiB. The gain layer records that exposure. That exposing multiplies by 2 to its power is only tested.
-- **The preview.** Its bytes come first in the file, and don't depend on the allowance. Whatever follows them, or if nothing does, `decode_preview` reads the same pixels, unless what follows is named as another chunk of pixels.
-- **The patches.** No pixel is patched while one with a larger or equal relative error goes without, where the errors are those of `render` at full brightness with no patches. A pixel only goes without if it's within 0.15%, or there's no room for all of the pixels whose errors are at least as large. The formula for an error is shared with the code, and is only tested.
+- **Exposure.** With an exposure other than 0, the preview and every display's picture are what you'd get by encoding the exposed frame with an allowance four bytes smaller. That holds for any allowance up to 2 GiB. The gain layer records that exposure. That exposing multiplies by 2 to its power is only tested.
+- **The preview.** Its bytes come first in the file, and don't depend on the allowance. `decode_preview` reads the same pixels whether the gain layer is there, removed or damaged, unless the damage renames it as a chunk of pixels.
+- **The patches.** No pixel is patched while one with a larger or equal relative error goes without. A pixel only goes without if it's within 0.15%, or there's no room for all of the pixels whose errors are at least as large. Errors are measured at full brightness, before any patch, by a formula that's only tested.
 - **Black.** A black pixel is black in the preview, gets no patch, and is rendered black on every display, with the gain layer or without it. That holds at any exposure and with any black level, and it's black in the frame's own light too.
 - **The display.** `render` and `render_lifted` give no value that's NaN, negative or above the display's peak, for any file that `decode` accepts.
-- **A black level.** `render_lifted` refuses just the levels that aren't from 0 to under the top. With 0, it gives exactly what `render` does. With any other, no sample is darker than that, those at or above the top are exactly the same, and every sample reaches the black level unless its pixel is black in the preview and has no patch. The exposure that a file records makes no difference. That the samples follow the formula is only tested.
-- **The frame's own light.** There's an answer for just the files that have a gain layer, and its samples are finite and never negative. That rests on 2 to the power of the exposure being finite and above 0, which is checked on every call.
+- **A black level.** `render_lifted` refuses just the levels that aren't from 0 to under the top. With 0, it gives exactly what `render` does. No black level makes a sample darker, or changes one that's at or above the top. Every sample reaches the black level, unless its pixel is black in the preview and has no patch. The exposure that a file records makes no difference. That the samples follow the formula is only tested.
+- **The frame's own light.** There's an answer for just the files that have a gain layer, and its samples are finite and never negative. That rests on 2 to the power of the exposure being finite and above 0, which is checked on every call. That the exposure is undone correctly is only tested.
 - **Metering.** A meter refuses just the frames that have a bad sample, and is then left as it was. Its answer is from -100 to 100. That it follows the three steps is only tested.
-- **Shadows.** A pixel that's no brighter than an eighth of white gets the same preview, whatever is around it.
+- **Shadows.** A pixel that's no brighter than an eighth of white gets the same preview, whatever is around it. An automatic exposure does depend on the other pixels, and so can change it.
 - **Untrusted files.** No file can make `decode`, `decode_preview`, `without_gain_layer`, `render` or `render_lifted` panic, short of running out of memory, and the last two always end. What `decode` accepts has at most `max_pixels` pixels, and a grid with no more columns or rows than the picture.
 
-The proofs about patches and black are about the two layers that `encode` writes. The gain layer's bytes are proved to read back exactly. That the compressed pixels do, and that `decode` finds the layer's chunk, are only tested.
+Two steps that several of these rules rest on are only tested:
+- **Reading a file back.** The rules on exposure, patches, black and shadows are proved of the two layers in memory, and the gain layer's bytes are proved to read back exactly. That the preview's compressed pixels do, and that `decode` finds the gain layer in the file, are only tested.
+- **Encoding with no exposure.** The rules on patches, and the comparison under Exposure, are proved of the step that splits a picture into its layers. With an exposure of 0, it's only tested that `encode` gives that step your whole allowance and keeps the patches that it chose.
 
 ## What's only tested
 - On generated pictures, from `encode` to `render`: both layers read back, `without_gain_layer` removes just the gain layer, patches mend their pixels, and the rules above on the allowance, the preview, the patches, black and the display hold, with an exposure or without. Those without include long thin ones, fine grids, and one whose pixels take more than one chunk.

@@ -157,7 +157,7 @@ Two steps that several of these rules rest on are only tested:
 - A whole exposure gives exactly what scaling the frame by hand does, and an exposure of 0 gives the bytes that were written before there were exposures. The frame's own light is the full picture with the exposure undone, and no forged layer makes it panic.
 - Automatic exposure agrees with a plain version of its three steps, on generated shots from anywhere in a float's range and in either order, and overflows no sample.
 - A black level gives what its formula does in doubles, to a millionth or the smallest float, on generated pictures and on old files.
-- Three files from before there were highlight levels, and one from before there were exposures, render bit for bit as they did (golden/).
+- Three files from before there were highlight levels, one from before there were exposures, and one whose preview a firefly darkened, render bit for bit as they did (golden/).
 - Damage to any byte of a file is refused by `decode`. The other two readers refuse it, or give what they would for the undamaged file.
 - Rendering agrees with a plain version that has no tables. The PNG reader reads what the writer wrote, and streams from zlib.
 - How close a picture comes back, and even that bright light stays bright. A 4K frame is within 1.3% on average (test/full_size.stet), and test/demo_errors.stet limits the demo's mean errors. A flat window of any brightness, up to the largest float, is within 1%.

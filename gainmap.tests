@@ -649,6 +649,9 @@ const old_dim: [u8] = embed "golden/dim.png"
 // This has a highlight level and patches, and was written before there were exposures.
 const old_highlight: [u8] = embed "golden/highlight.png"
 
+// This was written when a firefly could take most of the preview's room.
+const old_darkened: [u8] = embed "golden/darkened.png"
+
 // A checksum of every bit that's rendered, for each of the `wall_displays`.
 fn rendered_checksums(file: [u8]) -> List<u32> {
   layers = decode(file)
@@ -670,6 +673,13 @@ test "old files render exactly as they did when they were written" {
   expect rendered_checksums(old_dim) == [0x663e03b9, 0x249101a0, 0x249101a0, 0x249101a0, 0x249101a0]
   expect rendered_checksums(old_highlight)
     == [0x424401ec, 0x75971bb4, 0xc809d434, 0x0461d6a3, 0x830b2d19]
+}
+
+test "an old file that a firefly darkened stays as it was" {
+  shown = decode(old_darkened).render(1.0).row(0)
+  expect (shown[1][0], shown[100][0]) == (0.2195262, 0.4072402)
+  expect rendered_checksums(old_darkened)
+    == [0xd2ef67e9, 0x08ada075, 0xf30143af, 0x2998a866, 0xb980cb99]
 }
 
 test "with no exposure, a file has the bytes that it had before there were exposures" {

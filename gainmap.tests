@@ -526,6 +526,17 @@ test "a window of the largest float is white in the preview, and comes back with
   expect worst_error(picture, 1000) < 0.01
 }
 
+test "a window of the largest float is within 0.3%, and spare bytes aren't spent on it" {
+  window = F32.max_value()
+  picture = Picture.filled_by(200, 100, (x, _) => [if x < 100 { F32(0.5) } else { window }; 3])
+  layers = decode(encode(picture, 200_000))
+  expect layers.gain_summary()?.patches == 0
+  shown = layers.render()
+  for y in 0..100 {
+    for color in shown.row(y)[100..] { expect_color(color, [window; 3], 0.003) }
+  }
+}
+
 test "the grid alone brings back a window in any stop above white" {
   window = F32(each(0..128)).exp2() * each(F32(1), 1.9999999)
   picture = Picture.filled_by(8, 1, (x, _) => [if x < 4 { F32(0.05) } else { window }; 3])

@@ -127,6 +127,32 @@ test "patches go to the largest relative errors first, and mend them" (seed: u32
   expect_worst_patched(picture, decode(encode(picture, allowance)), allowance)
 }
 
+test "every patch changes its pixel for the better, anywhere in a float's range" (
+  seed: u32,
+  extra: u8,
+) {
+  // Each sample is at either end of the range, or any distance from one.
+  var rng = random.new(seed)
+  top = Int(F32.max_value().bits())
+  picture = Picture.filled_by(6, 4, (_, _) => {
+    var color: Rgb = [0.0; 3]
+    for edit light in color {
+      distance = rng.below(top) >> rng.below(32)
+      light = F32.from_bits(u32(if rng.below(2) == 0 { distance } else { top - distance }))
+    }
+
+    color
+  })
+
+  layers = decode(encode(picture, min_allowance + 2 * Int(extra)))
+  (plain, patched) = (without_patches(layers).render(), layers.render())
+  (before, after) = (relative_errors(picture, plain), relative_errors(picture, patched))
+  for patch in layers.gains?.patches else [] {
+    expect patched.pixels[patch.pixel] != plain.pixels[patch.pixel]
+    expect after[patch.pixel] <= before[patch.pixel]
+  }
+}
+
 test "black stays black, and nothing is brighter than the display" (seed: u32, extra: u8) {
   picture = any_picture(seed)
   expect_black_and_within_display(picture, decode(encode(picture, min_allowance + 8 * Int(extra))))

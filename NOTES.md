@@ -21,7 +21,7 @@
 The owner has settled these five:
 - The exposure is 0 unless the caller asks for another. A picture that fits under white gets its plain sRGB as its preview, and no gain brings back what rounds to black, so a dim one needs an exposure.
 - The caller limits an untrusted file's size, since `max_pixels` doesn't bound the time to decode.
-- A relative error is the largest difference in any channel, divided by the original pixel's brightest channel. A pixel that's dimmer than the preview's first level (1/3295 of white) is measured against that level instead.
+- A relative error is the largest difference in any channel, divided by the original pixel's brightest channel. A pixel that's dimmer than the preview's first level (1/3295 of white) is measured against that level instead. A sample above the most that a patch can store, which is 0.27% under the largest float, counts as that much.
 - The smallest allowance is 24, or 28 with an exposure other than 0, however poor the result. With less, encoding fails and names the minimum.
 - Negative samples are refused, like NaN and infinity, with the pixel's position, whatever exposing would make of them. -0 is black.
 

@@ -105,7 +105,7 @@ It's only a way of viewing, and works on any file, with its gain layer or withou
 1. **The preview** leaves shadows alone, and squeezes brighter light under white with one curve, which gives the most room to the stops that the picture uses most (layers/tone.stet).
 2. **The grid** holds the logarithm of the missing gain, by column, row and preview level. A window and the wall beside it have different levels, so they read different nodes (layers/grid.stet). A level that holds a flat surface, or any light up to white, has the same gain at every position, so a window can't put a halo or bands there even in a coarse grid (layers/fit.stet).
 3. **Its size** is chosen by fitting up to 63 shapes, and judging each by the error that's left once its spare bytes have gone to patches (layers/plan.stet).
-4. **A patch** stores one pixel's own color, to 0.15%, in ten bytes. Pixels with equal errors all get one or all go without, so a flat wall is never striped, though some of the allowance may go unspent (layers/patches.stet).
+4. **A patch** stores one pixel's own color, in ten bytes, to 0.15%, or to 0.3% at the very top of a float's range. Pixels with equal errors all get one or all go without, so a flat wall is never striped, though some of the allowance may go unspent (layers/patches.stet).
 5. **Rendering** looks each gain up in tables that are made once for the display (layers/render.stet).
 
 The gain layer's format is at the top of layers/layer.stet, and NOTES.md has the finer rules.
@@ -136,7 +136,7 @@ These hold for every input, in calls that return. With an exposure, the rules on
 - **The allowance.** `encode`'s file is at most the allowance larger than a PNG of the preview alone. That includes the exposure. It refuses only a bad pixel, a pixel that overflows when it's exposed, an exposure that isn't from -100 to 100, an allowance under 24 (28 with an exposure other than 0), or more than 2^32 pixels.
 - **Exposure.** With an exposure other than 0, the preview and every display's picture are what you'd get by encoding the exposed frame with an allowance four bytes smaller. That holds for any allowance up to 2 GiB. The gain layer records that exposure. That exposing multiplies by 2 to its power is only tested.
 - **The preview.** Its bytes come first in the file, and don't depend on the allowance. `decode_preview` reads the same pixels whether the gain layer is there, removed or damaged, unless the damage renames it as a chunk of pixels.
-- **The patches.** No pixel is patched while one with a larger or equal relative error goes without. A pixel only goes without if it's within 0.15%, or there's no room for all of the pixels whose errors are at least as large. Errors are measured at full brightness, before any patch, by a formula that's only tested.
+- **The patches.** No pixel is patched while one with a larger or equal relative error goes without. A pixel only goes without if it's within 0.15%, or there's no room for all of the pixels whose errors are at least as large. Errors are measured at full brightness, before any patch, by a formula that's only tested. It counts a sample above the most that a patch can store as that much, so the largest float can be 0.3% off with no patch.
 - **Black.** A black pixel is black in the preview, gets no patch, and is rendered black on every display, with the gain layer or without it. That holds at any exposure and with any black level, and it's black in the frame's own light too.
 - **The display.** `render` and `render_lifted` give no value that's NaN, negative or above the display's peak, for any file that `decode` accepts.
 - **A black level.** `render_lifted` refuses just the levels that aren't from 0 to under the top. With 0, it gives exactly what `render` does. No black level makes a sample darker, or changes one that's at or above the top. Every sample reaches the black level, unless its pixel is black in the preview and has no patch. The exposure that a file records makes no difference. That the samples follow the formula is only tested.
@@ -151,6 +151,7 @@ Two steps that several of these rules rest on are only tested:
 
 ## What's only tested
 - On generated pictures, from `encode` to `render`: both layers read back, `without_gain_layer` removes just the gain layer, patches mend their pixels, and the rules above on the allowance, the preview, the patches, black and the display hold, with an exposure or without. Those without include long thin ones, fine grids, and one whose pixels take more than one chunk.
+- Every patch changes its pixel and leaves it no further off, anywhere in a float's range.
 - Halos. Beside a round window, a flat wall that's no brighter than white comes back as one color, patches and all, at any allowance and on displays from half of white up, with a black level or without.
 - Bands. With 16,000 bytes or more, a flat gray surface up to 100 times white has no step of 5% between neighbors on any display, beside a round window that's flat or glows smoothly up to ten million. That's the limit of the promise, though the tests find no step at all in brighter or colored surfaces, or with fewer bytes. A surface has to be exactly one color to count as flat.
 - The highlight level is what a full sort of the pixels gives. A display that reaches it shows the full picture, apart from what's dimmed to fit, which keeps its hue.

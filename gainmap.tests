@@ -33,13 +33,23 @@ const displays: [DisplayPeak; 8] = [
   F32.infinity(),
 ]
 
-// As NOTES.md defines it.
+// As NOTES.md defines it, but with every sample as it is.
 fn relative_errors(original: Picture, decoded: Picture) -> List<F32> {
   List.filled_by(original.pixels.size, i => {
     (a, b) = (original.pixels[i], decoded.pixels[i])
     miss = max(max((a[0] - b[0]).abs(), (a[1] - b[1]).abs()), (a[2] - b[2]).abs())
     miss / max(max(a[0], a[1]), max(a[2], F32(1.0 / 255.0 / 12.92)))
   })
+}
+
+// The errors that patches go by, in which no sample counts as more than a patch can store.
+fn mendable_errors(original: Picture, decoded: Picture) -> List<F32> {
+  most = F32(3.3936226e38)
+  pixels = original.pixels.map(color => {
+    [min(color[0], most), min(color[1], most), min(color[2], most)]
+  })
+
+  relative_errors(Picture { ..original, pixels }, decoded)
 }
 
 fn worst_error(picture: Picture, allowance: Int) -> F32 {
@@ -75,8 +85,8 @@ fn expect_within_allowance(file: [u8], allowance: Int) {
 
 fn expect_worst_patched(picture: Picture, layers: Layers, allowance: Int) {
   gains = layers.gains else panic("encode always writes a gain layer")
-  before = relative_errors(picture, without_patches(layers).render())
-  after = relative_errors(picture, layers.render())
+  before = mendable_errors(picture, without_patches(layers).render())
+  after = mendable_errors(picture, layers.render())
 
   ranked = before.sorted_indexes((a, b) => a > b)
   count = gains.patches.size

@@ -4,12 +4,17 @@ import parallel
 import ./grid { Grid }
 import ./layer { Patch }
 import ./light
-import ./pictures { Picture, Preview, Rgb, brightness, is_black, is_real_light, is_within, larger }
+import ./pictures {
+  Picture, Preview, Rgb, brightness, is_black, is_real_light, is_within, larger, smaller,
+}
 import ./render { Painter }
 
 // A patch is itself rounded by up to this much, so it couldn't be counted on to mend a smaller
 // error.
 pub const patch_precision: F32 = 0.0015
+
+// The most that a patch can store, which is 0.27% under the largest float.
+const max_patch_light: F32 = light.from_log(light.max_log)
 
 // Returns at most `count` patches, with the one for the largest relative error first. Pixels with
 // equal errors all get one or all go without, since patching just some would stripe a flat wall.
@@ -67,7 +72,8 @@ pub spec fn outranks(errors: [u32], a: Int, b: Int) -> Bool {
 }
 
 // Light that's dimmer than the preview's first level is measured against that level. Otherwise
-// every invisible speck that rounds to black would outrank the highlights.
+// every invisible speck that rounds to black would outrank the highlights. A sample that's more
+// than a patch can store counts as that much, since no patch could mend the rest.
 pub inline fn relative_error(original: Rgb, decoded: Rgb) -> F32 {
   claim if is_black(original) and is_black(decoded) { result.bits() == 0 }
 
@@ -78,10 +84,10 @@ pub inline fn relative_error(original: Rgb, decoded: Rgb) -> F32 {
 
   var miss = F32(0)
   for channel in 0..3 {
-    miss = larger(miss, (decoded[channel] - original[channel]).abs())
+    miss = larger(miss, (decoded[channel] - smaller(original[channel], max_patch_light)).abs())
   }
 
-  miss / larger(brightness(original), light.level_lights[1])
+  miss / larger(smaller(brightness(original), max_patch_light), light.level_lights[1])
 }
 
 // Returns the bits of each pixel's error under the grid alone, which are in the same order as the

@@ -547,6 +547,26 @@ test "under 100 bytes the peak stands in for the highlight level, which otherwis
   expect_within_allowance(file, allowance)
 }
 
+// A wall of 0.05 with a row of flat windows, beside a sky that brightens by 15 stops.
+fn windows_beside_sky(windows: [F32], has_firefly: Bool) -> Picture {
+  Picture.filled_by(640, 360, (x, y) => {
+    if has_firefly and x + y == 0 { return [1e7; 3] }
+    if x >= 320 { return [(F32(y) / 24.0).exp2(); 3] }
+    [if 50 <= y < 90 and x % 100 < 40 { windows.get(x / 100 - 1) else 0.05 } else { 0.05 }; 3]
+  })
+}
+
+test "the brighter of two close windows isn't the darker in the preview" {
+  row = decode_preview(encode(windows_beside_sky([1000.0, 1010.0], true), 4000)).row(70)
+  expect level_at(row, 120) <= level_at(row, 220)
+}
+
+test "the preview's level never falls along a slow ramp" {
+  picture = Picture.filled_by(4000, 4, (x, _) => [(F32(x) / 400.0 - 3.0).exp2(); 3])
+  preview = decode_preview(encode(picture, 4000))
+  for y in 0..4 { expect preview.row(y).is_sorted() }
+}
+
 test "the extremes of a float, alone and together" {
   lights = [F32(0), -0.0, F32.from_bits(1), 1.0, F32.max_value()]
   pair = [each(lights), each(lights)]

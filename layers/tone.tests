@@ -1,3 +1,5 @@
+import random
+
 fn gray(light: F32) -> Rgb { [light, light, light] }
 
 test "a picture that already fits under white is just converted to sRGB" {
@@ -55,4 +57,21 @@ test "room that one bin can't use goes to the others" {
 test "sunlit things look bright, even if nothing in the picture is a midtone" {
   picture = Picture.filled_by(200, 20, (x, _) => gray(F32(3 + x % 10).exp2()))
   expect make_preview(picture, 4096.0).bytes.all(level => level > 150)
+}
+
+test "a brighter gray never has a lower level, however close the two are" (seed: u32) {
+  var rng = random.new(seed)
+  stops = [0.1, 4.0, 24.0, 127.0][rng.below(4)] * rng.float()
+
+  // Each run starts anywhere above the shadows, and rises by single floats or in larger steps.
+  var lights = List<F32>()
+  for _ in 0..1 + rng.below(20) {
+    start = F32((stops + 3.1) * rng.float() - 3.1).exp2().bits()
+    stride = u32(1 << rng.below(16))
+    for step in 0..1 + rng.below(200) { lights.push(F32.from_bits(start + stride * u32(step))) }
+  }
+
+  lights.sort()
+  picture = Picture.filled_by(lights.size, 1, (x, _) => gray(lights[x]))
+  expect make_preview(picture, lights[lights.size - 1]).bytes.is_sorted()
 }

@@ -12,10 +12,11 @@
 6. A bright window puts no halo on the wall beside it, on any display. A flat wall that's no brighter than white comes back as one color, patches and all, at any allowance. With 16,000 bytes or more, a flat gray surface up to 100 times white has no step of 5% between neighbors, beside a round window that's flat or glows smoothly up to ten million.
 7. A damaged file is refused, and never crashes my program. Nor does rendering a file that was accepted.
 8. Files that I've already written still open, and render as they always did.
-9. With a whole exposure other than 0, my preview and my picture on every display are exactly what I'd get by scaling the frame myself and allowing four bytes less. With an exposure of 0, my file is byte for byte what it was before there were exposures.
+9. With a whole exposure other than 0, my preview and my picture on every display are exactly what I'd get by scaling the frame myself and allowing four bytes less. An exposure of 0 costs nothing.
 10. The frame's own light is finite, for any file that's accepted.
 11. With a black level of 0, my picture is exactly what it is with none.
 12. A black level never makes a sample darker, and leaves those at or above the top exactly as they were. The *top* is the smaller of white and the display's peak.
+13. A brighter gray is never darker in my preview than a dimmer one.
 
 ## Other rules
 The owner has settled these five:

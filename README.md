@@ -102,7 +102,7 @@ The black level has to be at least 0 and less than the top. Any other number, Na
 It's only a way of viewing, and works on any file, with its gain layer or without. It's in the display's units, so the frame's exposure doesn't scale it.
 
 ## How it works
-1. **The preview** leaves shadows alone, and squeezes brighter light under white with one curve, which gives the most room to the stops that the picture uses most (layers/tone.stet).
+1. **The preview** leaves shadows alone, and squeezes brighter light under white with one curve, which never falls (layers/curve.stet) and gives the most room to the stops that the picture uses most (layers/tone.stet).
 2. **The grid** holds the logarithm of the missing gain, by column, row and preview level. A window and the wall beside it have different levels, so they read different nodes (layers/grid.stet). A level that holds a flat surface, or any light up to white, has the same gain at every position, so a window can't put a halo or bands there even in a coarse grid (layers/fit.stet).
 3. **Its size** is chosen by fitting up to 63 shapes, and judging each by the error that's left once its spare bytes have gone to patches (layers/plan.stet).
 4. **A patch** stores one pixel's own color, in ten bytes, to 0.15%, or to 0.3% at the very top of a float's range. Pixels with equal errors all get one or all go without, so a flat wall is never striped, though some of the allowance may go unspent (layers/patches.stet).
@@ -132,7 +132,7 @@ The last 1% is the preview's own rounding to eight bits. The grid that a picture
 On four cores, the same room at 3840 by 2160 takes about 140 ms to encode, 45 ms to decode and 20 ms to render. On one, it takes 435, 45 and 50. An automatic exposure adds about a quarter to the time to encode, and `own_light` about as much to the time to render. A black level adds about half, and needs a byte for each pixel while it works.
 
 ## What's proved
-These hold for every input, in calls that return. With an exposure, the rules on patches and shadows go by the exposed frame. The proofs that follow a picture from the encoder to a display are in rules.stet.
+These hold for every input, in calls that return. With an exposure, the rules on patches, shadows and order go by the exposed frame. The proofs that follow a picture from the encoder to a display are in rules.stet.
 - **The allowance.** `encode`'s file is at most the allowance larger than a PNG of the preview alone. That includes the exposure. It refuses only a bad pixel, a pixel that overflows when it's exposed, an exposure that isn't from -100 to 100, an allowance under 24 (28 with an exposure other than 0), or more than 2^32 pixels.
 - **Exposure.** With an exposure other than 0, the preview and every display's picture are what you'd get by encoding the exposed frame with an allowance four bytes smaller. That holds for any allowance up to 2 GiB. The gain layer records that exposure. That exposing multiplies by 2 to its power is only tested.
 - **The preview.** Its bytes come first in the file, and don't depend on the allowance. `decode_preview` reads the same pixels whether the gain layer is there, removed or damaged, unless the damage renames it as a chunk of pixels.
@@ -143,10 +143,11 @@ These hold for every input, in calls that return. With an exposure, the rules on
 - **The frame's own light.** There's an answer for just the files that have a gain layer, and its samples are finite and never negative. That rests on 2 to the power of the exposure being finite and above 0, which is checked on every call. That the exposure is undone correctly is only tested.
 - **Metering.** A meter refuses just the frames that have a bad sample, and is then left as it was. Its answer is from -100 to 100. That it follows the three steps is only tested.
 - **Shadows.** A pixel that's no brighter than an eighth of white gets the same preview, whatever is around it. An automatic exposure does depend on the other pixels, and so can change it.
+- **Order.** In one picture's preview, a brighter gray pixel never has a lower level than a dimmer one.
 - **Untrusted files.** No file can make `decode`, `decode_preview`, `without_gain_layer`, `render` or `render_lifted` panic, short of running out of memory, and the last two always end. What `decode` accepts has at most `max_pixels` pixels, and a grid with no more columns or rows than the picture.
 
 Two steps that several of these rules rest on are only tested:
-- **Reading a file back.** The rules on exposure, patches, black and shadows are proved of the two layers in memory, and the gain layer's bytes are proved to read back exactly. That the preview's compressed pixels do, and that `decode` finds the gain layer in the file, are only tested.
+- **Reading a file back.** The rules on exposure, patches, black, shadows and order are proved of the two layers in memory, and the gain layer's bytes are proved to read back exactly. That the preview's compressed pixels do, and that `decode` finds the gain layer in the file, are only tested.
 - **Encoding with no exposure.** The rules on patches, and the comparison under Exposure, are proved of the step that splits a picture into its layers. With an exposure of 0, it's only tested that `encode` gives that step your whole allowance and keeps the patches that it chose.
 
 ## What's only tested
@@ -155,7 +156,7 @@ Two steps that several of these rules rest on are only tested:
 - Halos. Beside a round window, a flat wall that's no brighter than white comes back as one color, patches and all, at any allowance and on displays from half of white up, with a black level or without.
 - Bands. With 16,000 bytes or more, a flat gray surface up to 100 times white has no step of 5% between neighbors on any display, beside a round window that's flat or glows smoothly up to ten million. That's the limit of the promise, though the tests find no step at all in brighter or colored surfaces, or with fewer bytes. A surface has to be exactly one color to count as flat.
 - The highlight level is what a full sort of the pixels gives. A display that reaches it shows the full picture, apart from what's dimmed to fit, which keeps its hue.
-- A whole exposure gives exactly what scaling the frame by hand does, and an exposure of 0 gives the bytes that were written before there were exposures. The frame's own light is the full picture with the exposure undone, and no forged layer makes it panic.
+- A whole exposure gives exactly what scaling the frame by hand does, and an exposure of 0 gives the same file as none. The frame's own light is the full picture with the exposure undone, and no forged layer makes it panic.
 - Automatic exposure agrees with a plain version of its three steps, on generated shots from anywhere in a float's range and in either order, and overflows no sample.
 - A black level gives what its formula does in doubles, to a millionth or the smallest float, on generated pictures and on old files.
 - Three files from before there were highlight levels, one from before there were exposures, and one whose preview a firefly darkened, render bit for bit as they did (golden/).

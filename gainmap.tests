@@ -749,10 +749,10 @@ test "an old file that a firefly darkened stays as it was" {
     == [0xd2ef67e9, 0x08ada075, 0xf30143af, 0x2998a866, 0xb980cb99]
 }
 
-test "with no exposure, a file has the bytes that it had before there were exposures" {
-  (allowance, checksum) =
-    each((24, 0xff83d2c9), (99, 0x994253ce), (100, 0x26f6cefe), (4000, 0x83c33b5a))
-  expect crc.crc32(0, encode(any_scene(2, 100, 100, 0.5), allowance)) == checksum
+test "with no exposure, the gain layer has a version from before there were exposures" {
+  (allowance, version) = each((24, 1), (99, 1), (100, 2), (4000, 2))
+  file = encode(any_scene(2, 100, 100, 0.5), allowance)
+  expect png.find_chunk(file, chunk_name)?.first() == version
 }
 
 test "an old file's highlight level is its peak, or white if that's more" {

@@ -62,3 +62,29 @@ pub inline fn to_level(light: F32) -> u8 {
 }
 
 pub inline fn mix(from: F32, to: F32, share: F32) -> F32 { from + (to - from) * share }
+
+// The build works these out, since a proof can't read through a large table.
+const mantissa_logs_rise: Bool = mantissa_logs.is_sorted()
+const levels_rise: Bool = levels.is_sorted()
+
+pub proof fn logs_keep_order(a: F32, b: F32) {
+  require 0.0 <= a <= b <= F32.max_value()
+
+  claim to_log(a) <= to_log(b)
+
+  prove mantissa_logs_rise and mantissa_logs.is_sorted()
+  prove (a.bits() & 0x7fff_ffff) <= (b.bits() & 0x7fff_ffff)
+
+  (low, high) = (a.bits(), b.bits())
+  prove ((low >> 23) & 255) < ((high >> 23) & 255)
+    or (((low >> 23) & 255) == ((high >> 23) & 255)
+      and ((low >> 11) & 4095) <= ((high >> 11) & 4095))
+}
+
+pub proof fn levels_keep_order(a: F32, b: F32) {
+  require 0.0 <= a <= b <= F32.max_value()
+
+  claim to_level(a) <= to_level(b)
+
+  prove levels_rise and levels.is_sorted()
+}

@@ -32,6 +32,10 @@ pub spec fn is_real_light(color: Rgb) -> Bool {
 
 pub spec fn is_black(color: Rgb) -> Bool { color[0] == 0.0 and color[1] == 0.0 and color[2] == 0.0 }
 
+pub spec fn is_gray(color: Rgb) -> Bool {
+  is_real_light(color) and color[0] == color[1] and color[1] == color[2]
+}
+
 pub spec fn Preview.is_black_at(self, pixel: Int) -> Bool {
   require 0 <= pixel < @width * @height
 

@@ -6,12 +6,11 @@
 // three channels are dimmed alike, to keep their hue.
 
 import parallel
-import ./light { LogLight, log_of_one, mix, steps_per_stop }
-import ./pictures { Picture, Preview, Rgb, brightness, is_black, is_real_light, is_within }
-
-// Light up to an eighth of white is never dimmed.
-const midtone_stops = 3
-const knee = log_of_one - midtone_stops * steps_per_stop
+import ./curve { Curve, knee, midtone_stops }
+import ./light { log_of_one, mix, steps_per_stop }
+import ./pictures {
+  Picture, Preview, Rgb, brightness, is_black, is_gray, is_real_light, is_within, level_at,
+}
 
 // The histogram looks at about this many pixels along each side.
 const surveyed_side = 256
@@ -37,42 +36,77 @@ pub fn make_preview(picture: Picture, peak: F32) -> Preview {
 
   // A shadow gets its plain sRGB whatever is around it, so the preview has no halo there.
   claim every pixel, color in picture.pixels {
-    if is_shadow(color) { is_dimmed_by(1.0, color, result.bytes, pixel) }
+    if is_shadow(color) { is_shown_as(color, result.bytes, pixel) }
   }
+
+  // A brighter gray never has a lower level than a dimmer one.
+  claim keeps_grays_in_order(picture, result)
 
   span = max(Int(light.to_log(peak)), log_of_one) - knee
   count = span.ceil_div(steps_per_stop)
   bins = Bins { count, width: F32(span) / F32(count) }
-  curve = dimming_curve(histogram(picture, bins), bins)
+  tones = Curve(ceilings_for(dimming_at_edges(histogram(picture, bins), bins), bins, span))
 
   var bytes = List.filled(3 * picture.width * picture.height, u8(0))
   parallel.each_index(picture.height, y => {
-    dim_row(picture.row(y), curve, bins, edit bytes.chunk(y, 3 * picture.width))
+    dim_row(picture.row(y), tones, edit bytes.chunk(y, 3 * picture.width))
   })
+
+  prove every pixel, color in picture.pixels { is_shown_as(tones.dim(color), bytes, pixel) }
+  prove every pixel, color in picture.pixels {
+    if is_black(color) { level_at(bytes, pixel) == 0 }
+  } by {
+    black_has_level_0(color, bytes, pixel)
+  }
+
+  prove every a, dimmer in picture.pixels {
+    every b, brighter in picture.pixels {
+      if is_gray(dimmer) and is_gray(brighter) and dimmer[0] <= brighter[0] {
+        level_at(bytes, a) <= level_at(bytes, b)
+      }
+    }
+  } by {
+    tones.keeps_order(dimmer, brighter)
+  }
 
   Preview { width: picture.width, height: picture.height, bytes }
 }
 
+pub spec fn keeps_grays_in_order(picture: Picture, preview: Preview) -> Bool {
+  require picture.has_size_of(preview)
+
+  every a, dimmer in picture.pixels {
+    every b, brighter in picture.pixels {
+      if is_gray(dimmer) and is_gray(brighter) and dimmer[0] <= brighter[0] {
+        level_at(preview.bytes, a) <= level_at(preview.bytes, b)
+      }
+    }
+  }
+}
+
 spec fn is_shadow(color: Rgb) -> Bool { is_real_light(color) and is_within(color, 0.125) }
 
-// Whether the preview's pixel is the plain sRGB of `color` times `factor`.
-spec fn is_dimmed_by(factor: F32, color: Rgb, bytes: [u8], pixel: Int) -> Bool {
+// Whether the preview's pixel is the plain sRGB of `color`.
+spec fn is_shown_as(color: Rgb, bytes: [u8], pixel: Int) -> Bool {
   require 0 <= pixel, 3 * pixel + 3 <= bytes.size
 
-  bytes[3 * pixel] == light.to_level(color[0] * factor)
-    and bytes[3 * pixel + 1] == light.to_level(color[1] * factor)
-    and bytes[3 * pixel + 2] == light.to_level(color[2] * factor)
+  bytes[3 * pixel] == light.to_level(color[0])
+    and bytes[3 * pixel + 1] == light.to_level(color[1])
+    and bytes[3 * pixel + 2] == light.to_level(color[2])
 }
 
-proof fn shadow_is_under_knee(color: Rgb) {
-  require is_shadow(color)
+proof fn black_has_level_0(color: Rgb, bytes: [u8], pixel: Int) {
+  require is_black(color), 0 <= pixel, 3 * pixel + 3 <= bytes.size
 
-  claim light.to_log(brightness(color)) <= knee
+  claim is_shadow(color)
+  claim if is_shown_as(color, bytes, pixel) {
+    bytes[3 * pixel] == 0 and bytes[3 * pixel + 1] == 0 and bytes[3 * pixel + 2] == 0
+  }
 }
 
-// Returns the bin that a logarithm is in, and how far through it.
-inline fn Bins.find(self, log: LogLight) -> (Int, F32) {
-  position = F32(max(Int(log) - knee, 0)) * (1.0 / @width)
+// Returns the bin that's this many steps above the knee, and how far through it they reach.
+inline fn Bins.find(self, steps: Int) -> (Int, F32) {
+  position = F32(steps) * (1.0 / @width)
   bin = position.to_int_clamped(0, @count - 1)
   (bin, position - F32(bin))
 }
@@ -84,7 +118,7 @@ fn histogram(picture: Picture, bins: Bins) -> List<F32> {
     for x in 0..picture.width by picture.width.ceil_div(surveyed_side) {
       log = light.to_log(brightness(picture.row(y)[x]))
       if log <= knee { continue }
-      (bin, _) = bins.find(log)
+      (bin, _) = bins.find(log - knee)
       counts[bin] += 1.0
     }
   }
@@ -105,16 +139,16 @@ fn shares_for(counts: [F32]) -> List<F32> {
   shares
 }
 
-// Returns the logarithm of the factor that dims the light at each edge of the bins.
-fn dimming_curve(counts: [F32], bins: Bins) -> List<F32> {
-  var log = F32(log_of_one)
-  var curve: List<F32> = [log]
+// Returns the logarithm of the factor that dims the light at each edge of the bins, in steps.
+fn dimming_at_edges(counts: [F32], bins: Bins) -> List<F32> {
+  var log = F32(0)
+  var logs: List<F32> = [log]
   for room in share_out(F32(log_of_one - knee), shares_for(counts), bins.width) {
     log -= bins.width - room
-    curve.push(log)
+    logs.push(log)
   }
 
-  curve
+  logs
 }
 
 // Divides `room` in proportion to `shares`, but gives none more than `limit`, which would raise its
@@ -131,57 +165,25 @@ fn share_out(room: F32, shares: [F32], limit: F32) -> List<F32> {
   given
 }
 
-// This takes several short passes, since one long chain of lookups would leave the processor idle.
-simd fn dim_row(row: [Rgb], curve: [F32], bins: Bins, edit out: [u8]) {
+// Returns what each step from the knee up is dimmed to. Each is one step generous, so that a part
+// of the curve that does no dimming leaves light exactly as it is.
+fn ceilings_for(dimming: [F32], bins: Bins, span: Size) -> List<F32> {
+  List.filled_by(span + 1, steps => {
+    (bin, share) = bins.find(steps)
+    log = F32(knee - log_of_one + steps + 1) + mix(dimming[bin], dimming[bin + 1], share)
+    min((log / F32(steps_per_stop)).exp2(), 1.0)
+  })
+}
+
+simd fn dim_row(row: [Rgb], tones: Curve, edit out: [u8]) {
   require out.size == 3 * row.size
 
-  claim every x, color in row {
-    if is_black(color) {
-      out[3 * x] == 0 and out[3 * x + 1] == 0 and out[3 * x + 2] == 0
-    }
-  }
-
-  claim every x, color in row {
-    if is_shadow(color) { is_dimmed_by(1.0, color, out, x) }
-  }
-
-  var logs = List<LogLight>.filled(row.size, 0)
-  for x, color in row { logs[x] = light.to_log(brightness(color)) }
-  prove every x, color in row {
-    if is_shadow(color) { logs[x] <= knee }
-  } by {
-    shadow_is_under_knee(color)
-  }
-
-  var factors = List.filled(row.size, F32(1))
-  for x, log in logs {
-    if log > knee { factors[x] = dimming(log, curve, bins) }
-  }
-
-  prove every x, color in row {
-    if is_shadow(color) { factors[x] == 1.0 }
-  }
+  claim every x, color in row { is_shown_as(tones.dim(color), out, x) }
 
   for x, color in row {
-    invariant every done in 0..x { is_dimmed_by(factors[done], row[done], out, done) }
+    invariant every done in 0..x { is_shown_as(tones.dim(row[done]), out, done) }
 
-    for channel in 0..3 {
-      out[3 * x + channel] = light.to_level(color[channel] * factors[x])
-    }
+    dimmed = tones.dim(color)
+    for channel in 0..3 { out[3 * x + channel] = light.to_level(dimmed[channel]) }
   }
-
-  prove every color in row {
-    if is_black(color) { is_shadow(color) }
-  }
-}
-
-inline fn dimming(log: LogLight, curve: [F32], bins: Bins) -> F32 {
-  (bin, share) = bins.find(log)
-  factor_for(mix(curve[bin], curve[bin + 1], share))
-}
-
-// The largest float has to be dimmed by 128 stops, but a LogLight is only true down to 126.
-inline fn factor_for(log: F32) -> F32 {
-  if log >= F32(steps_per_stop) { return light.from_log(light.nearest_log(log)) }
-  light.from_log(light.nearest_log(log + F32(3 * steps_per_stop))) / 8.0
 }

@@ -556,6 +556,33 @@ fn windows_beside_sky(windows: [F32], has_firefly: Bool) -> Picture {
   })
 }
 
+// Every pixel but the first.
+fn expect_rest_within_a_tenth(a: Picture, b: Picture) {
+  for i in 1..a.pixels.size {
+    expect a.pixels[i][0] <= 1.1 * b.pixels[i][0] and b.pixels[i][0] <= 1.1 * a.pixels[i][0]
+  }
+}
+
+test "a firefly doesn't darken a wall on an ordinary display" {
+  var picture = Picture.filled_by(200, 100, (x, _) => [if x < 100 { F32(0.5) } else { 1.05 }; 3])
+  plain = decode(encode(picture, 4000))
+  picture.pixels[0] = [10_000.0; 3]
+  layers = decode(encode(picture, 4000))
+  expect_rest_within_a_tenth(layers.render(1.0), plain.render(1.0))
+  expect_near(layers.render(), picture)
+}
+
+test "a shot doesn't flicker as a firefly comes and goes" {
+  set_time_limit(120s)
+  plain = decode(encode(windows_beside_sky([3000.0], false), 4000))
+  layers = decode(encode(windows_beside_sky([3000.0], true), 4000))
+  for display_peak in [F32(1), 5.0] {
+    expect_rest_within_a_tenth(layers.render(display_peak), plain.render(display_peak))
+  }
+
+  expect_color(layers.render().pixels[0], [1e7; 3], 0.01)
+}
+
 test "the brighter of two close windows isn't the darker in the preview" {
   row = decode_preview(encode(windows_beside_sky([1000.0, 1010.0], true), 4000)).row(70)
   expect level_at(row, 120) <= level_at(row, 220)

@@ -594,6 +594,46 @@ test "the preview's level never falls along a slow ramp" {
   for y in 0..4 { expect preview.row(y).is_sorted() }
 }
 
+// Three pixels of this can be set aside, and up to that many are fireflies, which may be barely
+// brighter than the rest or as bright as a float can be. The rest may fit under white.
+fn any_scene_with_fireflies(seed: u32) -> Picture {
+  var rng = random.new(seed)
+  top = F32([-1.0, 0.0, 0.2, 4.0, 20.0, 100.0][rng.below(6)] * rng.float()).exp2()
+  (depth, grain) = (F32(24.0 * rng.float()), F32(rng.below(2)))
+  var picture = Picture.filled_by(200, 150, (x, y) => {
+    light = top * (-depth * F32(x * y) / 30_000.0).exp2()
+    [light * (1.0 - grain * F32(rng.float())), light, light * (1.0 - grain * F32(rng.float()))]
+  })
+
+  for _ in 0..1 + rng.below(3) {
+    stops = F32([0.2, 20.0, 200.0][rng.below(3)] * rng.float())
+    light = min(top * stops.exp2(), F32.max_value())
+    picture.pixels[rng.below(30_000)] = [light, light * F32(rng.float()), light / 2.0]
+  }
+
+  picture
+}
+
+fn preview_light(picture: Picture, allowance: Int) -> Picture {
+  decode(without_gain_layer(encode(picture, allowance))).render()
+}
+
+test "pixels that are set aside change no other by over 10% in the preview" (seed: u32, extra: u8) {
+  set_time_limit(120s)
+  picture = any_scene_with_fireflies(seed)
+  level = max(picture.pixels.map(brightness).sorted().reversed()[3], 1.0)
+  dimmed = picture.pixels.map(color => {
+    share = min(F64(level) / F64(brightness(color)), 1.0)
+    [F32(share * color[0]), F32(share * color[1]), F32(share * color[2])]
+  })
+
+  shown = preview_light(picture, min_allowance + extra)
+  plain = preview_light(Picture { ..picture, pixels: dimmed }, min_allowance + extra)
+  for errors in [relative_errors(shown, plain), relative_errors(plain, shown)] {
+    for i, error in errors { expect error <= 0.1 or brightness(picture.pixels[i]) > level }
+  }
+}
+
 test "the extremes of a float, alone and together" {
   lights = [F32(0), -0.0, F32.from_bits(1), 1.0, F32.max_value()]
   pair = [each(lights), each(lights)]

@@ -17,6 +17,7 @@
 11. With a black level of 0, my picture is exactly what it is with none.
 12. A black level never makes a sample darker, and leaves those at or above the top exactly as they were. The *top* is the smaller of white and the display's peak.
 13. A brighter gray is never darker in my preview than a dimmer one.
+14. Pixels that are set aside never change the rest of my preview by more than 10%. That's against the same picture with them dimmed to the highlight level, and is measured as a relative error is.
 
 ## Other rules
 The owner has settled these five:
@@ -38,11 +39,11 @@ The rest:
 - An allowance of a few dozen bytes can't hold enough levels to keep a wall or a flat sky apart from a window, and gives large errors in both. The encoder still writes the best layer that it finds.
 - Colors have sRGB's primaries, and a file is read as sRGB even if it names another gamma or profile.
 - A picture's brightest pixels are set aside, one for each whole 10,000 that it has. A pixel is as bright as its brightest channel. The *highlight level* is the brightness of the brightest pixel left, or white if that's more, and it's stored exactly.
-- With an allowance under 100, and in a file from before there were highlight levels, no pixel is set aside. So the highlight level is the peak, or white if that's more.
+- With an allowance under 100, and in a file from before there were highlight levels, the gain layer's highlight level is the peak, or white if that's more. The preview sets the same pixels aside at any allowance.
 - A display gets the share of each gain's stops that it has of the stops from white to the highlight level.
 - A display that reaches the highlight level gets the whole layer. Otherwise one that reaches just white gets the preview, and a dimmer one gets the preview scaled down. A display's peak has to be above 0.
 - A pixel that's then too bright for the display is dimmed to fit, and keeps its hue, whether it's patched or not.
-- Pixels that are set aside are stored like any others, and the preview makes room for them.
+- Pixels that are set aside get the preview's top levels to themselves: one for each 1/64 of a stop that the peak is above the highlight level, and nine at most. Where a grid is too coarse to keep those levels apart from the rest, it's fitted to the rest.
 - A file with no gain layer renders as its preview.
 - A black level is applied last, to the picture that the display would get without one. Each sample under the top becomes `black + sample × (1 − black / top)`, patched or not, and the exposure doesn't scale it. Rounding never takes a sample under what it was, or over the top.
 - A black level has to be at least 0 and less than the top, and -0 is 0. Any other number is refused with an error. So it goes to its own call, `render_lifted`, since a `render` that could fail would no longer compile in a caller that lists its failures.

@@ -113,9 +113,9 @@ The gain layer's format is at the top of layers/layer.stet, and NOTES.md has the
 ## Limited displays and fireflies
 Renderers leave stray bright pixels, so a picture's brightest are set aside, one for each whole 10,000. The brightest that's left is its *highlight level*, or white if that's more. A display that reaches that level gets the whole gain layer, and one that has half of the stops from white to there gets half of each gain's stops. A pixel that's still too bright is dimmed to fit, and keeps its hue.
 
-Nothing is thrown away, so a firefly comes back at full brightness. The preview makes room for it too, so **a firefly can darken the preview**, and with it a display that's well short of the highlight level.
+The pixels that are set aside share the preview's top levels, nine at most, so they change no other pixel there by more than 10% (layers/strays.stet). They come back at full brightness, and are patched like any others. But **one with no patch comes back less closely than other pixels do.** With 4000 bytes, it can be off by about a ninth of the stops from the highlight level to the peak. With under about 1000, the grid may have too few levels to hold it, and it can then come back as dim as the brightest of the rest.
 
-With an allowance under 100, the brightest pixel stands in for the highlight level. It does in files from before there were highlight levels too, which render as they always did. A gain layer that holds a highlight level has version 2, which that older code refuses to `decode`.
+With an allowance under 100, the brightest pixel stands in for the highlight level when the file is rendered. It does in files from before there were highlight levels too, which render as they always did. A gain layer that holds a highlight level has version 2, which that older code refuses to `decode`.
 
 ## What an allowance buys
 The demo draws a room whose sun is over 100,000 times as bright as its shadows, at 1280 by 720, and saves it as room.png. Run it with `stet build demo/main.stet -o tmp/demo && tmp/demo`.
@@ -155,6 +155,7 @@ Two steps that several of these rules rest on are only tested:
 - Every patch changes its pixel and leaves it no further off, anywhere in a float's range.
 - Halos. Beside a round window, a flat wall that's no brighter than white comes back as one color, patches and all, at any allowance and on displays from half of white up, with a black level or without.
 - Bands. With 16,000 bytes or more, a flat gray surface up to 100 times white has no step of 5% between neighbors on any display, beside a round window that's flat or glows smoothly up to ten million. That's the limit of the promise, though the tests find no step at all in brighter or colored surfaces, or with fewer bytes. A surface has to be exactly one color to count as flat.
+- Fireflies. Pixels that are set aside change no other by more than 10% in the preview, on generated pictures. In a 4K frame with 4000 bytes, 800 of them come back within a ninth of the stops that they span.
 - The highlight level is what a full sort of the pixels gives. A display that reaches it shows the full picture, apart from what's dimmed to fit, which keeps its hue.
 - A whole exposure gives exactly what scaling the frame by hand does, and an exposure of 0 gives the same file as none. The frame's own light is the full picture with the exposure undone, and no forged layer makes it panic.
 - Automatic exposure agrees with a plain version of its three steps, on generated shots from anywhere in a float's range and in either order, and overflows no sample.

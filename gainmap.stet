@@ -135,10 +135,10 @@ spec fn can_be_exposed(picture: Picture, allowance: Int, stops: Stops) -> Bool {
 }
 
 // For the claims that the allowance has no say in the preview.
-fn preview_at(picture: Picture, stops: Stops) -> Preview fails EncodeError {
-  if stops == 0.0 { return tone.make_preview(picture, checked_peak(picture)) }
+fn preview_at(picture: Picture, stops: Stops) -> Preview {
+  if stops == 0.0 { return tone.make_preview(picture, highlight.find(picture)) }
   exposed = exposing.apply(picture, stops)
-  tone.make_preview(exposed, checked_peak(exposed))
+  tone.make_preview(exposed, highlight.find(exposed))
 }
 
 // Returns the two layers that `encode` writes.
@@ -187,23 +187,23 @@ fn split(picture: Picture, allowance: Int) -> (Preview, GainLayer) fails EncodeE
 
   // The allowance has no say in the preview.
   claim if succeeds {
-    result.0 == tone.make_preview(picture, checked_peak(picture))
+    result.0 == tone.make_preview(picture, highlight.find(picture))
   }
 
   if allowance < min_allowance { fail :allowance_too_small }
   if picture.pixels.size > max_encoded_pixels { fail :picture_too_large }
   peak = checked_peak(picture)
-  preview = tone.make_preview(picture, peak)
-  level = highlight_to_store(picture, peak, allowance)
+  highlights = highlight.find(picture)
+  preview = tone.make_preview(picture, highlights)
+  level = highlight_to_store(highlights.level, peak, allowance)
   budget = min(allowance - png.chunk_overhead, png.max_chunk_size) - layer.highlight_size(level)
-  gains = plan.make_layer(picture, peak, preview, budget)
+  gains = plan.make_layer(picture, peak, highlights.level, preview, budget)
   (preview, GainLayer { ..gains, highlight: level })
 }
 
 // Returns none if the peak can stand in for the highlight level.
-fn highlight_to_store(picture: Picture, peak: F32, allowance: Int) -> HighlightLevel? {
+fn highlight_to_store(level: F32, peak: F32, allowance: Int) -> HighlightLevel? {
   if allowance < min_highlight_allowance { return none }
-  level = highlight.find_level(picture)
   if level < peak { level } else { none }
 }
 

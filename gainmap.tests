@@ -634,6 +634,26 @@ test "pixels that are set aside change no other by over 10% in the preview" (see
   }
 }
 
+// Walls of 0.5 and 1.05, with ten fireflies whose errors tie.
+fn walls_with_ten_fireflies() -> Picture {
+  Picture.filled_by(400, 250, (x, y) => {
+    [if y == 0 and x < 10 { F32(1e6) } else if x < 200 { 0.5 } else { 1.05 }; 3]
+  })
+}
+
+test "fireflies with no patch still come back, once the grid can tell them from the rest" {
+  picture = walls_with_ten_fireflies()
+  layers = decode(encode(picture, 200))
+  expect layers.gain_summary()?.patches == 0
+  expect_near(layers.render(), picture)
+}
+
+test "fireflies that a coarse grid can't tell from the rest don't spoil it" {
+  picture = walls_with_ten_fireflies()
+  shown = decode(encode(picture, each(40, 60, 100, 140))).render()
+  expect relative_errors(picture, shown)[10..].all(error => error < 0.01)
+}
+
 test "the extremes of a float, alone and together" {
   lights = [F32(0), -0.0, F32.from_bits(1), 1.0, F32.max_value()]
   pair = [each(lights), each(lights)]

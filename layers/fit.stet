@@ -73,6 +73,12 @@ pub inline fn Layout.interpolate(self, logs: [F32], sample: Sample) -> F32 {
   log
 }
 
+// Whether the planes that one level reads are all under those that the other does.
+pub inline fn Layout.keeps_apart(self, lower: u8, higher: u8) -> Bool {
+  at = @levels[lower]
+  (if at.share > 0.0 { at.high } else { at.low }) < @levels[higher].low
+}
+
 // The `flat_levels` get the same gain at every position. Otherwise a window that shares a plane
 // with a wall or a sky would bend that plane to suit itself, and put a halo on them.
 pub fn Layout.fit(self, samples: [Sample], flat_levels: [Bool; 256]) -> Grid {

@@ -10,8 +10,11 @@ const pixels_per_stray = 10_000
 // How many parts the rows are split into, for the cores to share.
 const bands = 16
 
-// Returns the brightness of the brightest pixel that isn't set aside, or white if that's more.
-pub fn find_level(picture: Picture) -> F32 {
+// `level` is the brightness of the brightest pixel that isn't set aside, or white if that's more.
+// `strays` has the brightness of each pixel that's above it.
+pub data Highlights { level: F32, strays: List<F32> }
+
+pub fn find(picture: Picture) -> Highlights {
   var found = parallel.fold(
     picture.height,
     bands,
@@ -26,7 +29,7 @@ pub fn find_level(picture: Picture) -> F32 {
   )
 
   found.trim()
-  found.floor
+  Highlights { level: found.floor, strays: found.lights.filter(light => light > found.floor) }
 }
 
 // The highlight level is known to reach `floor`, and `lights` has all that were seen above it.

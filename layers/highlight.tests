@@ -9,12 +9,12 @@ test "one pixel is set aside for each whole 10,000" {
     [0.5, if from_end < 3 { F32(1000 - from_end) } else { 2.0 }, 0.0]
   })
 
-  expect find_level(picture) == F32(1000 - set_aside)
+  expect find(picture).level == F32(1000 - set_aside)
 }
 
 test "the level is never under white" {
   picture = Picture.filled_by(100, 100, (x, y) => [if x + y == 0 { F32(1000) } else { 0.5 }; 3])
-  expect find_level(picture) == 1.0
+  expect find(picture).level == 1.0
 }
 
 test "the level is what a full sort would give" (seed: u32) {
@@ -31,5 +31,7 @@ test "the level is what a full sort would give" (seed: u32) {
   })
 
   lights = picture.pixels.map(color => max(max(color[0], color[1]), color[2])).sorted().reversed()
-  expect find_level(picture) == max(lights[lights.size / 10_000], 1.0)
+  found = find(picture)
+  expect found.level == max(lights[lights.size / 10_000], 1.0)
+  expect found.strays.sorted().reversed() == lights.filter(light => light > found.level)
 }

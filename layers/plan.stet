@@ -21,7 +21,13 @@ const unmended_share = 0.1
 const smallest_shape = Shape { columns: 1, rows: 1, planes: 1 }
 pub const min_budget = size_without_patches(smallest_shape)
 
-pub fn make_layer(picture: Picture, peak: F32, preview: Preview, budget: Size) -> GainLayer {
+pub fn make_layer(
+  picture: Picture,
+  peak: F32,
+  highlight_level: F32,
+  preview: Preview,
+  budget: Size,
+) -> GainLayer {
   require budget >= min_budget
   proved require picture.has_size_of(preview)
 
@@ -38,18 +44,28 @@ pub fn make_layer(picture: Picture, peak: F32, preview: Preview, budget: Size) -
     (budget - size_without_patches(result.grid.shape)) / patch_size,
   )
 
-  survey = Survey(picture, preview)
+  survey = Survey(picture, preview, highlight_level)
   shapes = candidates(picture, survey.to_fit.size, budget)
   errors = parallel.map(shapes, shape => {
     layout = Layout(shape, picture.width, picture.height)
-    fitted = layout.fit(survey.to_fit, survey.flat_levels)
-    error_left(layout, fitted, survey, patch_count(shape, budget))
+    error_left(layout, grid_for(layout, survey), survey, patch_count(shape, budget))
   })
 
   shape = shapes[errors.find_min_by(error => error) else panic("the smallest shape always fits")]
-  gains = Layout(shape, picture.width, picture.height).fit(survey.to_fit, survey.flat_levels)
+  gains = grid_for(Layout(shape, picture.width, picture.height), survey)
   chosen = patches.choose(picture, peak, preview, gains, patch_count(shape, budget))
   GainLayer { peak, grid: gains, patches: chosen }
+}
+
+// A stray's gain can be many stops more than the level's under it. If they shared a plane, fitting
+// the stray would spoil the ordinary pixels, so it's left to the patches.
+fn grid_for(layout: Layout, survey: Survey) -> Grid {
+  claim result.shape == layout.shape
+
+  top = survey.top_ordinary_level
+  samples =
+    survey.to_fit.filter(sample => sample.level <= top or layout.keeps_apart(top, sample.level))
+  layout.fit(samples, survey.flat_levels)
 }
 
 fn patch_count(shape: Shape, budget: Size) -> Size {

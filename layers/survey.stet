@@ -24,6 +24,9 @@ pub data Survey {
 
   // Whether each level has a pixel that's no brighter than white, or is in a flat surface.
   flat_levels: [Bool; 256],
+
+  // The levels above this hold only strays.
+  top_ordinary_level: u8 = 0,
 }
 
 // How many of the picture's pixels a sample stands for.
@@ -31,7 +34,7 @@ pub inline fn Survey.weight(self, level: u8) -> F64 {
   F64(max(@level_counts[level], quota_per_level)) * (1.0 / F64(quota_per_level))
 }
 
-pub fn Survey.new(picture: Picture, preview: Preview) -> Survey {
+pub fn Survey.new(picture: Picture, preview: Preview, highlight_level: F32) -> Survey {
   require picture.width == preview.width, picture.height == preview.height
 
   level_counts = count_levels(preview)
@@ -54,7 +57,12 @@ pub fn Survey.new(picture: Picture, preview: Preview) -> Survey {
         hash = scramble(y * picture.width + x)
         if min(hash, ~hash) >= reaches[level] { continue }
 
-        gain = light.to_log(brightness(picture.row(y)[x]) / light.level_lights[level])
+        original = brightness(picture.row(y)[x])
+        if original <= highlight_level {
+          survey.top_ordinary_level = max(survey.top_ordinary_level, level)
+        }
+
+        gain = light.to_log(original / light.level_lights[level])
         sample = Sample { x: u32(x), y: u32(y), level, gain }
         if hash < reaches[level] { survey.to_fit.push(sample) }
         if ~hash < reaches[level] { survey.to_judge.push(sample) }
@@ -63,6 +71,7 @@ pub fn Survey.new(picture: Picture, preview: Preview) -> Survey {
     (edit survey, take later) => {
       survey.to_fit.extend(later.to_fit)
       survey.to_judge.extend(later.to_judge)
+      survey.top_ordinary_level = max(survey.top_ordinary_level, later.top_ordinary_level)
     },
   )
 }

@@ -8,7 +8,7 @@ test "a lone highlight is always sampled, a wall is thinned out, and black is sk
   })
 
   bytes = picture.pixels.flat_map(color => color.map(light.to_level))
-  survey = Survey(picture, Preview { width: 100, height: 100, bytes })
+  survey = Survey(picture, Preview { width: 100, height: 100, bytes }, 1.0)
   highlight = Sample { x: 7, y: 9, level: 255, gain: light.to_log(64.0) }
   for samples in [survey.to_fit, survey.to_judge] {
     expect samples.has(highlight) and samples.all(sample => sample.y < 50)
@@ -17,7 +17,7 @@ test "a lone highlight is always sampled, a wall is thinned out, and black is sk
   }
 
   expect survey.to_fit.filter(sample => survey.to_judge.has(sample)) == [highlight]
-  expect survey.weight(255) == 1.0
+  expect survey.weight(255) == 1.0 and survey.top_ordinary_level == light.to_level(0.1)
   for level, is_flat in survey.flat_levels {
     expect is_flat == (level == 0 or level == light.to_level(0.1))
   }
@@ -27,7 +27,7 @@ test "a lone highlight is always sampled, a wall is thinned out, and black is sk
 fn has_flat_highlight(light_at: fn(Int, Int) -> F32) -> Bool {
   picture = Picture.filled_by(6, 6, (x, y) => [light_at(x, y); 3])
   bytes = picture.pixels.flat_map(color => color.map(light.to_level))
-  Survey(picture, Preview { width: 6, height: 6, bytes }).flat_levels[255]
+  Survey(picture, Preview { width: 6, height: 6, bytes }, 50.0).flat_levels[255]
 }
 
 test "a bright surface is flat if it has two pixels each way, or two along the frame's edge" {

@@ -4,10 +4,15 @@
 // that the picture uses most get the most room. One rising curve serves the whole picture, since a
 // curve that changed with position would spread a flat sky over several levels, and band it. All
 // three channels are dimmed alike, to keep their hue.
+//
+// The curve is made for the picture as if it stopped at its highlight level, and only then gives up
+// a few levels to the strays above that.
 
 import parallel
 import ./curve { Curve, knee, midtone_stops }
+import ./highlight { Highlights }
 import ./light { log_of_one, mix, steps_per_stop }
+import ./strays
 import ./pictures {
   Picture, Preview, Rgb, brightness, is_black, is_gray, is_real_light, is_within, level_at,
 }
@@ -24,11 +29,10 @@ const even_share: F32 = 0.25
 // The share that's kept for the stops under white, so that sunlit things still look bright.
 const midtone_share: F32 = 0.3
 
-// The range from the knee to the picture's peak, cut into bins of about a stop.
+// The range from the knee to the highlight level, cut into bins of about a stop.
 data Bins { count: Size, width: F32 } where count >= 1
 
-// `peak` is the brightness of the picture's brightest pixel.
-pub fn make_preview(picture: Picture, peak: F32) -> Preview {
+pub fn make_preview(picture: Picture, highlights: Highlights) -> Preview {
   claim picture.has_size_of(result)
   claim every pixel, color in picture.pixels {
     if is_black(color) { result.is_black_at(pixel) }
@@ -42,11 +46,7 @@ pub fn make_preview(picture: Picture, peak: F32) -> Preview {
   // A brighter gray never has a lower level than a dimmer one.
   claim keeps_grays_in_order(picture, result)
 
-  span = max(Int(light.to_log(peak)), log_of_one) - knee
-  count = span.ceil_div(steps_per_stop)
-  bins = Bins { count, width: F32(span) / F32(count) }
-  tones = Curve(ceilings_for(dimming_at_edges(histogram(picture, bins), bins), bins, span))
-
+  tones = curve_for(picture, highlights)
   var bytes = List.filled(3 * picture.width * picture.height, u8(0))
   parallel.each_index(picture.height, y => {
     dim_row(picture.row(y), tones, edit bytes.chunk(y, 3 * picture.width))
@@ -70,6 +70,14 @@ pub fn make_preview(picture: Picture, peak: F32) -> Preview {
   }
 
   Preview { width: picture.width, height: picture.height, bytes }
+}
+
+fn curve_for(picture: Picture, highlights: Highlights) -> Curve {
+  span = light.to_log(highlights.level) - knee
+  count = span.ceil_div(steps_per_stop)
+  bins = Bins { count, width: F32(span) / F32(count) }
+  ceilings = ceilings_for(dimming_at_edges(histogram(picture, bins), bins), bins, span)
+  Curve(strays.make_room(ceilings, highlights))
 }
 
 pub spec fn keeps_grays_in_order(picture: Picture, preview: Preview) -> Bool {
@@ -111,7 +119,7 @@ inline fn Bins.find(self, steps: Int) -> (Int, F32) {
   (bin, position - F32(bin))
 }
 
-// Counts the pixels in each bin.
+// Counts the pixels in each bin. A stray is in the last, as it would be at the highlight level.
 fn histogram(picture: Picture, bins: Bins) -> List<F32> {
   var counts = List.filled(bins.count, F32(0))
   for y in 0..picture.height by picture.height.ceil_div(surveyed_side) {

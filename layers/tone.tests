@@ -1,15 +1,16 @@
 import random
 
 fn gray(light: F32) -> Rgb { [light, light, light] }
+fn preview_of(picture: Picture) -> Preview { make_preview(picture, highlight.find(picture)) }
 
 test "a picture that already fits under white is just converted to sRGB" {
   picture = Picture.filled_by(16, 16, (x, y) => gray(light.level_lights[16 * y + x]))
-  expect make_preview(picture, 1.0).bytes == List.filled_by(768, i => u8(i / 3))
+  expect preview_of(picture).bytes == List.filled_by(768, i => u8(i / 3))
 }
 
 test "a wall is the same beside a window as far from it" {
   picture = Picture.filled_by(40, 1, (x, _) => gray(if x < 20 { 0.05 } else { 3000.0 }))
-  preview = make_preview(picture, 3000.0)
+  preview = preview_of(picture)
   expect preview.bytes[..60].all(level => level == light.to_level(0.05))
   expect preview.bytes[60..].all(level => level == 255)
 }
@@ -22,7 +23,7 @@ test "light of any brightness gets one level, wherever it is" (stops: u8) {
     sky
   })
 
-  bytes = make_preview(picture, F32(24).exp2()).bytes
+  bytes = preview_of(picture).bytes
   for i, color in picture.pixels {
     if color == sky { expect bytes[3 * i] == bytes[bytes.size - 1] }
   }
@@ -30,7 +31,7 @@ test "light of any brightness gets one level, wherever it is" (stops: u8) {
 
 test "highlights stay apart, and in order" {
   picture = Picture.filled_by(160, 1, (x, _) => gray(F32(x % 16 - 3).exp2()))
-  row = make_preview(picture, 4096.0).bytes
+  row = preview_of(picture).bytes
   for x in 1..160 {
     if x % 16 > 0 { expect row[3 * x] > row[3 * (x - 1)] }
   }
@@ -41,13 +42,13 @@ test "for a peak in any stop, the peak is white and no light is dimmed into the 
 
   // The light falls from the peak to white, by the same factor at each pixel.
   picture = Picture.filled_by(33, 1, (x, _) => gray(peak.pow(1.0 - F32(x) / 32.0)))
-  levels = make_preview(picture, peak).bytes
+  levels = preview_of(picture).bytes
   expect levels[0] == 255 and levels.all(level => level >= light.to_level(0.125))
 }
 
 test "a bright color keeps its hue" {
   picture = Picture.filled_by(1, 1, (_, _) => [800.0, 200.0, 0.0])
-  expect make_preview(picture, 800.0).bytes == [255, light.to_level(0.25), 0]
+  expect preview_of(picture).bytes == [255, light.to_level(0.25), 0]
 }
 
 test "room that one bin can't use goes to the others" {
@@ -56,7 +57,7 @@ test "room that one bin can't use goes to the others" {
 
 test "sunlit things look bright, even if nothing in the picture is a midtone" {
   picture = Picture.filled_by(200, 20, (x, _) => gray(F32(3 + x % 10).exp2()))
-  expect make_preview(picture, 4096.0).bytes.all(level => level > 150)
+  expect preview_of(picture).bytes.all(level => level > 150)
 }
 
 test "a brighter gray never has a lower level, however close the two are" (seed: u32) {
@@ -73,5 +74,5 @@ test "a brighter gray never has a lower level, however close the two are" (seed:
 
   lights.sort()
   picture = Picture.filled_by(lights.size, 1, (x, _) => gray(lights[x]))
-  expect make_preview(picture, lights[lights.size - 1]).bytes.is_sorted()
+  expect preview_of(picture).bytes.is_sorted()
 }

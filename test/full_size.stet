@@ -1,6 +1,7 @@
 // Runs a 4K frame through the package, checks what comes back, and prints how long each step took.
 
 import gainmap { Layers, Picture }
+import random
 import ../demo/errors
 import ../demo/room
 
@@ -34,6 +35,7 @@ fn main() {
 
   check_projector(picture, layers)
   check_dim_room(picture)
+  check_fireflies(picture)
 }
 
 // On a display that starts at 0.02, nothing but black is left under that.
@@ -68,6 +70,25 @@ fn check_dim_room(bright: Picture) {
   if mean > 1.3 or worst > 10.0 {
     panic("the errors in the dim room's own light are too large")
   }
+}
+
+// 4000 bytes can't patch all 800 of these, which reach nine stops above the sun.
+fn check_fireflies(plain: Picture) {
+  var picture = copy plain, rng = random.new(1)
+  for _ in 0..800 {
+    picture.pixels[rng.below(picture.pixels.size)] = [5000.0 * F32(9.0 * rng.float()).exp2(); 3]
+  }
+
+  layers = gainmap.decode(timed("encode, fireflies", () => gainmap.encode(picture, 4000)))
+  shown = layers.render()
+  for i, color in picture.pixels {
+    if color[0] > 5000.0 and (shown.pixels[i][0] / color[0]).log2().abs() > 1.0 {
+      panic("a firefly of {color[0]} came back as {shown.pixels[i][0]}")
+    }
+  }
+
+  (mean, _) = errors.compare(picture, shown)
+  if mean > 1.3 { panic("fireflies took the mean error to {mean}%") }
 }
 
 fn dimmed(picture: Picture, divisor: F32) -> Picture {

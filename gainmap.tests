@@ -588,6 +588,20 @@ test "the brighter of two close windows isn't the darker in the preview" {
   expect level_at(row, 120) <= level_at(row, 220)
 }
 
+fn expect_flat_windows(picture: Picture, windows: [F32], shown: Picture) {
+  for i, color in picture.pixels {
+    if windows.has(color[0]) { expect_color(shown.pixels[i], color, 0.01) }
+  }
+}
+
+test "flat windows beside a sky come back within 1%" {
+  set_time_limit(120s)
+  (windows, has_firefly): (List<F32>, Bool) = each(([1000.0, 1010.0], true), ([3000.0], false))
+  picture = windows_beside_sky(windows, has_firefly)
+  layers = decode(encode(picture, each(4000, 16_000, 64_000)))
+  expect_flat_windows(picture, windows, layers.render())
+}
+
 test "the preview's level never falls along a slow ramp" {
   picture = Picture.filled_by(4000, 4, (x, _) => [(F32(x) / 400.0 - 3.0).exp2(); 3])
   preview = decode_preview(encode(picture, 4000))

@@ -602,6 +602,54 @@ test "flat windows beside a sky come back within 1%" {
   expect_flat_windows(picture, windows, layers.render())
 }
 
+test "a flat window is within 1%, unless another flat surface shares its level" (
+  seed: u32,
+  extra: u16,
+) {
+  set_time_limit(120s)
+  var rng = random.new(seed)
+  stops = [0.1, 4.0, 24.0, 127.0][rng.below(4)] * rng.float()
+
+  // The sky is smooth or grainy, and runs through the levels of all of the windows.
+  grain = rng.float() * F64(rng.below(2))
+  var picture = Picture.filled_by(128, 80, (x, y) => {
+    share = (1.0 - grain) * F64(x + 128 * y) / 10_240.0 + grain * rng.float()
+    [F32((stops + 4.0) * share - 4.0).exp2(); 3]
+  })
+
+  if rng.below(2) == 0 { picture.pixels[0] = [F32.max_value(); 3] }
+
+  // Each window is somewhere in a square of its own, and half are within 2% of the one before.
+  var windows = List<F32>(), corners = List<(Int, Int)>()
+  for square in 0..1 + rng.below(8) {
+    window = if windows.last() is some(last) and rng.below(2) == 0 {
+      last * F32(1.0 + 0.02 * rng.float())
+    } else {
+      F32(stops * rng.float()).exp2() * 1.000001
+    }
+
+    (left, top) = (32 * (square % 4) + rng.below(17), 40 * (square / 4) + rng.below(25))
+    for y in top..top + 16 { picture.pixels[128 * y + left..][..16].fill([window; 3]) }
+    windows.push(window)
+    corners.push((left, top))
+  }
+
+  layers = decode(encode(picture, 4000 + if seed % 2 == 0 { 0 } else { Int(extra) }))
+  levels = corners.map(((left, top)) => level_at(layers.preview.row(top), left))
+  for shown in [layers.render(), without_patches(layers).render()] {
+    for i, (left, top) in corners {
+      rivals = List.filled_by(windows.size, j => {
+        levels[j] == levels[i] and not windows[j].is_near(windows[i], 0.01 * windows[i])
+      })
+
+      if rivals.has(true) { continue }
+      for y in top..top + 16 {
+        for color in shown.row(y)[left..left + 16] { expect_color(color, [windows[i]; 3], 0.01) }
+      }
+    }
+  }
+}
+
 test "the preview's level never falls along a slow ramp" {
   picture = Picture.filled_by(4000, 4, (x, _) => [(F32(x) / 400.0 - 3.0).exp2(); 3])
   preview = decode_preview(encode(picture, 4000))

@@ -35,6 +35,7 @@ The rest:
 - The allowance counts the PNG chunk's 12 bytes of framing. A layer is at most 2 GiB, which is a chunk's limit, and a picture at most 2^32 pixels. An exposure's four bytes count toward that limit, so in rule 9 a larger allowance counts as 2 GiB before they're taken off.
 - Spare bytes go to patches until every error is under 0.15%, so a very large allowance costs up to ten bytes a pixel. If the pixels of a tie don't all fit, neither they nor any pixel with a smaller error gets a patch, and those bytes go unspent.
 - A surface that's brighter than white counts as flat where pixels of exactly one color fill a square of two by two, or two places along the frame's edge. Its level then gets one gain everywhere, even in a smooth gradient that shares that level.
+- With 4000 bytes or more, a flat window decides the gain of its preview level, even where that takes a sky at the same level further off. Flat surfaces that share a level and are within 2% of each other get the gain that's midway between them.
 - Errors are measured at full brightness, before any patch.
 - An allowance of a few dozen bytes can't hold enough levels to keep a wall or a flat sky apart from a window, and gives large errors in both. The encoder still writes the best layer that it finds.
 - Colors have sRGB's primaries, and a file is read as sRGB even if it names another gamma or profile.

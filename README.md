@@ -104,7 +104,7 @@ It's only a way of viewing, and works on any file, with its gain layer or withou
 ## How it works
 1. **The preview** leaves shadows alone, and squeezes brighter light under white with one curve, which never falls (layers/curve.stet) and gives the most room to the stops that the picture uses most (layers/tone.stet).
 2. **The grid** holds the logarithm of the missing gain, by column, row and preview level. A window and the wall beside it have different levels, so they read different nodes (layers/grid.stet). A level that holds a flat surface, or any light up to white, has the same gain at every position, so a window can't put a halo or bands there even in a coarse grid (layers/fit.stet).
-3. **Its size** is chosen by fitting up to 63 shapes, and judging each by the error that's left once its spare bytes have gone to patches (layers/plan.stet).
+3. **Its size** is chosen by fitting up to 63 shapes, and judging each by the error that's left once its spare bytes have gone to patches (layers/plan.stet). From 4000 bytes up, a shape is passed over unless it brings the picture's flat windows back within 1% (layers/windows.stet).
 4. **A patch** stores one pixel's own color, in ten bytes, to 0.15%, or to 0.3% at the very top of a float's range. Pixels with equal errors all get one or all go without, so a flat wall is never striped, though some of the allowance may go unspent (layers/patches.stet).
 5. **Rendering** looks each gain up in tables that are made once for the display (layers/render.stet).
 
@@ -121,11 +121,11 @@ With an allowance under 100, the brightest pixel stands in for the highlight lev
 The demo draws a room whose sun is over 100,000 times as bright as its shadows, at 1280 by 720, and saves it as room.png. Run it with `stet build demo/main.stet -o tmp/demo && tmp/demo`.
 
     allowance     used        grid  patches  mean error  worst error
-          100       94      1x1x16        1       2.01%        34.9%
-         1000      996     2x2x128        8       1.19%        10.1%
-         4000     3992     2x2x256      218       1.18%         6.5%
-        16000    15994     4x4x256     1111       1.16%         4.1%
-        64000    63994     4x4x256     5911       1.14%         2.7%
+          100       94      1x1x16        1       2.04%        33.5%
+         1000      996     2x2x128        8       1.18%         9.9%
+         4000     3992     2x2x256      218       1.17%         5.9%
+        16000    15994     4x4x256     1111       1.16%         3.8%
+        64000    63994     4x4x256     5911       1.14%         2.6%
 
 The last 1% is the preview's own rounding to eight bits. The grid that a picture needs doesn't grow with its resolution, but the number of patches does.
 
@@ -155,7 +155,7 @@ Two steps that several of these rules rest on are only tested:
 - Every patch changes its pixel and leaves it no further off, anywhere in a float's range.
 - Halos. Beside a round window, a flat wall that's no brighter than white comes back as one color, patches and all, at any allowance and on displays from half of white up, with a black level or without.
 - Bands. With 16,000 bytes or more, a flat gray surface up to 100 times white has no step of 5% between neighbors on any display, beside a round window that's flat or glows smoothly up to ten million. That's the limit of the promise, though the tests find no step at all in brighter or colored surfaces, or with fewer bytes. A surface has to be exactly one color to count as flat.
-- Fireflies. Pixels that are set aside change no other by more than 10% in the preview, on generated pictures. In a 4K frame with 4000 bytes, 800 of them come back within a ninth of the stops that they span.
+- Fireflies. Pixels that are set aside change no other by more than 10% in the preview, on generated pictures. In a 4K frame with 4000 bytes, over 800 of them come back within a ninth of the stops that they span.
 - The highlight level is what a full sort of the pixels gives. A display that reaches it shows the full picture, apart from what's dimmed to fit, which keeps its hue.
 - A whole exposure gives exactly what scaling the frame by hand does, and an exposure of 0 gives the same file as none. The frame's own light is the full picture with the exposure undone, and no forged layer makes it panic.
 - Automatic exposure agrees with a plain version of its three steps, on generated shots from anywhere in a float's range and in either order, and overflows no sample.
@@ -163,6 +163,7 @@ Two steps that several of these rules rest on are only tested:
 - Three files from before there were highlight levels, one from before there were exposures, and one whose preview a firefly darkened, render bit for bit as they did (golden/).
 - Damage to any byte of a file is refused by `decode`. The other two readers refuse it, or give what they would for the undamaged file.
 - Rendering agrees with a plain version that has no tables. The PNG reader reads what the writer wrote, and streams from zlib.
-- How close a picture comes back, and even that bright light stays bright. A 4K frame is within 1.3% on average (test/full_size.stet), and test/demo_errors.stet limits the demo's mean errors. A flat window of any brightness, up to the largest float, is within 1%.
+- How close a picture comes back, and even that bright light stays bright. A 4K frame is within 1.3% on average (test/full_size.stet), and test/demo_errors.stet limits the demo's mean errors.
+- Windows. With 4000 bytes or more, a flat gray window of at least 16 by 16 pixels, brighter than white and up to the largest float, is within 1% at full brightness. The one exception is where a flat surface that differs from it by more than 1% shares its preview level.
 
 `encode` isn't proved free of panics, so some of its indexes and sums are checked at run time. Neither it nor `decode` is proved to end, and no call's time is proved. Measured by hand, a million pixels with the largest grid that `decode` accepts take about 60 ms to decode and render. The tables for that grid take 1 KB for each of its positions, which is at most 64 MB.

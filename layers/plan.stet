@@ -5,11 +5,12 @@
 
 import parallel
 import ./fit { Layout }
-import ./grid { Grid, Shape }
+import ./grid { Grid, Scale, Shape }
 import ./layer { GainLayer, patch_size, size_without_patches }
 import ./patches
 import ./pictures { Picture, Preview, is_black }
-import ./survey { Survey }
+import ./survey { Sample, Survey }
+import ./windows as flat_windows
 
 const side_counts = [1, 2, 3, 4, 7, 13, 25]
 const plane_counts = [1, 2, 4, 8, 16, 32, 64, 128, 256]
@@ -17,6 +18,10 @@ const plane_counts = [1, 2, 4, 8, 16, 32, 64, 128, 256]
 // The samples only show errors in brightness, but patches also go to errors in hue and to pixels
 // that round to black. So this much of an error still counts when a patch is expected to mend it.
 const unmended_share = 0.1
+
+// Flat windows come first from an allowance of 4000, which leaves this much beside the chunk's
+// framing, a highlight level and an exposure.
+const min_window_budget = 3980
 
 const smallest_shape = Shape { columns: 1, rows: 1, planes: 1 }
 pub const min_budget = size_without_patches(smallest_shape)
@@ -45,34 +50,55 @@ pub fn make_layer(
   )
 
   survey = Survey(picture, preview, highlight_level)
-  shapes = candidates(picture, survey.to_fit.size, budget)
+  windows = if budget >= min_window_budget { flat_windows.find(picture, preview) } else { List() }
+
+  // With more nodes than samples, most of them would be guesses. But a plane for each level always
+  // has to be tried for windows, since it's the one sure way to hold them.
+  most_nodes = max(survey.to_fit.size, if windows.is_empty() { 16 } else { 256 })
+  shapes = candidates(picture, most_nodes, budget)
   errors = parallel.map(shapes, shape => {
     layout = Layout(shape, picture.width, picture.height)
-    error_left(layout, grid_for(layout, survey), survey, patch_count(shape, budget))
+    fitted = grid_for(layout, survey, windows)
+    if not holds_windows(layout, fitted, windows) { return F64.infinity() }
+    error_left(layout, fitted, survey, patch_count(shape, budget))
   })
 
   shape = shapes[errors.find_min_by(error => error) else panic("the smallest shape always fits")]
-  gains = grid_for(Layout(shape, picture.width, picture.height), survey)
+  gains = grid_for(Layout(shape, picture.width, picture.height), survey, windows)
   chosen = patches.choose(picture, peak, preview, gains, patch_count(shape, budget))
   GainLayer { peak, grid: gains, patches: chosen }
 }
 
-// A stray's gain can be many stops more than the level's under it. If they shared a plane, fitting
-// the stray would spoil the ordinary pixels, so it's left to the patches.
-fn grid_for(layout: Layout, survey: Survey) -> Grid {
+fn grid_for(layout: Layout, survey: Survey, windows: [Sample]) -> Grid {
   claim result.shape == layout.shape
 
+  // A stray's gain can be many stops above that of the level under it. If they shared a plane,
+  // fitting the stray would spoil the ordinary pixels, so it's left to the patches.
   top = survey.top_ordinary_level
   samples =
     survey.to_fit.filter(sample => sample.level <= top or layout.keeps_apart(top, sample.level))
-  layout.fit(samples, survey.flat_levels)
+  var gains = layout.fit(samples, survey.flat_levels)
+  if layout.shape.planes == 256 {
+    for window in windows {
+      gains.scales[window.level] = Scale { base: window.gain, step: 0 }
+    }
+  }
+
+  gains
+}
+
+// A window may already be 0.5% from the middle of its level's flat surfaces, and that gain is
+// rounded by up to 0.15%. One more step of 0.27% keeps it within 1%.
+fn holds_windows(layout: Layout, gains: Grid, windows: [Sample]) -> Bool {
+  logs = gains.logs()
+  windows.all(window => (layout.interpolate(logs, window) - F32(window.gain)).abs() <= 1.0)
 }
 
 fn patch_count(shape: Shape, budget: Size) -> Size {
   (budget - size_without_patches(shape)) / patch_size
 }
 
-fn candidates(picture: Picture, sample_count: Size, budget: Size) -> List<Shape> {
+fn candidates(picture: Picture, most_nodes: Size, budget: Size) -> List<Shape> {
   claim every shape in result { size_without_patches(shape) <= budget }
   claim every shape in result {
     shape.columns <= picture.width and shape.rows <= picture.height
@@ -82,10 +108,9 @@ fn candidates(picture: Picture, sample_count: Size, budget: Size) -> List<Shape>
   for side in side_counts {
     for planes in plane_counts {
       shape = Shape { columns: min(side, picture.width), rows: min(side, picture.height), planes }
-
-      // With more nodes than samples, most of them would be guesses.
-      is_supported = shape.node_count() <= max(sample_count, 16)
-      if is_supported and size_without_patches(shape) <= budget { shapes.push_unique(shape) }
+      if shape.node_count() <= most_nodes and size_without_patches(shape) <= budget {
+        shapes.push_unique(shape)
+      }
     }
   }
 

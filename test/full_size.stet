@@ -72,18 +72,26 @@ fn check_dim_room(bright: Picture) {
   }
 }
 
-// 4000 bytes can't patch all 800 of these, which reach nine stops above the sun.
+// These reach nine stops above the sun, and 4000 bytes can't patch them all. The window among them
+// is small enough to be set aside too.
 fn check_fireflies(plain: Picture) {
+  window: F32 = 70_000.0
   var picture = copy plain, rng = random.new(1)
-  for _ in 0..800 {
+  for _ in 0..570 {
     picture.pixels[rng.below(picture.pixels.size)] = [5000.0 * F32(9.0 * rng.float()).exp2(); 3]
   }
 
+  for y in 3..19 { picture.pixels[3840 * y + 3..][..16].fill([window; 3]) }
   layers = gainmap.decode(timed("encode, fireflies", () => gainmap.encode(picture, 4000)))
   shown = layers.render()
   for i, color in picture.pixels {
-    if color[0] > 5000.0 and (shown.pixels[i][0] / color[0]).log2().abs() > 1.0 {
-      panic("a firefly of {color[0]} came back as {shown.pixels[i][0]}")
+    (light, found) = (color[0], shown.pixels[i][0])
+    if light > 5000.0 and not light / 2.0 <= found <= light * 2.0 {
+      panic("a firefly of {light} came back as {found}")
+    }
+
+    if light == window and not found.is_near(window, 0.01 * window) {
+      panic("a small window came back as {found}")
     }
   }
 

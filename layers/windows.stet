@@ -1,0 +1,66 @@
+// Finds the gains that bring flat windows back to their own brightness.
+//
+// A flat surface's level has one gain everywhere. If that were fitted to all of the level's pixels,
+// a sky that passes through the level would pull it away from the window.
+
+import parallel
+import ./light
+import ./pictures { Picture, Preview, brightness, level_at }
+import ./survey { Sample }
+
+// Wherever a window of 16 by 16 is, it covers a whole one of the blocks of this size.
+const block_side = 8
+
+// Flat surfaces that are further apart than this can't both be within 1% of any window.
+const max_spread: F32 = 1.0205
+
+// How many parts the rows are split into, for the cores to share.
+const bands = 16
+
+// The dimmest and the brightest of a level's flat blocks.
+data Spread { low: F32 = F32.infinity(), high: F32 = 0.0 }
+
+fn Spread.add(edit self, other: Spread) {
+  @low = min(@low, other.low)
+  @high = max(@high, other.high)
+}
+
+// Returns a sample for each level that has a window, with the gain that takes it to the middle of
+// its flat surfaces. The position makes no difference at such a level.
+pub fn find(picture: Picture, preview: Preview) -> List<Sample> {
+  spreads = parallel.fold(
+    picture.height / block_side,
+    bands,
+    [Spread {}; 256],
+    (edit found, block_row) => {
+      y = block_row * block_side
+      for column in 0..picture.width / block_side {
+        x = column * block_side
+        if not is_flat_block(picture, x, y) { continue }
+        surface = brightness(picture.row(y)[x])
+        found[level_at(preview.row(y), x)].add(Spread { low: surface, high: surface })
+      }
+    },
+    (edit found, take later) => {
+      for level in 0..256 { found[level].add(later[level]) }
+    },
+  )
+
+  var samples = List<Sample>()
+  for level, spread in spreads {
+    if spread.high <= 1.0 or spread.high / spread.low > max_spread { continue }
+    gain = light.to_log(light.mix(spread.low, spread.high, 0.5) / light.level_lights[level])
+    samples.push(Sample { x: 0, y: 0, level: u8(level), gain })
+  }
+
+  samples
+}
+
+fn is_flat_block(picture: Picture, left: Size, top: Size) -> Bool {
+  first = picture.row(top)[left]
+  for y in top..top + block_side {
+    if picture.row(y)[left..left + block_side].any(color => color != first) { return false }
+  }
+
+  true
+}

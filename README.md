@@ -113,7 +113,7 @@ The gain layer's format is at the top of layers/layer.stet, and NOTES.md has the
 ## Limited displays and fireflies
 Renderers leave stray bright pixels, so a picture's brightest are set aside, one for each whole 10,000. The brightest that's left is its *highlight level*, or white if that's more. A display that reaches that level gets the whole gain layer, and one that has half of the stops from white to there gets half of each gain's stops. A pixel that's still too bright is dimmed to fit, and keeps its hue.
 
-The pixels that are set aside share the preview's top levels, nine at most, so they change no other pixel there by more than 10% (layers/strays.stet). They come back at full brightness, and are patched like any others. But **one with no patch comes back less closely than other pixels do.** With 4000 bytes, it can be off by about a ninth of the stops from the highlight level to the peak. With under about 1000, the grid may have too few levels to hold it, and it can then come back as dim as the brightest of the rest.
+The pixels that are set aside share the preview's top levels, nine at most, so they change no other pixel there by more than 10% (layers/strays.stet). They come back at full brightness, and are patched like any others. But **one with no patch comes back less closely than other pixels do.** With 4000 bytes, it can be off by about a ninth of the stops from the highlight level to the peak, on top of the error that any pixel has. With under about 1000, the grid may have too few levels to hold it, and it can then come back as dim as the brightest of the rest.
 
 With an allowance under 100, the brightest pixel stands in for the highlight level when the file is rendered. It does in files from before there were highlight levels too, which render as they always did. A gain layer that holds a highlight level has version 2, which that older code refuses to `decode`.
 
@@ -136,7 +136,7 @@ These hold for every input, in calls that return. With an exposure, the rules on
 - **The allowance.** `encode`'s file is at most the allowance larger than a PNG of the preview alone. That includes the exposure. It refuses only a bad pixel, a pixel that overflows when it's exposed, an exposure that isn't from -100 to 100, an allowance under 24 (28 with an exposure other than 0), or more than 2^32 pixels.
 - **Exposure.** With an exposure other than 0, the preview and every display's picture are what you'd get by encoding the exposed frame with an allowance four bytes smaller. That holds for any allowance up to 2 GiB. The gain layer records that exposure. That exposing multiplies by 2 to its power is only tested.
 - **The preview.** Its bytes come first in the file, and don't depend on the allowance. `decode_preview` reads the same pixels whether the gain layer is there, removed or damaged, unless the damage renames it as a chunk of pixels.
-- **The patches.** No pixel is patched while one with a larger or equal relative error goes without. A pixel only goes without if it's within 0.15%, or there's no room for all of the pixels whose errors are at least as large. Errors are measured at full brightness, before any patch, by a formula that's only tested. It counts a sample above the most that a patch can store as that much, so the largest float can be 0.3% off with no patch.
+- **The patches.** Your file holds the patches that were chosen for your whole allowance, with an exposure or without. No pixel is patched while one with a larger or equal relative error goes without. A pixel only goes without if it's within 0.15%, or there's no room for all of the pixels whose errors are at least as large. Errors are measured at full brightness, before any patch, by a formula that's only tested. It counts a sample above the most that a patch can store as that much, so the largest float can be 0.3% off with no patch.
 - **Black.** A black pixel is black in the preview, gets no patch, and is rendered black on every display, with the gain layer or without it. That holds at any exposure and with any black level, and it's black in the frame's own light too.
 - **The display.** `render` and `render_lifted` give no value that's NaN, negative or above the display's peak, for any file that `decode` accepts.
 - **A black level.** `render_lifted` refuses just the levels that aren't from 0 to under the top. With 0, it gives exactly what `render` does. No black level makes a sample darker, or changes one that's at or above the top. Every sample reaches the black level, unless its pixel is black in the preview and has no patch. The exposure that a file records makes no difference. That the samples follow the formula is only tested.
@@ -146,9 +146,7 @@ These hold for every input, in calls that return. With an exposure, the rules on
 - **Order.** In one picture's preview, a brighter gray pixel never has a lower level than a dimmer one.
 - **Untrusted files.** No file can make `decode`, `decode_preview`, `without_gain_layer`, `render` or `render_lifted` panic, short of running out of memory, and the last two always end. What `decode` accepts has at most `max_pixels` pixels, and a grid with no more columns or rows than the picture.
 
-Two steps that several of these rules rest on are only tested:
-- **Reading a file back.** The rules on exposure, patches, black, shadows and order are proved of the two layers in memory, and the gain layer's bytes are proved to read back exactly. That the preview's compressed pixels do, and that `decode` finds the gain layer in the file, are only tested.
-- **Encoding with no exposure.** The rules on patches, and the comparison under Exposure, are proved of the step that splits a picture into its layers. With an exposure of 0, it's only tested that `encode` gives that step your whole allowance and keeps the patches that it chose.
+One step that several of these rules rest on is only tested, which is **reading a file back.** The rules on exposure, patches, black, shadows and order are proved of the two layers that `encode` writes, and the gain layer's bytes are proved to read back exactly. That the preview's compressed pixels do, and that `decode` finds the gain layer in the file, are only tested.
 
 ## What's only tested
 - On generated pictures, from `encode` to `render`: both layers read back, `without_gain_layer` removes just the gain layer, patches mend their pixels, and the rules above on the allowance, the preview, the patches, black and the display hold, with an exposure or without. Those without include long thin ones, fine grids, and one whose pixels take more than one chunk.

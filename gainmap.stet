@@ -93,6 +93,15 @@ pub fn encode(picture: Picture, allowance: Int, exposure: Exposure = :stops(0.0)
         + png.chunk_bytes("IEND", [])
   }
 
+  // With no exposure, that's what `split` gives for the whole allowance, patches and all.
+  claim if succeeds and stops_for(picture, exposure) == 0.0 {
+    (shown, added) = split(picture, allowance)
+    result
+      == png.begin(shown)
+        + png.chunk_bytes(chunk_name, added.to_bytes())
+        + png.chunk_bytes("IEND", [])
+  }
+
   (preview, gains) = expose_and_split(picture, allowance, stops_for(picture, exposure))
   var file = png.begin(preview)
   spec pixels_end = file.size
@@ -150,6 +159,7 @@ fn expose_and_split(picture: Picture, allowance: Int, stops: Stops) -> (Preview,
   }
 
   claim if succeeds { result.0 == preview_at(picture, stops) }
+  claim if succeeds and stops == 0.0 { identical(result, split(picture, allowance)) }
   claim if succeeds { result.1.exposure() == stops }
   claim if succeeds {
     every pixel, color in picture.pixels {

@@ -1,7 +1,7 @@
 # Notes
 
 ## Open questions
-- **Should a black level lift pure black?** The ticket raises each sample under the top, which would turn pure black into the black level. SPEC.md and rule 4 say that it stays exactly black on every display, and the ticket doesn't name that rule. So it stays black for now, and every other pixel follows the ticket.
+- **May a firefly lower an automatic exposure?** Its last step lowers it until no sample would overflow, so one pixel near the largest float can still darken a dim frame by many stops. The owner has kept those steps, so rule 14 compares two pictures at the same exposure.
 
 ## Rules that must always hold
 1. My preview has the same pixels whether the gain layer is there, removed or damaged, and whatever allowance I chose.
@@ -20,12 +20,13 @@
 14. Pixels that are set aside never change the rest of my preview by more than 10%. That's against the same picture with them dimmed to the highlight level, and is measured as a relative error is.
 
 ## Other rules
-The owner has settled these five:
+The owner has settled these:
 - The exposure is 0 unless the caller asks for another. A picture that fits under white gets its plain sRGB as its preview, and no gain brings back what rounds to black, so a dim one needs an exposure.
 - The caller limits an untrusted file's size, since `max_pixels` doesn't bound the time to decode.
 - A relative error is the largest difference in any channel, divided by the original pixel's brightest channel. A pixel that's dimmer than the preview's first level (1/3295 of white) is measured against that level instead. A sample above the most that a patch can store, which is 0.27% under the largest float, counts as that much.
 - The smallest allowance is 24, or 28 with an exposure other than 0, however poor the result. With less, encoding fails and names the minimum.
 - Negative samples are refused, like NaN and infinity, with the pixel's position, whatever exposing would make of them. -0 is black.
+- A black level doesn't lift pure black, or light that was stored as black, and it stays a call of its own.
 
 The rest:
 - The exposed frame is what's stored, so a picture in these rules is the exposed one. An allowance is what's left once an exposure other than 0 has taken its four bytes.

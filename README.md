@@ -46,7 +46,7 @@ This is a whole number of stops. It goes by every *lit* pixel, which is one that
 2. So that a big window doesn't cost you the room, add stops, six at most, until at least nine tenths of them reach 1/128 of white.
 3. Bring the result within -100 to 100. Then lower it, if need be, until no sample would overflow.
 
-With no lit pixels it's 0, and the allowance has no say in it. **It can't know that a scene is meant to be dark,** so a night comes out as bright as a day. **The deepest shadows can still round to black.**
+With no lit pixels it's 0, and the allowance has no say in it. **It can't know that a scene is meant to be dark,** so a night comes out as bright as a day. **The deepest shadows can still round to black.** Step 3 counts fireflies, so one near the largest float can darken the whole frame.
 
 ### One exposure for a shot
 Exposing each frame separately makes a shot flicker. A `Meter` takes frames one at a time, in any order and of any sizes, and gives the automatic exposure of all their pixels so far. It keeps 2 KB, however many there are. It refuses a frame with a bad sample as `encode` does, and counts none of it.

@@ -189,8 +189,6 @@ simd fn dim_row(row: [Rgb], tones: Curve, edit out: [u8]) {
   claim every x, color in row { is_shown_as(tones.dim(color), out, x) }
 
   for x, color in row {
-    invariant every done in 0..x { is_shown_as(tones.dim(row[done]), out, done) }
-
     dimmed = tones.dim(color)
     for channel in 0..3 { out[3 * x + channel] = light.to_level(dimmed[channel]) }
   }

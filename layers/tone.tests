@@ -8,6 +8,17 @@ test "a picture that already fits under white is just converted to sRGB" {
   expect preview_of(picture).bytes == List.filled_by(768, i => u8(i / 3))
 }
 
+test "any colors up to white get their plain sRGB, between levels too" (seed: u32) {
+  var rng = random.new(seed)
+  depth = 8.0 * rng.float()
+  picture = Picture.filled_by(40, 40, (_, _) => {
+    brightest = F32(-depth * rng.float()).exp2()
+    [brightest * F32(rng.float()), brightest, brightest * F32(rng.float())]
+  })
+
+  expect preview_of(picture).bytes == picture.pixels.flat_map(color => color.map(light.to_level))
+}
+
 test "a wall is the same beside a window as far from it" {
   picture = Picture.filled_by(40, 1, (x, _) => gray(if x < 20 { 0.05 } else { 3000.0 }))
   preview = preview_of(picture)

@@ -36,7 +36,7 @@ The rest:
 - The allowance counts the PNG chunk's 12 bytes of framing. A layer is at most 2 GiB, which is a chunk's limit, and a picture at most 2^32 pixels. An exposure's four bytes count toward that limit, so in rule 9 a larger allowance counts as 2 GiB before they're taken off.
 - Spare bytes go to patches until every error is under 0.15%, so a very large allowance costs up to ten bytes a pixel. If the pixels of a tie don't all fit, neither they nor any pixel with a smaller error gets a patch, and those bytes go unspent.
 - A surface that's brighter than white counts as flat where pixels of exactly one color fill a square of two by two, or two places along the frame's edge. Its level then gets one gain everywhere, even in a smooth gradient that shares that level.
-- With 4000 bytes or more, a flat window decides the gain of its preview level, even where that takes a sky at the same level further off. Flat surfaces that share a level and are within 2% of each other get the gain that's midway between them.
+- With 4000 bytes or more, a flat window decides the gain of its preview level, even where that takes a sky at the same level further off. Windows that share a level and are within 2% of each other get the gain that's midway between them.
 - Errors are measured at full brightness, before any patch.
 - An allowance of a few dozen bytes can't hold enough levels to keep a wall or a flat sky apart from a window, and gives large errors in both. The encoder still writes the best layer that it finds.
 - Colors have sRGB's primaries, and a file is read as sRGB even if it names another gamma or profile.
@@ -45,7 +45,7 @@ The rest:
 - A display gets the share of each gain's stops that it has of the stops from white to the highlight level.
 - A display that reaches the highlight level gets the whole layer. Otherwise one that reaches just white gets the preview, and a dimmer one gets the preview scaled down. A display's peak has to be above 0.
 - A pixel that's then too bright for the display is dimmed to fit, and keeps its hue, whether it's patched or not.
-- Pixels that are set aside get the preview's top levels to themselves: one for each 1/64 of a stop that the peak is above the highlight level, and nine at most. Where a grid is too coarse to keep those levels apart from the rest, it's fitted to the rest.
+- Pixels above the highlight level get the preview's top levels to themselves: one for each 1/64 of a stop that the peak is above the highlight level, and nine at most. Where a grid is too coarse to keep those levels apart from the rest, it's fitted to the rest.
 - A file with no gain layer renders as its preview.
 - A black level is applied last, to the picture that the display would get without one. Each sample under the top becomes `black + sample × (1 − black / top)`, patched or not, and the exposure doesn't scale it. Rounding never takes a sample under what it was, or over the top.
 - A black level has to be at least 0 and less than the top, and -0 is 0. Any other number is refused with an error. So it goes to its own call, `render_lifted`, since a `render` that could fail would no longer compile in a caller that lists its failures.

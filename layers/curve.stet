@@ -4,7 +4,7 @@
 // changes in steps, so the light that it gave would fall back at each one.
 
 import ./light { log_of_one, steps_per_stop }
-import ./pictures { Rgb, brightness, is_gray, is_real_light, is_within, larger, smaller }
+import ./pictures { Rgb, brightness, is_gray, is_real_light, is_within, larger }
 
 // Light up to an eighth of white is never dimmed.
 pub const midtone_stops = 3
@@ -34,7 +34,6 @@ pub fn Curve.new(wanted: [F32]) -> Curve {
 
 pub inline fn Curve.dim(self, color: Rgb) -> Rgb {
   claim if is_real_light(color) and is_within(color, knee_light) { identical(result, color) }
-
   claim if is_gray(color) { is_gray(result) }
 
   from = brightness(color)

@@ -12,10 +12,10 @@ import parallel
 import ./curve { Curve, knee, midtone_stops }
 import ./highlight { Highlights }
 import ./light { log_of_one, mix, steps_per_stop }
-import ./strays
 import ./pictures {
   Picture, Preview, Rgb, brightness, is_black, is_gray, is_real_light, is_within, level_at,
 }
+import ./strays
 
 // The histogram looks at about this many pixels along each side.
 const surveyed_side = 256
@@ -80,7 +80,7 @@ fn curve_for(picture: Picture, highlights: Highlights) -> Curve {
   Curve(strays.make_room(ceilings, highlights))
 }
 
-pub spec fn keeps_grays_in_order(picture: Picture, preview: Preview) -> Bool {
+spec fn keeps_grays_in_order(picture: Picture, preview: Preview) -> Bool {
   require picture.has_size_of(preview)
 
   every a, dimmer in picture.pixels {

@@ -4,42 +4,10 @@ import crc
 import random
 import ./layers/axis { NodeCount }
 import ./layers/grid
-
-// A dim wall with a sloping window, some sparks and some black. One picture in four also has floats
-// from anywhere in their range.
-fn any_picture(seed: u32) -> Picture {
-  var rng = random.new(seed)
-  (width, height) = (1 + rng.below(14), 1 + rng.below(10))
-  Picture.filled_by(width, height, (x, y) => {
-    light = match rng.below(12) {
-      0 | 1 => F32(0)
-      2 => F32(rng.float() * 32.0 - 16.0).exp2()
-      3 if seed % 4 == 0 => F32.from_bits(u32(rng.below(0x7f80_0000)))
-      else => if x > y + 3 { 300.0 * F32(1 + y) } else { 0.01 * F32(1 + x) }
-    }
-
-    [light * F32(rng.float()), light * F32(rng.float()), light * F32(rng.float())]
-  })
-}
-
-const displays: [DisplayPeak; 8] = [
-  1e-30,
-  0.5,
-  1.0,
-  1.000001,
-  4.0,
-  700.0,
-  F32.max_value(),
-  F32.infinity(),
-]
-
-// As NOTES.md defines it, but with every sample as it is.
-fn relative_errors(original: Picture, decoded: Picture) -> List<F32> {
-  List.filled_by(original.pixels.size, i => {
-    (a, b) = (original.pixels[i], decoded.pixels[i])
-    miss = max(max((a[0] - b[0]).abs(), (a[1] - b[1]).abs()), (a[2] - b[2]).abs())
-    miss / max(max(a[0], a[1]), max(a[2], F32(1.0 / 255.0 / 12.92)))
-  })
+import ./tests/checks { displays, expect_color, expect_near, peak_and_highlight, relative_errors }
+import ./tests/scenes {
+  any_picture, any_scene, any_stops, dim_frame_with_spark, dim_room, gray_columns, scaled_by_hand,
+  two_to, wall_and_lamp, windows_beside_sky,
 }
 
 // The errors that patches go by, in which no sample counts as more than a patch can store.
@@ -57,16 +25,18 @@ fn worst_error(picture: Picture, allowance: Int) -> F32 {
   relative_errors(picture, decoded).max() else panic("a picture has pixels")
 }
 
-fn without_patches(layers: Layers) -> Layers {
-  gains = layers.gains else panic("encode always writes a gain layer")
-  Layers { ..layers, gains: GainLayer { ..gains, patches: [] } }
+// Unwraps what any file from `encode` has.
+fn written<T: Owned>(take value: T?) -> T { value else panic("encode always writes a gain layer") }
+
+pub fn gains_of(layers: Layers) -> GainLayer { written(layers.gains) }
+pub fn summary_of(layers: Layers) -> GainSummary { written(layers.gain_summary()) }
+pub fn own_light_of(layers: Layers) -> Picture { written(layers.own_light()) }
+
+pub fn without_patches(layers: Layers) -> Layers {
+  Layers { ..layers, gains: GainLayer { ..gains_of(layers), patches: [] } }
 }
 
-fn own_light_of(layers: Layers) -> Picture {
-  layers.own_light() else panic("encode always writes a gain layer")
-}
-
-// In these checks, `file` is `encode(picture, allowance)`.
+// `file` has to be of `picture`, with no exposure.
 fn expect_same_preview(picture: Picture, file: [u8]) {
   bare = without_gain_layer(file)
   expect bare == without_gain_layer(encode(picture, min_allowance))
@@ -84,7 +54,7 @@ fn expect_within_allowance(file: [u8], allowance: Int) {
 }
 
 fn expect_worst_patched(picture: Picture, layers: Layers, allowance: Int) {
-  gains = layers.gains else panic("encode always writes a gain layer")
+  gains = gains_of(layers)
   before = mendable_errors(picture, without_patches(layers).render())
   after = mendable_errors(picture, layers.render())
 
@@ -174,33 +144,6 @@ test "a file holds the layers that the picture was split into" (seed: u32, extra
   expect_layers_read_back(picture, decode(encode(picture, allowance)), allowance)
 }
 
-// A flat wall, and a window whose light rolls in waves, with some sparks and some black. Each
-// channel loses a random share of its light, up to `grain`.
-fn any_scene(seed: u32, width: Side, height: Side, grain: F32) -> Picture {
-  var rng = random.new(seed)
-  wall = F32(rng.float() * 8.0 - 8.0).exp2()
-  window = F32(rng.float() * 10.0 + 3.0).exp2()
-  waves = F32(3 + rng.below(12))
-  Picture.filled_by(width, height, (x, y) => {
-    (across, down) = (F32(x) / F32(width), F32(y) / F32(height))
-    light = match rng.below(400) {
-      0..=7 => F32(0)
-      8 => F32(rng.float() * 32.0 - 16.0).exp2()
-      else => if across + down < 0.7 {
-        wall
-      } else {
-        window * ((waves * across).sin() + (waves * down).cos()).exp2()
-      }
-    }
-
-    [
-      light * (1.0 - grain * F32(rng.float())),
-      light * (1.0 - grain * F32(rng.float())),
-      light * (1.0 - grain * F32(rng.float())),
-    ]
-  })
-}
-
 fn expect_every_rule(picture: Picture, allowance: Int) -> List<u8> {
   file = encode(picture, allowance)
   layers = decode(file)
@@ -222,7 +165,7 @@ test "the rules hold with a fine grid, and more pixels at one level than the sur
   set_time_limit(120s)
   picture = any_scene(each(1, 6), 160, 120, 0.0)
   layers = decode(expect_every_rule(picture, 30_000))
-  spent = layers.gain_summary() else panic("encode always writes a gain layer")
+  spent = summary_of(layers)
   expect spent.columns >= 13 and spent.columns * spent.rows * spent.levels >= 13 * 13 * 16
   expect spent.patches > 0
 
@@ -465,20 +408,11 @@ fn wall_with_firefly(width: Side, height: Side) -> Picture {
   Picture.filled_by(width, height, (x, y) => [if x + y == 0 { F32(1000) } else { 0.5 }; 3])
 }
 
-fn peak_and_highlight(file: [u8]) -> (F32, F32) {
-  summary = decode(file).gain_summary() else panic("encode always writes a gain layer")
-  (summary.peak, summary.highlight_level)
-}
-
 test "the highlight level leaves out one firefly for each 10,000 pixels" {
   (count, level) = each((1, F32(1024)), (10, F32(1024)), (11, F32(1e7)))
   expect peak_and_highlight(encode(frame_with_fireflies(count), 4000)) == (1e7, level)
   expect peak_and_highlight(encode(wall_with_firefly(100, 100), 1000)) == (1000.0, 1.0)
   expect peak_and_highlight(encode(wall_with_firefly(99, 101), 1000)) == (1000.0, 1000.0)
-}
-
-fn expect_color(found: Rgb, expected: Rgb, share: F32) {
-  for channel, light in expected { expect found[channel].is_near(light, share * light) }
 }
 
 test "fireflies don't dim a frame that the display could show, and aren't lost" {
@@ -545,15 +479,6 @@ test "under 100 bytes the peak stands in for the highlight level, which otherwis
   (peak, level) = peak_and_highlight(file)
   expect (level == peak) == (allowance < 100)
   expect_within_allowance(file, allowance)
-}
-
-// A wall of 0.05 with a row of flat windows, beside a sky that brightens by 15 stops.
-fn windows_beside_sky(windows: [F32], has_firefly: Bool) -> Picture {
-  Picture.filled_by(640, 360, (x, y) => {
-    if has_firefly and x + y == 0 { return [1e7; 3] }
-    if x >= 320 { return [(F32(y) / 24.0).exp2(); 3] }
-    [if 50 <= y < 90 and x % 100 < 40 { windows.get(x / 100 - 1) else 0.05 } else { 0.05 }; 3]
-  })
 }
 
 // Every pixel but the first.
@@ -816,7 +741,7 @@ fn with_flat_grid(preview: Preview, columns: NodeCount, rows: NodeCount) -> List
 
 test "a forged gain layer is refused, or renders within the display" (seed: u32, at: u8, byte: u8) {
   layers = decode(encode(any_picture(seed), 70))
-  var gains = layers.gains else panic("encode always writes a gain layer")
+  var gains = gains_of(layers)
   if seed % 2 == 0 { gains.highlight = 2.0 }
   if seed % 3 == 0 { gains.stops = -100.0 }
   var forged = gains.to_bytes()
@@ -935,38 +860,6 @@ test "a refusal's message has the numbers that the caller needs" {
     == "the gain layer has version 5, and the latest that's known is 4"
 }
 
-// A frame of 100 by 10, from each gray and how many columns it fills, starting at the left.
-fn gray_columns(parts: [(Int, F32)]) -> Picture {
-  row = parts.flat_map(((count, light)) => List.filled(count, light))
-  Picture.filled_by(100, 10, (x, _) => [row[x]; 3])
-}
-
-fn two_to(stops: Int) -> F32 { F32(1).ldexp(stops) }
-
-fn scaled_by_hand(picture: Picture, stops: Int) -> Picture {
-  pixels = picture.pixels.map(color => {
-    [color[0].ldexp(stops), color[1].ldexp(stops), color[2].ldexp(stops)]
-  })
-
-  Picture { ..picture, pixels }
-}
-
-// Each sample is within 1%, so black has to be exact.
-fn expect_near(found: Picture, expected: Picture) {
-  expect (found.width, found.height) == (expected.width, expected.height)
-  for i, color in expected.pixels { expect_color(found.pixels[i], color, 0.01) }
-}
-
-fn wall_and_lamp(wall: F32, lamp: F32) -> Picture {
-  gray_columns([(10, 0.0), (60, wall), (30, lamp)])
-}
-
-fn dim_room() -> Picture { wall_and_lamp(0.0001, 0.25) }
-
-fn dim_frame_with_spark() -> Picture {
-  Picture.filled_by(100, 10, (x, y) => [two_to(if (x, y) == (7, 3) { 120 } else { -20 }); 3])
-}
-
 test "an exposure saves a wall that would round to black" {
   expect decode(encode(dim_room(), 4000)).render().row(0)[10..70].all(color => color == [0.0; 3])
 
@@ -1058,12 +951,6 @@ test "with an exposure, the highlight level needs 104 bytes" {
   expect (level == peak) == (allowance < 104)
 }
 
-// Any exposure from -100 to 100, or a lower one if the picture is bright enough to overflow.
-fn any_stops(picture: Picture, share: u16) -> F32 {
-  room = 127.0 - max(checked_peak(picture), 1.0).log2()
-  min(200.0 * F32(share) / 65_535.0 - 100.0, room)
-}
-
 test "the rules hold at any exposure" (seed: u32, share: u16, extra: u8) {
   (picture, allowance) = (any_picture(seed), 28 + 2 * Int(extra))
   stops = any_stops(picture, share)
@@ -1135,8 +1022,7 @@ test "a meter goes by all of its frames' pixels, and by none of a frame that it 
 }
 
 fn automatic_exposure(picture: Picture) -> F32 {
-  summary = decode(encode(picture, 4000, :automatic)).gain_summary()
-  summary?.exposure else panic("encode always writes a gain layer")
+  summary_of(decode(encode(picture, 4000, :automatic))).exposure
 }
 
 test "automatic exposure gives the same picture whatever the renderer's units" {

@@ -4,25 +4,13 @@ import crc
 import random
 import ./layers/axis { NodeCount }
 import ./layers/grid
-import ./tests/checks { displays, expect_color, expect_near, peak_and_highlight, relative_errors }
+import ./tests/allowance { expect_within_allowance }
+import ./tests/checks {
+  displays, expect_color, expect_near, peak_and_highlight, relative_errors, worst_error,
+}
 import ./tests/scenes {
   any_picture, any_scene, any_stops, dim_frame_with_spark, dim_room, gray_columns, scaled_by_hand,
   two_to, wall_and_lamp, windows_beside_sky,
-}
-
-// The errors that patches go by, in which no sample counts as more than a patch can store.
-fn mendable_errors(original: Picture, decoded: Picture) -> List<F32> {
-  most = F32(3.3936226e38)
-  pixels = original.pixels.map(color => {
-    [min(color[0], most), min(color[1], most), min(color[2], most)]
-  })
-
-  relative_errors(Picture { ..original, pixels }, decoded)
-}
-
-fn worst_error(picture: Picture, allowance: Int) -> F32 {
-  decoded = decode(encode(picture, allowance)).render()
-  relative_errors(picture, decoded).max() else panic("a picture has pixels")
 }
 
 // Unwraps what any file from `encode` has.
@@ -36,154 +24,17 @@ pub fn without_patches(layers: Layers) -> Layers {
   Layers { ..layers, gains: GainLayer { ..gains_of(layers), patches: [] } }
 }
 
-// `file` has to be of `picture`, with no exposure.
-fn expect_same_preview(picture: Picture, file: [u8]) {
-  bare = without_gain_layer(file)
-  expect bare == without_gain_layer(encode(picture, min_allowance))
-  expect decode_preview(file) == decode_preview(bare)
-  expect decode(file).preview == decode_preview(bare)
-  expect decode(bare).gain_summary() is none
-  if picture.pixels.count(color => color.any(light => light > 1.0)) > picture.pixels.size / 10_000 {
-    expect decode(file).render(1.0) == decode(bare).render()
-  }
-}
-
-fn expect_within_allowance(file: [u8], allowance: Int) {
-  added = file.size - without_gain_layer(file).size
-  expect added <= allowance and decode(file).gain_summary()?.size == added
-}
-
-fn expect_worst_patched(picture: Picture, layers: Layers, allowance: Int) {
-  gains = gains_of(layers)
-  before = mendable_errors(picture, without_patches(layers).render())
-  after = mendable_errors(picture, layers.render())
-
-  ranked = before.sorted_indexes((a, b) => a > b)
-  count = gains.patches.size
-  expect gains.patches.map(patch => Int(patch.pixel)) == ranked[..count]
-  expect ranked[..count].all(pixel => after[pixel] < 0.0015 <= before[pixel])
-  expect ranked[count..].all(pixel => after[pixel] == before[pixel])
-
-  // The next pixel is left out along with all that tie with it, and only if they wouldn't fit.
-  next = ranked.get(count) else return
-  tied = before.count(error => error == before[next])
-  expect ranked[..count].all(pixel => before[pixel] > before[next])
-  expect before[next] < 0.0015 or 12 + gains.to_bytes().size + 10 * tied > allowance
-}
-
-fn expect_black_and_within_display(picture: Picture, layers: Layers) {
-  for display_peak in displays {
-    for i, color in layers.render(display_peak).pixels {
-      expect color.all(light => light.is_finite() and 0.0 <= light <= display_peak)
-      if picture.pixels[i] == [0.0, 0.0, 0.0] { expect color.all(light => light.bits() == 0) }
-    }
-  }
-
-  for i, color in own_light_of(layers).pixels {
-    expect color.all(light => light.is_finite() and light >= 0.0)
-    if picture.pixels[i] == [0.0, 0.0, 0.0] { expect color.all(light => light.bits() == 0) }
-  }
-}
-
 // The proofs in rules.stet take this for granted.
-fn expect_layers_read_back(picture: Picture, layers: Layers, allowance: Int) {
-  (preview, gains) = split(picture, allowance)
+pub fn expect_layers_read_back(picture: Picture, layers: Layers, allowance: Int, stops: Stops = 0.0)
+    fails EncodeError {
+  (preview, gains) = expose_and_split(picture, allowance, stops)
   expect layers.preview == preview and layers.gains == gains
-}
-
-test "the preview is the same with any gain layer, or none" (seed: u32, extra: u8) {
-  picture = any_picture(seed)
-  expect_same_preview(picture, encode(picture, min_allowance + 4 * Int(extra)))
-}
-
-test "the gain layer stays within its allowance" (seed: u32, extra: u16) {
-  allowance = min_allowance + extra % 1000
-  expect_within_allowance(encode(any_picture(seed), allowance), allowance)
-}
-
-test "patches go to the largest relative errors first, and mend them" (seed: u32, extra: u8) {
-  picture = any_picture(seed)
-  allowance = min_allowance + 8 * Int(extra)
-  expect_worst_patched(picture, decode(encode(picture, allowance)), allowance)
-}
-
-test "every patch changes its pixel for the better, anywhere in a float's range" (
-  seed: u32,
-  extra: u8,
-) {
-  // Each sample is at either end of the range, or any distance from one.
-  var rng = random.new(seed)
-  top = Int(F32.max_value().bits())
-  picture = Picture.filled_by(6, 4, (_, _) => {
-    var color: Rgb = [0.0; 3]
-    for edit light in color {
-      distance = rng.below(top) >> rng.below(32)
-      light = F32.from_bits(u32(if rng.below(2) == 0 { distance } else { top - distance }))
-    }
-
-    color
-  })
-
-  layers = decode(encode(picture, min_allowance + 2 * Int(extra)))
-  (plain, patched) = (without_patches(layers).render(), layers.render())
-  (before, after) = (relative_errors(picture, plain), relative_errors(picture, patched))
-  for patch in layers.gains?.patches else [] {
-    expect patched.pixels[patch.pixel] != plain.pixels[patch.pixel]
-    expect after[patch.pixel] <= before[patch.pixel]
-  }
-}
-
-test "black stays black, and nothing is brighter than the display" (seed: u32, extra: u8) {
-  picture = any_picture(seed)
-  expect_black_and_within_display(picture, decode(encode(picture, min_allowance + 8 * Int(extra))))
 }
 
 test "a file holds the layers that the picture was split into" (seed: u32, extra: u8) {
   picture = any_picture(seed)
   allowance = min_allowance + 8 * Int(extra)
   expect_layers_read_back(picture, decode(encode(picture, allowance)), allowance)
-}
-
-fn expect_every_rule(picture: Picture, allowance: Int) -> List<u8> {
-  file = encode(picture, allowance)
-  layers = decode(file)
-  expect_same_preview(picture, file)
-  expect_within_allowance(file, allowance)
-  expect_worst_patched(picture, layers, allowance)
-  expect_black_and_within_display(picture, layers)
-  expect_layers_read_back(picture, layers, allowance)
-  file
-}
-
-test "the rules hold for thousands of pixels, in a frame of any shape" (seed: u32, extra: u16) {
-  set_time_limit(120s)
-  (width, height) = [(1, 3000), (3000, 1), (7, 400), (300, 10), (64, 48)][seed % 5]
-  _ = expect_every_rule(any_scene(seed, width, height, 0.0), min_allowance + extra % 8000)
-}
-
-test "the rules hold with a fine grid, and more pixels at one level than the survey takes" {
-  set_time_limit(120s)
-  picture = any_scene(each(1, 6), 160, 120, 0.0)
-  layers = decode(expect_every_rule(picture, 30_000))
-  spent = summary_of(layers)
-  expect spent.columns >= 13 and spent.columns * spent.rows * spent.levels >= 13 * 13 * 16
-  expect spent.patches > 0
-
-  // The survey takes 384 pixels of a level to fit, and as many to judge.
-  wall_level = layers.preview.bytes[0]
-  expect wall_level > 0 and layers.preview.bytes.count(level => level == wall_level) > 3 * 2 * 384
-
-  // The rules would also hold of a grid that was fitted badly.
-  errors = relative_errors(picture, layers.render())
-  expect errors.sum() < 0.005 * F32(errors.size) and errors.all(error => error < 0.015)
-}
-
-test "the rules hold when the pixels take more than one chunk" {
-  set_time_limit(120s)
-  file = expect_every_rule(any_scene(3, 800, 520, 1.0), 2000)
-
-  // The first chunk of pixels starts well before this.
-  expect file[1000..].contains("IDAT")
 }
 
 test "a round window puts no halo on a wall 50,000 times darker" {
@@ -508,11 +359,6 @@ test "a shot doesn't flicker as a firefly comes and goes" {
   expect_color(layers.render().pixels[0], [1e7; 3], 0.01)
 }
 
-test "the brighter of two close windows isn't the darker in the preview" {
-  row = decode_preview(encode(windows_beside_sky([1000.0, 1010.0], true), 4000)).row(70)
-  expect level_at(row, 120) <= level_at(row, 220)
-}
-
 fn expect_flat_windows(picture: Picture, windows: [F32], shown: Picture) {
   for i, color in picture.pixels {
     if windows.has(color[0]) { expect_color(shown.pixels[i], color, 0.01) }
@@ -575,12 +421,6 @@ test "a flat window is within 1%, unless another flat surface shares its level" 
   }
 }
 
-test "the preview's level never falls along a slow ramp" {
-  picture = Picture.filled_by(4000, 4, (x, _) => [(F32(x) / 400.0 - 3.0).exp2(); 3])
-  preview = decode_preview(encode(picture, 4000))
-  for y in 0..4 { expect preview.row(y).is_sorted() }
-}
-
 // Three pixels of this can be set aside, and up to that many are fireflies, which may be barely
 // brighter than the rest or as bright as a float can be. The rest may fit under white.
 fn any_scene_with_fireflies(seed: u32) -> Picture {
@@ -641,30 +481,12 @@ test "fireflies that a coarse grid can't tell from the rest don't spoil it" {
   expect relative_errors(picture, shown)[10..].all(error => error < 0.01)
 }
 
-test "the extremes of a float, alone and together" {
-  lights = [F32(0), -0.0, F32.from_bits(1), 1.0, F32.max_value()]
-  pair = [each(lights), each(lights)]
-  picture = Picture.filled_by(2, 1, (x, _) => [pair[x]; 3])
-  expect worst_error(picture, Int.max_value()) < 0.003
-}
-
 test "a window of the largest float is white in the preview, and comes back without patches" {
   // This is what a caller gets by clamping a renderer's infinities, which encode refuses.
   window = F32.max_value()
   picture = Picture.filled_by(64, 64, (x, _) => [if x < 32 { F32(0.05) } else { window }; 3])
   expect decode_preview(encode(picture, 1000)).row(63).last() == 255
   expect worst_error(picture, 1000) < 0.01
-}
-
-test "a window of the largest float is within 0.3%, and spare bytes aren't spent on it" {
-  window = F32.max_value()
-  picture = Picture.filled_by(200, 100, (x, _) => [if x < 100 { F32(0.5) } else { window }; 3])
-  layers = decode(encode(picture, 200_000))
-  expect layers.gain_summary()?.patches == 0
-  shown = layers.render()
-  for y in 0..100 {
-    for color in shown.row(y)[100..] { expect_color(color, [window; 3], 0.003) }
-  }
 }
 
 test "the grid alone brings back a window in any stop above white" {
@@ -896,16 +718,6 @@ test "an exposure of 0 costs nothing, and changes nothing" (seed: u32, extra: u8
   }
 }
 
-test "with any other exposure, the smallest allowance is 28" {
-  exposure: Exposure = each(:stops(10.0), :stops(1e-40), :automatic)
-  expect_within_allowance(encode(dim_room(), 28, exposure), 28)
-  expect min_exposed_allowance == 28
-  expect encode(dim_room(), Int.max_value(), exposure) succeeds
-  for allowance in [27, 23, Int.min_value()] {
-    expect encode(dim_room(), allowance, exposure) fails :allowance_too_small_for_exposure
-  }
-}
-
 test "a sample that would overflow is refused, but not one that just fits" {
   expect peak_and_highlight(encode(dim_frame_with_spark(), 4000, :stops(7.0))).0 == two_to(127)
   expect encode(dim_frame_with_spark(), 4000, :stops(7.99)) succeeds
@@ -949,21 +761,6 @@ test "with an exposure, the highlight level needs 104 bytes" {
   expect_same_as_scaling(picture, allowance, 3)
   (peak, level) = peak_and_highlight(encode(picture, allowance, :stops(3.0)))
   expect (level == peak) == (allowance < 104)
-}
-
-test "the rules hold at any exposure" (seed: u32, share: u16, extra: u8) {
-  (picture, allowance) = (any_picture(seed), 28 + 2 * Int(extra))
-  stops = any_stops(picture, share)
-  file = encode(picture, allowance, :stops(stops))
-  layers = decode(file)
-  expect layers.gain_summary()?.exposure == stops
-  expect without_gain_layer(file) == without_gain_layer(encode(picture, 28, :stops(stops)))
-  expect_within_allowance(file, allowance)
-  expect_worst_patched(exposing.apply(picture, stops), layers, allowance)
-  expect_black_and_within_display(picture, layers)
-
-  (preview, gains) = expose_and_split(picture, allowance, stops)
-  expect layers.preview == preview and layers.gains == gains
 }
 
 test "the frame's own light is the full picture with the exposure undone" (seed: u32, share: u16) {

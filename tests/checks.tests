@@ -1,6 +1,6 @@
 // Ways to judge what comes back, which the tests of several rules share.
 
-import gainmap { DisplayPeak, Picture, Rgb, decode, summary_of }
+import gainmap { DisplayPeak, Picture, Rgb, decode, encode, summary_of }
 
 pub const displays: [DisplayPeak; 8] = [
   1e-30,
@@ -35,4 +35,9 @@ pub fn expect_near(found: Picture, expected: Picture) {
 pub fn peak_and_highlight(file: [u8]) -> (F32, F32) {
   summary = summary_of(decode(file))
   (summary.peak, summary.highlight_level)
+}
+
+pub fn worst_error(picture: Picture, allowance: Int) -> F32 {
+  decoded = decode(encode(picture, allowance)).render()
+  relative_errors(picture, decoded).max() else panic("a picture has pixels")
 }

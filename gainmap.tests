@@ -1,20 +1,18 @@
 // The rules in NOTES.md, tried on whole files.
 
-import crc
 import random
-import ./layers/axis { NodeCount }
-import ./layers/grid
 import ./tests/allowance { expect_within_allowance }
 import ./tests/checks {
   displays, expect_color, expect_near, peak_and_highlight, relative_errors, worst_error,
 }
+import ./tests/old_files { old_dim, old_firefly, old_highlight, old_patched }
 import ./tests/scenes {
   any_picture, any_scene, any_stops, dim_frame_with_spark, dim_room, gray_columns, scaled_by_hand,
   two_to, wall_and_lamp, windows_beside_sky,
 }
 
 // Unwraps what any file from `encode` has.
-fn written<T: Owned>(take value: T?) -> T { value else panic("encode always writes a gain layer") }
+fn written<T>(take value: T?) -> T { value else panic("encode always writes a gain layer") }
 
 pub fn gains_of(layers: Layers) -> GainLayer { written(layers.gains) }
 pub fn summary_of(layers: Layers) -> GainSummary { written(layers.gain_summary()) }
@@ -496,190 +494,17 @@ test "the grid alone brings back a window in any stop above white" {
   expect relative_errors(picture, shown).all(error => error < 0.01)
 }
 
-test "what can't be stored is refused" {
-  bad = each(F32(-0.001), F32.infinity(), F32.nan())
-  picture = Picture.filled_by(4, 3, (x, y) => [1.0, if x >= 2 and y >= 1 { bad } else { 1.0 }, 1.0])
-  expect encode(picture, 100) fails :bad_pixel(2, 1)
-  expect encode(any_picture(1), each(23, 0, Int.min_value())) fails :allowance_too_small
-  expect min_allowance == 24
-}
-
-test "damage anywhere is refused, but the preview survives it in the gain layer" {
-  file = encode(any_picture(3), 60)
-  preview = decode_preview(file)
-  layer_start = without_gain_layer(file).size - png.chunk_overhead
-  for at in 0..file.size {
-    var damaged = copy file
-    damaged[at] ^= 0x10
-    for bytes in [damaged[..], file[..at]] {
-      expect decode(bytes) fails PngError(_)
-      if at >= layer_start { expect decode_preview(bytes) == preview }
-    }
-  }
-}
-
-test "no reader gives a wrong answer for a damaged file" (seed: u32, flipped: u8) {
-  set_time_limit(120s)
-  file = encode(any_picture(seed), 60)
-  (preview, bare) = (decode_preview(file), without_gain_layer(file))
-
-  // The gain layer's contents and checksum, which are thrown away when it's removed.
-  (removed_start, removed_end) =
-    (bare.size - png.chunk_overhead + 8, file.size - png.chunk_overhead)
-  for at in 0..file.size {
-    var damaged = copy file
-    damaged[at] ^= max(flipped, 1)
-    expect decode(damaged) fails PngError(_)
-    if removed_start <= at < removed_end {
-      expect without_gain_layer(damaged) == bare
-    } else {
-      expect without_gain_layer(damaged) fails _
-    }
-
-    read = decode_preview(damaged) catch _ { continue }
-    expect read == preview
-  }
-}
-
-test "a gain layer whose name is damaged isn't passed off as removed" {
-  var file = encode(any_picture(3), 60)
-  name_start = without_gain_layer(file).size - png.chunk_overhead + 4
-  file[name_start] ^= 0x01
-  expect without_gain_layer(file) fails :damaged
+// Returns the contents of a file's gain layer.
+pub fn layer_bytes_of(file: [u8]) -> [u8] fails png.PngError {
+  written(png.find_chunk(file, chunk_name))
 }
 
 // Its checksums are right, whatever its gain layer holds.
-fn forged_file(preview: Preview, layer_bytes: [u8]) -> List<u8> {
+pub fn forged_file(preview: Preview, layer_bytes: [u8]) -> List<u8> {
   var file = png.begin(preview)
   png.put_chunk(edit file, chunk_name, layer_bytes)
   png.finish(edit file)
   file
-}
-
-fn with_flat_grid(preview: Preview, columns: NodeCount, rows: NodeCount) -> List<u8> {
-  flat = grid.quantize(grid.Shape { columns, rows, planes: 1 }, List.filled(columns * rows, 0x8000))
-  forged_file(preview, GainLayer { peak: 8.0, grid: flat, patches: [] }.to_bytes())
-}
-
-test "a forged gain layer is refused, or renders within the display" (seed: u32, at: u8, byte: u8) {
-  layers = decode(encode(any_picture(seed), 70))
-  var gains = gains_of(layers)
-  if seed % 2 == 0 { gains.highlight = 2.0 }
-  if seed % 3 == 0 { gains.stops = -100.0 }
-  var forged = gains.to_bytes()
-  forged[at % forged.size] = byte
-  file = forged_file(layers.preview, forged)
-
-  expect decode_preview(file) == layers.preview
-  accepted = decode(file) catch LayerError(_) { return }
-  for display_peak in displays {
-    for color in accepted.render(display_peak).pixels {
-      expect color.all(light => light.is_finite() and 0.0 <= light <= display_peak)
-    }
-  }
-
-  for color in own_light_of(accepted).pixels {
-    expect color.all(light => light.is_finite() and light >= 0.0)
-  }
-}
-
-test "a forged grid can't be finer than its picture, which would multiply the work of rendering" {
-  (columns, rows) = each((3, 1), (1, 4), (256, 1))
-  preview = Preview { width: 2, height: 3, bytes: List.filled(18, 200) }
-  expect decode(with_flat_grid(preview, 2, 3)) succeeds
-  expect decode(with_flat_grid(preview, columns, rows)) fails LayerError(:malformed)
-}
-
-test "the summary says what the layer holds" {
-  preview = Preview { width: 2, height: 3, bytes: List.filled(18, 200) }
-  expect decode(with_flat_grid(preview, 2, 3)).gain_summary() == GainSummary {
-    size: 29,
-    exposure: 0.0,
-    peak: 8.0,
-    highlight_level: 8.0,
-    columns: 2,
-    rows: 3,
-    levels: 1,
-    patches: 0,
-  }
-}
-
-// These were written before there were highlight levels, and can't be made again.
-const old_firefly: [u8] = embed "golden/firefly.png"
-const old_patched: [u8] = embed "golden/patched.png"
-const old_dim: [u8] = embed "golden/dim.png"
-
-// This has a highlight level and patches, and was written before there were exposures.
-const old_highlight: [u8] = embed "golden/highlight.png"
-
-// This was written when a firefly could take most of the preview's room.
-const old_darkened: [u8] = embed "golden/darkened.png"
-
-// A checksum of every bit that's rendered, for each of the `wall_displays`.
-fn rendered_checksums(file: [u8]) -> List<u32> {
-  layers = decode(file)
-  wall_displays.map(display_peak => {
-    var bytes = List<u8>()
-    for color in layers.render(display_peak).pixels {
-      for light in color { bytes.put_be32(light.bits()) }
-    }
-
-    crc.crc32(0, bytes)
-  })
-}
-
-test "old files render exactly as they did when they were written" {
-  expect rendered_checksums(old_firefly)
-    == [0xb998e053, 0x60b8d5d3, 0x01696bce, 0x55cb92c8, 0xa01f3849]
-  expect rendered_checksums(old_patched)
-    == [0xf84d6278, 0x315d1ae1, 0xada9531a, 0x66f83a94, 0xdf9d65b9]
-  expect rendered_checksums(old_dim) == [0x663e03b9, 0x249101a0, 0x249101a0, 0x249101a0, 0x249101a0]
-  expect rendered_checksums(old_highlight)
-    == [0x424401ec, 0x75971bb4, 0xc809d434, 0x0461d6a3, 0x830b2d19]
-}
-
-test "an old file that a firefly darkened stays as it was" {
-  shown = decode(old_darkened).render(1.0).row(0)
-  expect (shown[1][0], shown[100][0]) == (0.2195262, 0.4072402)
-  expect rendered_checksums(old_darkened)
-    == [0xd2ef67e9, 0x08ada075, 0xf30143af, 0x2998a866, 0xb980cb99]
-}
-
-test "with no exposure, the gain layer has a version from before there were exposures" {
-  (allowance, version) = each((24, 1), (99, 1), (100, 2), (4000, 2))
-  file = encode(any_scene(2, 100, 100, 0.5), allowance)
-  expect png.find_chunk(file, chunk_name)?.first() == version
-}
-
-test "an old file's highlight level is its peak, or white if that's more" {
-  expect peak_and_highlight(old_firefly) == (1e7, 1e7)
-  expect peak_and_highlight(old_dim) == (0.7, 1.0)
-  expect decode(old_firefly).render(1024.0).row(100)[300][0].is_near(3.2, 0.05)
-}
-
-test "an old file's exposure is 0, so its own light is its picture at full brightness" {
-  layers = decode(each(old_firefly, old_patched, old_dim, old_highlight))
-  expect layers.gain_summary()?.exposure == 0.0 and own_light_of(layers) == layers.render()
-}
-
-test "max_pixels lets in a picture of just that size" {
-  file = encode(any_scene(1, 5, 4, 0.0), 100)
-  expect decode(file, 20).preview == decode_preview(file, 20)
-  expect decode(file, 19) fails PngError(:too_many_pixels(20, 19))
-  expect decode_preview(file, 19) fails :too_many_pixels(20, 19)
-}
-
-test "a refusal's message has the numbers that the caller needs" {
-  expect "{EncodeError.allowance_too_small}".ends_with("at least 24 bytes")
-  expect "{EncodeError.allowance_too_small_for_exposure}".ends_with("at least 28 bytes")
-  expect "{EncodeError.bad_exposure}".ends_with("from -100 to 100")
-  expect "{EncodeError.pixel_would_overflow(7, 3)}".starts_with(
-    "the pixel at (7, 3) would overflow"
-  )
-  expect "{EncodeError.bad_pixel(2, 1)}".starts_with("the pixel at (2, 1)")
-  expect "{PngError.too_many_pixels(80, 79)}" == "the picture has 80 pixels, and max_pixels is 79"
-  expect "{LayerError.unknown_version(5)}"
-    == "the gain layer has version 5, and the latest that's known is 4"
 }
 
 test "an exposure saves a wall that would round to black" {
@@ -705,33 +530,11 @@ test "an exposure can be a fraction" {
   expect_near(own_light_of(layers), gray_columns([(50, 20.0), (50, 100.0)]))
 }
 
-test "an exposure has to be from -100 to 100" {
-  expect encode(dim_room(), 4000, :stops(each(F32(-100), 100.0))) succeeds
-  bad = each(F32(100.5), 100.00001, -101.0, F32.infinity(), -F32.infinity(), F32.nan())
-  expect encode(dim_room(), 4000, :stops(bad)) fails :bad_exposure
-}
-
 test "an exposure of 0 costs nothing, and changes nothing" (seed: u32, extra: u8) {
   (picture, allowance) = (any_picture(seed), min_allowance + extra)
   for zero in [F32(0), -0.0] {
     expect encode(picture, allowance, :stops(zero)) == encode(picture, allowance)
   }
-}
-
-test "a sample that would overflow is refused, but not one that just fits" {
-  expect peak_and_highlight(encode(dim_frame_with_spark(), 4000, :stops(7.0))).0 == two_to(127)
-  expect encode(dim_frame_with_spark(), 4000, :stops(7.99)) succeeds
-  expect encode(dim_frame_with_spark(), 4000, :stops(8.0)) fails :pixel_would_overflow(7, 3)
-
-  half = gray_columns([(100, F32.max_value() / 2.0)])
-  expect peak_and_highlight(encode(half, 4000, :stops(1.0))).0 == F32.max_value()
-  expect encode(half, 4000, :stops(1.001)) fails :pixel_would_overflow(0, 0)
-}
-
-test "a bad sample is refused whatever exposing makes of it, and ahead of an overflow" {
-  var picture = dim_frame_with_spark()
-  picture.pixels[905][2] = each(F32(-1e-30), F32.infinity(), F32.nan())
-  expect encode(picture, 4000, each(:stops(-100.0), :stops(8.0), :automatic)) fails :bad_pixel(5, 9)
 }
 
 fn expect_same_as_scaling(picture: Picture, allowance: Int, stops: Int) {

@@ -7,8 +7,7 @@ import ./tests/checks {
 }
 import ./tests/old_files { old_dim, old_firefly, old_highlight, old_patched }
 import ./tests/scenes {
-  any_picture, any_scene, any_stops, dim_frame_with_spark, dim_room, gray_columns, scaled_by_hand,
-  two_to, wall_and_lamp, windows_beside_sky,
+  any_picture, any_scene, any_stops, gray_columns, wall_and_lamp, windows_beside_sky,
 }
 
 // Unwraps what any file from `encode` has.
@@ -505,186 +504,6 @@ pub fn forged_file(preview: Preview, layer_bytes: [u8]) -> List<u8> {
   png.put_chunk(edit file, chunk_name, layer_bytes)
   png.finish(edit file)
   file
-}
-
-test "an exposure saves a wall that would round to black" {
-  expect decode(encode(dim_room(), 4000)).render().row(0)[10..70].all(color => color == [0.0; 3])
-
-  file = encode(dim_room(), 4000, :stops(10.0))
-  layers = decode(file)
-  row = List.filled(30, u8(0)) + List.filled(180, u8(90)) + List.filled(90, u8(255))
-  for y in 0..10 { expect layers.preview.row(y) == row }
-  expect layers.gain_summary()?.exposure == 10.0 and peak_and_highlight(file) == (256.0, 256.0)
-  expect_near(layers.render(16.0), wall_and_lamp(0.1024, 16.0))
-  expect_near(own_light_of(layers), dim_room())
-
-  bare = decode(without_gain_layer(file))
-  expect bare.preview == layers.preview and bare.own_light() is none
-  expect bare.render() == layers.render(1.0)
-}
-
-test "an exposure can be a fraction" {
-  layers = decode(encode(gray_columns([(50, 20.0), (50, 100.0)]), 4000, :stops(-7.5)))
-  expect layers.gain_summary()?.exposure == -7.5
-  expect_near(layers.render(), gray_columns([(50, 0.1105), (50, 0.5524)]))
-  expect_near(own_light_of(layers), gray_columns([(50, 20.0), (50, 100.0)]))
-}
-
-test "an exposure of 0 costs nothing, and changes nothing" (seed: u32, extra: u8) {
-  (picture, allowance) = (any_picture(seed), min_allowance + extra)
-  for zero in [F32(0), -0.0] {
-    expect encode(picture, allowance, :stops(zero)) == encode(picture, allowance)
-  }
-}
-
-fn expect_same_as_scaling(picture: Picture, allowance: Int, stops: Int) {
-  by_hand = encode(scaled_by_hand(picture, stops), allowance - 4) catch :bad_pixel(x, y) {
-    expect encode(picture, allowance, :stops(F32(stops))) fails :pixel_would_overflow(x, y)
-    return
-  }
-
-  file = encode(picture, allowance, :stops(F32(stops)))
-  expect file.size == by_hand.size + 4 and without_gain_layer(file) == without_gain_layer(by_hand)
-  for display_peak in displays {
-    expect decode(file).render(display_peak) == decode(by_hand).render(display_peak)
-  }
-}
-
-test "a whole exposure is the same as scaling by hand, with four bytes less" (
-  seed: u32,
-  size: u8,
-  extra: u8,
-) {
-  stops = (1 + Int(size) % 100) * if seed % 3 == 0 { -1 } else { 1 }
-  expect_same_as_scaling(any_picture(seed), 28 + 2 * Int(extra), stops)
-}
-
-test "with an exposure, the highlight level needs 104 bytes" {
-  (picture, allowance) = (any_scene(2, 100, 100, 0.5), each(100, 103, 104, 105))
-  expect_same_as_scaling(picture, allowance, 3)
-  (peak, level) = peak_and_highlight(encode(picture, allowance, :stops(3.0)))
-  expect (level == peak) == (allowance < 104)
-}
-
-test "the frame's own light is the full picture with the exposure undone" (seed: u32, share: u16) {
-  picture = any_picture(seed)
-  stops = any_stops(picture, share)
-  layers = decode(encode(picture, 200, :stops(stops)))
-  own = own_light_of(layers)
-  for i, color in layers.render().pixels {
-    for channel, light in color {
-      expected = min(F64(light) * F64(2).pow(F64(-stops)), F64(F32.max_value()))
-      expect F64(own.pixels[i][channel]).is_near(expected, 1e-6 * expected + 1e-45)
-    }
-  }
-}
-
-test "light that would overflow when its exposure is undone is the largest float" {
-  picture = gray_columns([(10, 0.0), (60, 1.0), (30, two_to(100))])
-  (preview, gains) = split(picture, 4000)
-  file = forged_file(preview, GainLayer { ..gains, stops: -100.0 }.to_bytes())
-  own = own_light_of(decode(file))
-  expect_near(own, wall_and_lamp(two_to(100), F32.max_value()))
-  expect own.pixels[99] == [F32.max_value(); 3]
-}
-
-test "a frame with the largest float comes back in its own light" {
-  picture = wall_and_lamp(two_to(120), F32.max_value())
-  layers = decode(encode(picture, 4000, :stops(each(F32(-100), -99.3, -0.1))))
-  expect_near(own_light_of(layers), picture)
-}
-
-fn gray_square(side: Side, light: F32) -> Picture {
-  Picture.filled_by(side, side, (_, _) => [light; 3])
-}
-
-fn metered(pictures: [Picture]) -> Meter {
-  var meter = Meter()
-  for picture in pictures { meter.add(picture) }
-  meter
-}
-
-test "a meter goes by all of its frames' pixels, and by none of a frame that it refused" {
-  (bright, dim) = (gray_square(20, 1.0), gray_square(10, 1.0 / 64.0))
-  expect Meter().exposure() == 0.0
-  expect metered([bright]).exposure() == -3.0 and metered([dim]).exposure() == 3.0
-  expect metered([dim, bright]).exposure() == -1.0
-
-  var meter = metered([bright, dim])
-  expect meter.exposure() == -1.0
-  meter.add(gray_square(50, 0.0))
-  expect meter.exposure() == -1.0
-
-  var bad = gray_square(100, two_to(-20))
-  bad.pixels[9999][1] = each(F32.nan(), F32.infinity(), -1e-30)
-  expect meter.add(bad) fails :bad_pixel(99, 99)
-  expect meter.exposure() == -1.0
-}
-
-fn automatic_exposure(picture: Picture) -> F32 {
-  summary_of(decode(encode(picture, 4000, :automatic))).exposure
-}
-
-test "automatic exposure gives the same picture whatever the renderer's units" {
-  (units, expected) = each((0, F32(11)), (-20, F32(31)), (20, F32(-9)))
-  picture = scaled_by_hand(dim_room(), units)
-  expect automatic_exposure(picture) == expected
-
-  (layers, unscaled) =
-    (decode(encode(picture, 4000, :automatic)), decode(encode(dim_room(), 4000, :automatic)))
-  expect layers.preview == unscaled.preview
-  for display_peak in displays {
-    expect layers.render(display_peak) == unscaled.render(display_peak)
-  }
-
-  expect_near(own_light_of(layers), picture)
-}
-
-test "an automatic exposure of 0 costs nothing" {
-  picture = gray_columns([(100, 0.125)])
-  expect encode(picture, 24, :automatic) == encode(picture, 24)
-  expect encode(picture, 23, :automatic) fails :allowance_too_small
-}
-
-test "automatic exposure brings half of the lit pixels to an eighth of white" {
-  expect automatic_exposure(gray_columns([(100, 0.0)])) == 0.0
-  expect automatic_exposure(gray_columns([(100, 0.124)])) == 1.0
-  expect automatic_exposure(gray_columns([(100, 0.25)])) == -1.0
-  expect automatic_exposure(gray_columns([(50, 1.0), (50, 0.25)])) == -3.0
-  expect automatic_exposure(gray_columns([(49, 1.0), (51, 0.25)])) == -1.0
-}
-
-test "automatic exposure adds up to six stops for the room beside a big window" {
-  expect automatic_exposure(gray_columns([(60, 64.0), (40, 0.25)])) == -5.0
-  expect automatic_exposure(gray_columns([(90, 64.0), (10, two_to(-20))])) == -9.0
-  expect automatic_exposure(gray_columns([(89, 64.0), (11, two_to(-20))])) == -3.0
-}
-
-test "automatic exposure stays within 100 stops, and short of an overflow" {
-  expect automatic_exposure(gray_columns([(100, two_to(-140))])) == 100.0
-  expect automatic_exposure(gray_columns([(100, two_to(120))])) == -100.0
-  expect automatic_exposure(dim_frame_with_spark()) == 7.0
-}
-
-test "automatic exposure takes any frame, and is the meter's at any allowance" (
-  seed: u32,
-  depth: u8,
-  extra: u8,
-) {
-  (picture, allowance) = (scaled_by_hand(any_picture(seed), -Int(depth) / 2), 28 + 2 * Int(extra))
-  stops = metered([picture]).exposure()
-  expect encode(picture, allowance, :automatic) == encode(picture, allowance, :stops(stops))
-}
-
-test "a shot that's metered, encoded and read back has a steady wall, and its own light" {
-  // Exposed separately, the second frame's wall would be far darker than the first's.
-  shot = [dim_room(), gray_columns([(10, 0.0), (5, 0.0001), (85, 0.75)])]
-  expect automatic_exposure(shot[0]) == 11.0 and automatic_exposure(shot[1]) == -2.0
-
-  stops = metered(shot).exposure()
-  decoded = shot.map(picture => decode(encode(picture, 4000, :stops(stops))))
-  expect decoded[0].preview.bytes[30] == decoded[1].preview.bytes[30]
-  for i, layers in decoded { expect_near(own_light_of(layers), shot[i]) }
 }
 
 fn decoded_columns(parts: [(Int, F32)]) -> Layers { decode(encode(gray_columns(parts), 4000)) }

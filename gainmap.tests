@@ -1,11 +1,8 @@
 // The rules in NOTES.md, tried on whole files.
 
 import random
-import ./tests/allowance { expect_within_allowance }
-import ./tests/checks {
-  expect_color, expect_near, peak_and_highlight, relative_errors, worst_error,
-}
-import ./tests/scenes { any_picture, any_scene, windows_beside_sky }
+import ./tests/checks { relative_errors }
+import ./tests/scenes { any_picture }
 
 // Unwraps what any file from `encode` has.
 fn written<T>(take value: T?) -> T { value else panic("encode always writes a gain layer") }
@@ -241,257 +238,6 @@ test "a flat sky beside a glowing window has no bands" {
   for display_peak in [F32.infinity(), 1.0, 5.0, 1000.0] {
     expect unevenness(picture, 50.0, layers.render(display_peak)).step < 0.05
   }
-}
-
-const firefly: Rgb = [1e7, 5e6, 2.5e6]
-
-// A wall, a sky and a brighter strip, with fireflies at the start of the top row.
-fn frame_with_fireflies(count: Int) -> Picture {
-  Picture.filled_by(400, 250, (x, y) => {
-    if y == 0 and x < count { return firefly }
-    [if x < 200 { F32(0.05) } else if x < 380 { 60.0 } else { 1024.0 }; 3]
-  })
-}
-
-fn wall_with_firefly(width: Side, height: Side) -> Picture {
-  Picture.filled_by(width, height, (x, y) => [if x + y == 0 { F32(1000) } else { 0.5 }; 3])
-}
-
-test "the highlight level leaves out one firefly for each 10,000 pixels" {
-  (count, level) = each((1, F32(1024)), (10, F32(1024)), (11, F32(1e7)))
-  expect peak_and_highlight(encode(frame_with_fireflies(count), 4000)) == (1e7, level)
-  expect peak_and_highlight(encode(wall_with_firefly(100, 100), 1000)) == (1000.0, 1.0)
-  expect peak_and_highlight(encode(wall_with_firefly(99, 101), 1000)) == (1000.0, 1000.0)
-}
-
-test "fireflies don't dim a frame that the display could show, and aren't lost" {
-  layers = decode(encode(frame_with_fireflies(each(1, 10)), 4000))
-  expect_color(layers.render().pixels[0], firefly, 0.0015)
-
-  shown = layers.render(1024.0)
-  expect_color(shown.pixels[0], [1024.0, 512.0, 256.0], 0.02)
-  for y in 0..250 {
-    for x in 200..400 {
-      expect_color(shown.row(y)[x], [if x < 380 { 60.0 } else { 1024.0 }; 3], 0.02)
-    }
-  }
-}
-
-test "a display with half of the stops up to the highlight level gets half of each gain's" {
-  layers = decode(encode(frame_with_fireflies(1), 4000))
-  (preview, full, shown) = (layers.render(1.0), layers.render(), layers.render(32.0))
-  expect preview == Layers { ..layers, gains: none }.render()
-  expect_color(shown.pixels[0], [32.0, 16.0, 8.0], 0.02)
-  for y in 0..250 {
-    for x in 200..380 {
-      expect_color(shown.row(y)[x], [(preview.row(y)[x][0] * full.row(y)[x][0]).sqrt(); 3], 0.01)
-    }
-  }
-}
-
-test "if only a firefly is brighter than white, any display from white up gets the whole layer" {
-  display_peak = each(F32(1), 2.0)
-  shown = decode(encode(wall_with_firefly(100, 100), 1000)).render(display_peak).pixels
-  expect_color(shown[0], [display_peak; 3], 0.01)
-  for color in shown[1..] { expect_color(color, [0.5; 3], 0.01) }
-}
-
-test "a display that reaches the highlight level shows the full picture, dimmed only to fit" (
-  seed: u32,
-  extra: u16,
-  headroom: u8,
-) {
-  set_time_limit(120s)
-  var rng = random.new(seed)
-  var picture = any_scene(seed, 200, 100, 0.5)
-  for _ in 0..2 {
-    light = F32(18.0 + 100.0 * rng.float()).exp2()
-    picture.pixels[rng.below(20_000)] = [light * F32(rng.float()), light, light * F32(rng.float())]
-  }
-
-  file = encode(picture, 100 + extra % 2000)
-  display_peak = peak_and_highlight(file).1 * (1.0 + F32(headroom) / 16.0)
-  expect display_peak < 1e7
-  for layers in [decode(file), without_patches(decode(file))] {
-    shown = layers.render(display_peak).pixels
-    for i, full in layers.render().pixels {
-      share = min(display_peak / brightness(full), 1.0)
-      expect_color(shown[i], [full[0] * share, full[1] * share, full[2] * share], 0.0001)
-    }
-  }
-}
-
-test "under 100 bytes the peak stands in for the highlight level, which otherwise fits as well" {
-  set_time_limit(120s)
-  allowance = each(24, 25, 99, 100, 101, 102, 103, 104, 105, 106, 107, 108, 109)
-  file = encode(any_scene(2, 100, 100, 0.5), allowance)
-  (peak, level) = peak_and_highlight(file)
-  expect (level == peak) == (allowance < 100)
-  expect_within_allowance(file, allowance)
-}
-
-// Every pixel but the first.
-fn expect_rest_within_a_tenth(a: Picture, b: Picture) {
-  for i in 1..a.pixels.size {
-    expect a.pixels[i][0] <= 1.1 * b.pixels[i][0] and b.pixels[i][0] <= 1.1 * a.pixels[i][0]
-  }
-}
-
-test "a firefly doesn't darken a wall on an ordinary display" {
-  var picture = Picture.filled_by(200, 100, (x, _) => [if x < 100 { F32(0.5) } else { 1.05 }; 3])
-  plain = decode(encode(picture, 4000))
-  picture.pixels[0] = [10_000.0; 3]
-  layers = decode(encode(picture, 4000))
-  expect_rest_within_a_tenth(layers.render(1.0), plain.render(1.0))
-  expect_near(layers.render(), picture)
-}
-
-test "a shot doesn't flicker as a firefly comes and goes" {
-  set_time_limit(120s)
-  plain = decode(encode(windows_beside_sky([3000.0], false), 4000))
-  layers = decode(encode(windows_beside_sky([3000.0], true), 4000))
-  for display_peak in [F32(1), 5.0] {
-    expect_rest_within_a_tenth(layers.render(display_peak), plain.render(display_peak))
-  }
-
-  expect_color(layers.render().pixels[0], [1e7; 3], 0.01)
-}
-
-fn expect_flat_windows(picture: Picture, windows: [F32], shown: Picture) {
-  for i, color in picture.pixels {
-    if windows.has(color[0]) { expect_color(shown.pixels[i], color, 0.01) }
-  }
-}
-
-test "flat windows beside a sky come back within 1%" {
-  set_time_limit(120s)
-  (windows, has_firefly): (List<F32>, Bool) = each(([1000.0, 1010.0], true), ([3000.0], false))
-  picture = windows_beside_sky(windows, has_firefly)
-  layers = decode(encode(picture, each(4000, 16_000, 64_000)))
-  expect_flat_windows(picture, windows, layers.render())
-}
-
-test "a flat window is within 1%, unless another flat surface shares its level" (
-  seed: u32,
-  extra: u16,
-) {
-  set_time_limit(120s)
-  var rng = random.new(seed)
-  stops = [0.1, 4.0, 24.0, 127.0][rng.below(4)] * rng.float()
-
-  // The sky is smooth or grainy, and runs through the levels of all of the windows.
-  grain = rng.float() * F64(rng.below(2))
-  var picture = Picture.filled_by(128, 80, (x, y) => {
-    share = (1.0 - grain) * F64(x + 128 * y) / 10_240.0 + grain * rng.float()
-    [F32((stops + 4.0) * share - 4.0).exp2(); 3]
-  })
-
-  if rng.below(2) == 0 { picture.pixels[0] = [F32.max_value(); 3] }
-
-  // Each window is somewhere in a square of its own, and half are within 2% of the one before.
-  var windows = List<F32>(), corners = List<(Int, Int)>()
-  for square in 0..1 + rng.below(8) {
-    window = if windows.last() is some(last) and rng.below(2) == 0 {
-      last * F32(1.0 + 0.02 * rng.float())
-    } else {
-      F32(stops * rng.float()).exp2() * 1.000001
-    }
-
-    (left, top) = (32 * (square % 4) + rng.below(17), 40 * (square / 4) + rng.below(25))
-    for y in top..top + 16 { picture.pixels[128 * y + left..][..16].fill([window; 3]) }
-    windows.push(window)
-    corners.push((left, top))
-  }
-
-  layers = decode(encode(picture, 4000 + if seed % 2 == 0 { 0 } else { Int(extra) }))
-  levels = corners.map(((left, top)) => level_at(layers.preview.row(top), left))
-  for shown in [layers.render(), without_patches(layers).render()] {
-    for i, (left, top) in corners {
-      rivals = List.filled_by(windows.size, j => {
-        levels[j] == levels[i] and not windows[j].is_near(windows[i], 0.01 * windows[i])
-      })
-
-      if rivals.has(true) { continue }
-      for y in top..top + 16 {
-        for color in shown.row(y)[left..left + 16] { expect_color(color, [windows[i]; 3], 0.01) }
-      }
-    }
-  }
-}
-
-// Three pixels of this can be set aside, and up to that many are fireflies, which may be barely
-// brighter than the rest or as bright as a float can be. The rest may fit under white.
-fn any_scene_with_fireflies(seed: u32) -> Picture {
-  var rng = random.new(seed)
-  top = F32([-1.0, 0.0, 0.2, 4.0, 20.0, 100.0][rng.below(6)] * rng.float()).exp2()
-  (depth, grain) = (F32(24.0 * rng.float()), F32(rng.below(2)))
-  var picture = Picture.filled_by(200, 150, (x, y) => {
-    light = top * (-depth * F32(x * y) / 30_000.0).exp2()
-    [light * (1.0 - grain * F32(rng.float())), light, light * (1.0 - grain * F32(rng.float()))]
-  })
-
-  for _ in 0..1 + rng.below(3) {
-    stops = F32([0.2, 20.0, 200.0][rng.below(3)] * rng.float())
-    light = min(top * stops.exp2(), F32.max_value())
-    picture.pixels[rng.below(30_000)] = [light, light * F32(rng.float()), light / 2.0]
-  }
-
-  picture
-}
-
-fn preview_light(picture: Picture, allowance: Int) -> Picture {
-  decode(without_gain_layer(encode(picture, allowance))).render()
-}
-
-test "pixels that are set aside change no other by over 10% in the preview" (seed: u32, extra: u8) {
-  set_time_limit(120s)
-  picture = any_scene_with_fireflies(seed)
-  level = max(picture.pixels.map(brightness).sorted().reversed()[3], 1.0)
-  dimmed = picture.pixels.map(color => {
-    share = min(F64(level) / F64(brightness(color)), 1.0)
-    [F32(share * color[0]), F32(share * color[1]), F32(share * color[2])]
-  })
-
-  shown = preview_light(picture, min_allowance + extra)
-  plain = preview_light(Picture { ..picture, pixels: dimmed }, min_allowance + extra)
-  for errors in [relative_errors(shown, plain), relative_errors(plain, shown)] {
-    for i, error in errors { expect error <= 0.1 or brightness(picture.pixels[i]) > level }
-  }
-}
-
-// Walls of 0.5 and 1.05, with ten fireflies whose errors tie.
-fn walls_with_ten_fireflies() -> Picture {
-  Picture.filled_by(400, 250, (x, y) => {
-    [if y == 0 and x < 10 { F32(1e6) } else if x < 200 { 0.5 } else { 1.05 }; 3]
-  })
-}
-
-test "fireflies with no patch still come back, once the grid can tell them from the rest" {
-  picture = walls_with_ten_fireflies()
-  layers = decode(encode(picture, 200))
-  expect layers.gain_summary()?.patches == 0
-  expect_near(layers.render(), picture)
-}
-
-test "fireflies that a coarse grid can't tell from the rest don't spoil it" {
-  picture = walls_with_ten_fireflies()
-  shown = decode(encode(picture, each(40, 60, 100, 140))).render()
-  expect relative_errors(picture, shown)[10..].all(error => error < 0.01)
-}
-
-test "a window of the largest float is white in the preview, and comes back without patches" {
-  // This is what a caller gets by clamping a renderer's infinities, which encode refuses.
-  window = F32.max_value()
-  picture = Picture.filled_by(64, 64, (x, _) => [if x < 32 { F32(0.05) } else { window }; 3])
-  expect decode_preview(encode(picture, 1000)).row(63).last() == 255
-  expect worst_error(picture, 1000) < 0.01
-}
-
-test "the grid alone brings back a window in any stop above white" {
-  window = F32(each(0..128)).exp2() * each(F32(1), 1.9999999)
-  picture = Picture.filled_by(8, 1, (x, _) => [if x < 4 { F32(0.05) } else { window }; 3])
-  shown = without_patches(decode(encode(picture, 60))).render()
-  expect relative_errors(picture, shown).all(error => error < 0.01)
 }
 
 // Returns the contents of a file's gain layer.

@@ -6,7 +6,7 @@ fn exposure_of(pictures: [Picture]) -> Int {
   histogram.exposure()
 }
 
-// The ticket's three steps, one stop at a time, on every pixel. An F64 holds each product exactly.
+// README.md's three steps, one stop at a time, on every pixel. An F64 holds each product exactly.
 fn plain_exposure(pixels: [Rgb]) -> Int {
   lit = pixels
     .filter(color => color != [0.0, 0.0, 0.0])

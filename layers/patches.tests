@@ -1,12 +1,11 @@
 import ./grid { Shape }
+import ./pictures { clipped_preview }
 
 // Patches a row of grays, whose preview is clipped at white and whose grid does nothing.
 fn patched_pixels(lights: List<F32>, count: Size) -> List<u32> {
   picture = Picture.filled_by(lights.size, 1, (x, _) => [lights[x]; 3])
-  bytes = picture.pixels.flat_map(color => color.map(light.to_level))
-  preview = Preview { width: lights.size, height: 1, bytes }
   gains = grid.quantize(Shape { columns: 1, rows: 1, planes: 1 }, [light.log_of_one])
-  choose(picture, 1000.0, preview, gains, count).map(patch => patch.pixel)
+  choose(picture, 1000.0, clipped_preview(picture), gains, count).map(patch => patch.pixel)
 }
 
 test "it's the relative error that counts, and not the absolute one" {

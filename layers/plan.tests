@@ -1,10 +1,8 @@
-import ./light
+import ./pictures { clipped_preview }
 
-// The preview is simply clipped, so that each test decides what its gains depend on.
 fn plan_for(budget: Size, light_at: fn(Int, Int) -> F32) -> GainLayer {
   picture = Picture.filled_by(16, 16, (x, y) => [light_at(x, y); 3])
-  bytes = picture.pixels.flat_map(color => color.map(light.to_level))
-  make_layer(picture, 1000.0, 1000.0, Preview { width: 16, height: 16, bytes }, budget)
+  make_layer(picture, 1000.0, 1000.0, clipped_preview(picture), budget)
 }
 
 fn hills(x: Int, y: Int) -> F32 { (4.0 + (F32(x) / 2.0).sin() + (F32(y) / 2.0).cos()).exp2() }

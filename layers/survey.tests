@@ -1,3 +1,5 @@
+import ./pictures { clipped_preview }
+
 test "a lone highlight is always sampled, a wall is thinned out, and black is skipped" {
   picture = Picture.filled_by(100, 100, (x, y) => {
     if (x, y) == (7, 9) {
@@ -7,8 +9,7 @@ test "a lone highlight is always sampled, a wall is thinned out, and black is sk
     }
   })
 
-  bytes = picture.pixels.flat_map(color => color.map(light.to_level))
-  survey = Survey(picture, Preview { width: 100, height: 100, bytes }, 1.0)
+  survey = Survey(picture, clipped_preview(picture), 1.0)
   highlight = Sample { x: 7, y: 9, level: 255, gain: light.to_log(64.0) }
   for samples in [survey.to_fit, survey.to_judge] {
     expect samples.has(highlight) and samples.all(sample => sample.y < 50)
@@ -23,11 +24,9 @@ test "a lone highlight is always sampled, a wall is thinned out, and black is sk
   }
 }
 
-// The preview is clipped, so all light above white has the top level.
 fn has_flat_highlight(light_at: fn(Int, Int) -> F32) -> Bool {
   picture = Picture.filled_by(6, 6, (x, y) => [light_at(x, y); 3])
-  bytes = picture.pixels.flat_map(color => color.map(light.to_level))
-  Survey(picture, Preview { width: 6, height: 6, bytes }, 50.0).flat_levels[255]
+  Survey(picture, clipped_preview(picture), 50.0).flat_levels[255]
 }
 
 test "a bright surface is flat if it has two pixels each way, or two along the frame's edge" {

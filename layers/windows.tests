@@ -1,8 +1,8 @@
-// The preview is clipped, so all light from white up has the top level.
+import ./pictures { clipped_preview }
+
 fn gains_found(light_at: fn(Int, Int) -> F32) -> List<u16> {
   picture = Picture.filled_by(32, 32, (x, y) => [light_at(x, y); 3])
-  bytes = picture.pixels.flat_map(color => color.map(light.to_level))
-  find(picture, Preview { width: 32, height: 32, bytes }).map(sample => u16(sample.gain))
+  find(picture, clipped_preview(picture)).map(sample => u16(sample.gain))
 }
 
 test "a window of 16 by 16 is found wherever it is, and the sky at its level has no say" {

@@ -30,6 +30,15 @@ test "automatic exposure stays within 100 stops, and short of an overflow" {
   expect automatic_exposure(dim_frame_with_spark()) == 7.0
 }
 
+test "a stray that would overflow lowers an automatic exposure, and so darkens the rest" {
+  (stray_stops, exposure, level) = each((20, F32(17), 99), (120, F32(7), 0))
+  picture =
+    Picture.filled_by(200, 100, (x, y) => [two_to(if x + y == 0 { stray_stops } else { -20 }); 3])
+  layers = decode(encode(picture, 4000, :automatic))
+  expect summary_of(layers).exposure == exposure
+  expect layers.preview.bytes[3..].all(found => found == level)
+}
+
 test "automatic exposure gives the same picture whatever the renderer's units" {
   (units, expected) = each((0, F32(11)), (-20, F32(31)), (20, F32(-9)))
   picture = scaled_by_hand(dim_room(), units)

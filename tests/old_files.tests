@@ -3,7 +3,7 @@
 import crc
 import gainmap { DisplayPeak, decode, encode, layer_bytes_of, own_light_of }
 import ./checks { peak_and_highlight }
-import ./scenes { any_scene }
+import ./scenes { any_scene, two_walls_with_stray }
 
 // These were written before there were highlight levels, and can't be made again.
 pub const old_firefly: [u8] = embed "../golden/firefly.png"
@@ -62,4 +62,15 @@ test "with no exposure, the gain layer has a version from before there were expo
   (allowance, version) = each((24, 1), (99, 1), (100, 2), (4000, 2))
   file = encode(any_scene(2, 100, 100, 0.5), allowance)
   expect layer_bytes_of(file).first() == version
+}
+
+test "a picture is still written as the same bytes" {
+  (allowance, stops, size, checksum) = each(
+    (24, F32(0), 487, 0x2c4faff1),
+    (100, F32(0), 513, 0x1fe8af14),
+    (4000, F32(0), 615, 0x401e8b7c),
+    (4000, F32(-2), 619, 0xf7af1ad3),
+  )
+  file = encode(two_walls_with_stray(), allowance, :stops(stops))
+  expect file.size == size and crc.crc32(0, file) == checksum
 }

@@ -2,15 +2,15 @@
 // and none can crash the caller.
 
 import gainmap {
-  GainSummary, LayerError, PngError, Preview, decode, decode_preview, encode, forged_file, gains_of,
-  own_light_of, without_gain_layer,
+  GainSummary, LayerError, Picture, PngError, Preview, decode, decode_preview, encode, forged_file,
+  gains_of, layer_bytes_of, own_light_of, summary_of, without_gain_layer,
 }
 import ../layers/axis { NodeCount }
 import ../layers/grid
 import ../layers/layer { GainLayer }
 import ../png/png
 import ./checks { displays }
-import ./scenes { any_picture, any_scene }
+import ./scenes { any_picture, any_scene, two_walls_with_stray }
 
 test "damage anywhere is refused, but the preview survives it in the gain layer" {
   file = encode(any_picture(3), 60)
@@ -54,6 +54,31 @@ test "a gain layer whose name is damaged isn't passed off as removed" {
   name_start = without_gain_layer(file).size - png.chunk_overhead + 4
   file[name_start] ^= 0x01
   expect without_gain_layer(file) fails :damaged
+}
+
+test "a gain layer that's moved ahead of the pixels is read the same" {
+  file = encode(two_walls_with_stray(), 4000)
+  pixels_start = (file.find_bytes("IDAT") else panic("a PNG has pixels")) - 4
+  layer_end = file.size - png.chunk_overhead
+  layer_start = without_gain_layer(file).size - png.chunk_overhead
+  moved = concat([
+    file[..pixels_start],
+    file[layer_start..layer_end],
+    file[pixels_start..layer_start],
+    file[layer_end..],
+  ])
+
+  expect moved != file and summary_of(decode(moved)) == summary_of(decode(file))
+  for display_peak in [F32(1), 2.0, F32.infinity()] {
+    expect decode(moved).render(display_peak) == decode(file).render(display_peak)
+  }
+}
+
+test "another picture's gain layer isn't detected if it fits" {
+  preview = decode_preview(encode(Picture.filled_by(400, 250, (_, _) => [1.0; 3]), 4000))
+  other = encode(Picture.filled_by(200, 100, (_, _) => [4.0; 3]), 4000)
+  expect decode(forged_file(preview, layer_bytes_of(other))).render()
+    == Picture.filled_by(400, 250, (_, _) => [4.0; 3])
 }
 
 test "a forged gain layer is refused, or renders within the display" (seed: u32, at: u8, byte: u8) {

@@ -34,6 +34,15 @@ test "a bad sample is refused whatever exposing makes of it, and ahead of an ove
   expect encode(picture, 4000, each(:stops(-100.0), :stops(8.0), :automatic)) fails :bad_pixel(5, 9)
 }
 
+test "which refusal comes first, when there are several reasons" {
+  picture = Picture.filled_by(4, 3, (x, y) => [if (x, y) == (2, 1) { F32.nan() } else { 1.0 }; 3])
+  expect encode(picture, 23, :stops(101.0)) fails :bad_exposure
+  expect encode(picture, 27, :stops(3.0)) fails :allowance_too_small_for_exposure
+  expect encode(picture, 23) fails :allowance_too_small
+  expect encode(picture, 23, :automatic) fails :bad_pixel(2, 1)
+  expect encode(picture, 28, :stops(3.0)) fails :bad_pixel(2, 1)
+}
+
 test "a refusal's message has the numbers that the caller needs" {
   expect "{EncodeError.allowance_too_small}".ends_with("at least 24 bytes")
   expect "{EncodeError.allowance_too_small_for_exposure}".ends_with("at least 28 bytes")

@@ -57,6 +57,12 @@ pub fn windows_beside_sky(windows: [F32], has_firefly: Bool) -> Picture {
   })
 }
 
+pub fn two_walls_with_stray() -> Picture {
+  Picture.filled_by(200, 100, (x, y) => {
+    [if x + y == 0 { F32(10_000) } else if x < 100 { 0.5 } else { 4.0 }; 3]
+  })
+}
+
 // A frame of 100 by 10, from each gray and how many columns it fills, starting at the left.
 pub fn gray_columns(parts: [(Int, F32)]) -> Picture {
   row = parts.flat_map(((count, light)) => List.filled(count, light))

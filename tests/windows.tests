@@ -1,6 +1,8 @@
 // A flat window comes back within 1%.
 
-import gainmap { Picture, decode, decode_preview, encode, without_patches }
+import gainmap {
+  Picture, decode, decode_preview, encode, gains_of, own_light_of, summary_of, without_patches,
+}
 import random
 import ../layers/pictures { level_at }
 import ./checks { expect_color, relative_errors, worst_error }
@@ -18,6 +20,32 @@ test "flat windows beside a sky come back within 1%" {
   picture = windows_beside_sky(windows, has_firefly)
   layers = decode(encode(picture, each(4000, 16_000, 64_000)))
   expect_flat_windows(picture, windows, layers.render())
+}
+
+test "4000 bytes hold the windows, even beside a highlight level and an exposure" {
+  set_time_limit(120s)
+  picture = Picture.filled_by(640, 360, (x, y) => {
+    if x + y == 0 { return [1_250_000.0; 3] }
+    if x >= 320 { return [(F32(y) / 24.0 - 3.0).exp2(); 3] }
+    if 50 <= y < 90 and 100 <= x < 140 { return [125.0; 3] }
+    if 50 <= y < 90 and 200 <= x < 240 { return [126.25; 3] }
+    [0.00625; 3]
+  })
+
+  layers = decode(encode(picture, 4000, :stops(3.0)))
+  expect gains_of(layers).highlight is not none and summary_of(layers).exposure == 3.0
+  expect_flat_windows(picture, [125.0, 126.25], own_light_of(layers))
+}
+
+test "a window in the frame's last corner is found, whatever the frame's size" {
+  picture = Picture.filled_by(101, 99, (x, y) => {
+    [if x >= 85 and y >= 83 { 50.0 } else { F32(2 + y) + F32(x) / 128.0 }; 3]
+  })
+
+  shown = decode(encode(picture, 4000)).render()
+  for y in 83..99 {
+    for color in shown.row(y)[85..] { expect_color(color, [50.0; 3], 0.01) }
+  }
 }
 
 test "a flat window is within 1%, unless another flat surface shares its level" (

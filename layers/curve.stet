@@ -13,14 +13,14 @@ pub const knee_light: F32 = 0.125
 
 // The most light that the preview shows, for each LogLight from the knee up. The first and the last
 // also serve all of the light beyond them.
-pub type Curve { ceilings: List<F32> } where ceilings.size >= 1
+pub type ToneCurve { ceilings: List<F32> } where ceilings.size >= 1
   claim every ceiling in @ceilings { ceiling >= knee_light }
   claim every j in 0..@ceilings.size {
     every i in 0..j { @ceilings[i] <= @ceilings[j] }
   }
 
 // A ceiling that rounding left under an earlier one is raised to it.
-pub fn Curve.new(wanted: [F32]) -> Curve {
+pub fn ToneCurve.new(wanted: [F32]) -> ToneCurve {
   require wanted.size >= 1
 
   var ceilings = List<F32>(), highest = knee_light
@@ -29,10 +29,10 @@ pub fn Curve.new(wanted: [F32]) -> Curve {
     ceilings.push(highest)
   }
 
-  Curve { ceilings }
+  ToneCurve { ceilings }
 }
 
-pub inline fn Curve.dim(self, color: Rgb) -> Rgb {
+pub inline fn ToneCurve.dim(self, color: Rgb) -> Rgb {
   claim if is_real_light(color) and is_within(color, knee_light) { identical(result, color) }
   claim if is_gray(color) { is_gray(result) }
 
@@ -47,7 +47,7 @@ inline fn scaled(sample: F32, from: F32, to: F32) -> F32 {
   if sample == from { to } else { sample * (to / from) }
 }
 
-pub proof fn Curve.keeps_order(self, dimmer: Rgb, brighter: Rgb) {
+pub proof fn ToneCurve.keeps_order(self, dimmer: Rgb, brighter: Rgb) {
   require is_gray(dimmer), is_gray(brighter), dimmer[0] <= brighter[0]
 
   claim every channel in 0..3 {

@@ -60,53 +60,53 @@ pub fn Grid.logs(self) -> List<F32> {
 }
 
 // The logarithm of the gain for each preview level, at one position.
-pub type Curve = [F32; 256]
+pub type GainTable = [F32; 256]
 
 // A grid that's been interpolated along its levels ahead of time, so that a pixel can look its own
 // level up.
-pub type Curves {
+pub type GainTables {
   pub readonly columns: NodeCount,
   pub readonly rows: NodeCount,
-  curves: List<Curve>,
-} where curves.size == columns * rows
+  tables: List<GainTable>,
+} where tables.size == columns * rows
 
 // `weight` is the share of each gain to apply, from 0 to 1.
-pub fn Grid.curves(self, weight: F32) -> Curves {
+pub fn Grid.tables(self, weight: F32) -> GainTables {
   claim never panics
   claim result.columns == @shape.columns and result.rows == @shape.rows
 
   logs = @logs()
   levels = axis.places(256, @shape.planes)
   size = @shape.plane_size()
-  var curves = List.filled(size, [F32(0); 256])
+  var tables = List.filled(size, [F32(0); 256])
   for position in 0..size {
     for level, at in levels {
       log = mix(logs[at.low * size + position], logs[at.high * size + position], at.share)
-      curves[position][level] = mix(F32(light.log_of_one), log, weight)
+      tables[position][level] = mix(F32(light.log_of_one), log, weight)
     }
   }
 
-  Curves { columns: @shape.columns, rows: @shape.rows, curves }
+  GainTables { columns: @shape.columns, rows: @shape.rows, tables }
 }
 
-// Returns a curve for each column, for a row of pixels.
-pub simd fn Curves.for_row(self, at: Between) -> List<Curve> {
+// Returns a table for each column, for a row of pixels.
+pub simd fn GainTables.for_row(self, at: Between) -> List<GainTable> {
   proved require at.is_among(@rows)
 
   claim never panics
   claim result.size == @columns
 
-  var blended = copy @curves.chunk(at.low, @columns)
-  for column, below in @curves.chunk(at.high, @columns) {
-    edit curve = blended[column]
-    for level in 0..256 { curve[level] = mix(curve[level], below[level], at.share) }
+  var blended = copy @tables.chunk(at.low, @columns)
+  for column, below in @tables.chunk(at.high, @columns) {
+    edit above = blended[column]
+    for level in 0..256 { above[level] = mix(above[level], below[level], at.share) }
   }
 
   blended
 }
 
-// Returns the factor that brightens a pixel, given its row's curves.
-pub inline fn gain(row_curves: [Curve], at: Between, level: u8) -> F32 {
-  log = mix(row_curves[at.low][level], row_curves[at.high][level], at.share)
+// Returns the factor that brightens a pixel, given its row's tables.
+pub inline fn gain(row_tables: [GainTable], at: Between, level: u8) -> F32 {
+  log = mix(row_tables[at.low][level], row_tables[at.high][level], at.share)
   light.from_log(light.nearest_log(log))
 }

@@ -3,17 +3,17 @@ fn stops(count: Int) -> LogLight { u16(light.log_of_one + 256 * count) }
 test "a gain is interpolated along all three axes, as a logarithm" {
   // A column adds two stops, a row four and a plane ten.
   logs = List.filled_by(8, i => stops(2 * (i % 2) + 4 * (i / 2 % 2) + 10 * (i / 4)))
-  curves = quantize(Shape { columns: 2, rows: 2, planes: 2 }, logs).curves(1.0)
+  tables = quantize(Shape { columns: 2, rows: 2, planes: 2 }, logs).tables(1.0)
   places = axis.places(3, 2)
   (x, y, level) = (each(0..3), each(0..3), each(0, 51, 255))
-  found = gain(curves.for_row(places[y]), places[x], u8(level)).log2()
+  found = gain(tables.for_row(places[y]), places[x], u8(level)).log2()
   expect found.is_near(F32(x + 2 * y + 10 * level / 255), 0.02)
 }
 
 test "half of the weight gives half of the stops" {
-  curves = quantize(Shape { columns: 1, rows: 1, planes: 1 }, [stops(6)]).curves(0.5)
+  tables = quantize(Shape { columns: 1, rows: 1, planes: 1 }, [stops(6)]).tables(0.5)
   at = axis.places(1, 1)[0]
-  expect gain(curves.for_row(at), at, 200) == 8.0
+  expect gain(tables.for_row(at), at, 200) == 8.0
 }
 
 test "a node is rounded by at most half of its plane's step" (a: u16, b: u16, c: u16) {

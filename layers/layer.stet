@@ -179,7 +179,7 @@ fn read_fields(bytes: [u8], width: Side, height: Side) -> GainLayer {
   var input = cursor.new(bytes)
   (peak, highlight, stops, shape) = read_header(edit input)
 
-  // Rendering makes a curve for each column in each row of pixels, and one for each position in the
+  // Rendering makes a table for each column in each row of pixels, and one for each position in the
   // grid. So a grid that's finer than its picture could make each pixel cost 256 times as much.
   if shape.columns > width or shape.rows > height { fail LayerError.malformed }
 

@@ -6,7 +6,7 @@
 
 import parallel
 import ./axis { Between }
-import ./grid { Curve, Curves, Grid }
+import ./grid { GainTable, GainTables, Grid }
 import ./layer { GainLayer }
 import ./light { LogLight, level_lights }
 import ./pictures {
@@ -78,13 +78,13 @@ pub type Painter {
   weight: F32,
   pub readonly ceiling: F32,
   max_gains: List<F32>,
-  curves: Curves,
+  tables: GainTables,
   pub readonly across: List<Between>,
   pub readonly down: List<Between>,
 } where ceiling > 0.0 and max_gains.size == 256 and max_gains[0] > 0.0
   claim every gain in @max_gains { gain >= 0.0 }
-  claim every at in @across { at.is_among(@curves.columns) }
-  claim every at in @down { at.is_among(@curves.rows) }
+  claim every at in @across { at.is_among(@tables.columns) }
+  claim every at in @down { at.is_among(@tables.rows) }
 
 // `weight` is the share of each gain's stops to apply, from 0 to 1.
 pub fn Painter.new(
@@ -104,7 +104,7 @@ pub fn Painter.new(
     weight,
     ceiling,
     max_gains: level_lights.map(light => ceiling / light),
-    curves: gains.curves(weight),
+    tables: gains.tables(weight),
     across: axis.places(preview.width, gains.shape.columns),
     down: axis.places(preview.height, gains.shape.rows),
   }
@@ -118,7 +118,7 @@ pub spec fn Painter.is_for(self, preview: Preview) -> Bool {
 pub spec fn Painter.color_at(self, preview: Preview, x: Int, y: Int) -> Rgb {
   require @is_for(preview), 0 <= x < preview.width, 0 <= y < preview.height
 
-  @paint(@curves.for_row(@down[y]), @across[x], preview.row(y), x)
+  @paint(@tables.for_row(@down[y]), @across[x], preview.row(y), x)
 }
 
 // Brightens row `y` of the preview by the grid alone.
@@ -134,14 +134,14 @@ pub simd fn Painter.paint_row(self, row: [u8], y: Size, edit out: [Rgb]) {
   }
 
   claim every x in 0..out.size {
-    identical(out[x], @paint(@curves.for_row(@down[y]), @across[x], row, x))
+    identical(out[x], @paint(@tables.for_row(@down[y]), @across[x], row, x))
   }
 
-  curves = @curves.for_row(@down[y])
-  for x, at in @across { out[x] = @paint(curves, at, row, x) }
+  tables = @tables.for_row(@down[y])
+  for x, at in @across { out[x] = @paint(tables, at, row, x) }
 }
 
-inline fn Painter.paint(self, row_curves: [Curve], at: Between, row: [u8], x: Size) -> Rgb {
+inline fn Painter.paint(self, row_tables: [GainTable], at: Between, row: [u8], x: Size) -> Rgb {
   claim is_within(result, @ceiling)
   claim is_not_negative(result)
 
@@ -151,7 +151,7 @@ inline fn Painter.paint(self, row_curves: [Curve], at: Between, row: [u8], x: Si
   level = level_at(row, x)
 
   // Limiting the gain keeps the hue of a pixel that the grid makes too bright.
-  gain = smaller(grid.gain(row_curves, at, level), @max_gains[level])
+  gain = smaller(grid.gain(row_tables, at, level), @max_gains[level])
   [
     brighten(row[3 * x], gain, @ceiling),
     brighten(row[3 * x + 1], gain, @ceiling),

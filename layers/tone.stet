@@ -9,7 +9,7 @@
 // a few levels to the strays above that.
 
 import parallel
-import ./curve { Curve, knee, midtone_stops }
+import ./curve { ToneCurve, knee, midtone_stops }
 import ./highlight { Highlights }
 import ./light { log_of_one, mix, steps_per_stop }
 import ./pictures {
@@ -72,12 +72,12 @@ pub fn make_preview(picture: Picture, highlights: Highlights) -> Preview {
   Preview { width: picture.width, height: picture.height, bytes }
 }
 
-fn curve_for(picture: Picture, highlights: Highlights) -> Curve {
+fn curve_for(picture: Picture, highlights: Highlights) -> ToneCurve {
   span = light.to_log(highlights.level) - knee
   count = span.ceil_div(steps_per_stop)
   bins = Bins { count, width: F32(span) / F32(count) }
   ceilings = ceilings_for(dimming_at_edges(histogram(picture, bins), bins), bins, span)
-  Curve(strays.make_room(ceilings, highlights))
+  ToneCurve(strays.make_room(ceilings, highlights))
 }
 
 spec fn keeps_grays_in_order(picture: Picture, preview: Preview) -> Bool {
@@ -183,7 +183,7 @@ fn ceilings_for(dimming: [F32], bins: Bins, span: Size) -> List<F32> {
   })
 }
 
-simd fn dim_row(row: [Rgb], tones: Curve, edit out: [u8]) {
+simd fn dim_row(row: [Rgb], tones: ToneCurve, edit out: [u8]) {
   require out.size == 3 * row.size
 
   claim every x, color in row { is_shown_as(tones.dim(color), out, x) }

@@ -2,13 +2,10 @@
 
 import parallel
 import sorted
-import ./pictures { Picture, brightness }
+import ./pictures { Picture, brightness, work_parts }
 
 // The brightest pixels are set aside, one for each this many in the picture.
 const pixels_per_stray = 10_000
-
-// How many parts the rows are split into, for the cores to share.
-const bands = 16
 
 // `level` is the brightness of the brightest pixel that isn't set aside, or white if that's more.
 // `strays` has the brightness of each pixel that's above it.
@@ -17,7 +14,7 @@ pub data Highlights { level: F32, strays: List<F32> }
 pub fn find(picture: Picture) -> Highlights {
   var found = parallel.fold(
     picture.height,
-    bands,
+    work_parts,
     Search { set_aside: picture.pixels.size / pixels_per_stray },
     (edit search, y) => {
       for color in picture.row(y) { search.offer(brightness(color)) }

@@ -4,7 +4,7 @@
 // exponents are all that has to be kept, and the answer is exact.
 
 import parallel
-import ./pictures { Picture, Rgb, brightness }
+import ./pictures { Picture, Rgb, brightness, work_parts }
 
 // Half of the lit pixels should reach 1/8 of white, and nine tenths 1/128.
 const midtone_stops = 3
@@ -18,9 +18,6 @@ const max_added_stops = 6
 const exponent_of_white = 127
 const max_exponent = 254
 const exponent_count = 256
-
-// How many parts the pixels are split into, for the cores to share.
-const bands = 16
 
 // How many lit pixels have each exponent in their brightest channel.
 pub type Histogram { counts: List<Int> } where counts.size == exponent_count
@@ -36,21 +33,21 @@ pub fn Histogram.add(edit self, picture: Picture) {
   }
 
   pixels = picture.pixels
-  found = parallel.filled_by(bands, band => {
-    count_exponents(pixels[band_start(band, pixels.size)..band_start(band + 1, pixels.size)])
+  found = parallel.filled_by(work_parts, index => {
+    count_exponents(pixels[part_start(index, pixels.size)..part_start(index + 1, pixels.size)])
   })
 
-  for band, counts in found {
+  for index, counts in found {
     invariant every exponent in 0..exponent_count {
       @counts[exponent]
-        == old @counts[exponent] + count_with(exponent, pixels[..band_start(band, pixels.size)])
+        == old @counts[exponent] + count_with(exponent, pixels[..part_start(index, pixels.size)])
     }
 
     for exponent, count in counts { @counts[exponent] += count }
   }
 }
 
-fn band_start(band: Size, pixel_count: Size) -> Size { pixel_count * band / bands }
+fn part_start(index: Size, pixel_count: Size) -> Size { pixel_count * index / work_parts }
 
 spec fn count_with(exponent: Int, pixels: [Rgb]) -> Int {
   pixels.count(

@@ -13,6 +13,9 @@ pub data Picture { width: Side, height: Side, pixels: List<Rgb> }
 pub data Preview { width: Side, height: Side, bytes: List<u8> }
   where bytes.size == 3 * width * height
 
+// How many parts a pass over a picture is split into, for the cores to share.
+pub const work_parts = 32
+
 pub fn Picture.filled_by(width: Side, height: Side, color_at: fn(Int, Int) -> Rgb) -> Picture {
   pixels = List.filled_by(width * height, i => color_at(i % width, i / width))
   Picture { width, height, pixels }

@@ -5,12 +5,9 @@
 
 import parallel
 import ./light { LogLight }
-import ./pictures { Picture, Preview, brightness, level_at }
+import ./pictures { Picture, Preview, brightness, level_at, work_parts }
 
 const quota_per_level = 384
-
-// How many parts the rows are split into, for the cores to share.
-const bands = 32
 
 // `gain` is what would bring this pixel's preview back to its true brightness.
 pub data Sample { x: u32, y: u32, level: u8, gain: LogLight }
@@ -48,7 +45,7 @@ pub fn Survey.new(picture: Picture, preview: Preview, highlight_level: F32) -> S
 
   parallel.fold(
     picture.height,
-    bands,
+    work_parts,
     Survey { to_fit: [], to_judge: [], level_counts, flat_levels },
     (edit survey, y) => {
       row = preview.row(y)
@@ -80,7 +77,7 @@ pub fn Survey.new(picture: Picture, preview: Preview, highlight_level: F32) -> S
 fn find_flat_levels(picture: Picture, preview: Preview) -> [Bool; 256] {
   parallel.fold(
     picture.height,
-    bands,
+    work_parts,
     [false; 256],
     (edit found, y) => {
       row = preview.row(y)
@@ -110,7 +107,7 @@ inline fn is_flat_at(picture: Picture, x: Size, y: Size) -> Bool {
 fn count_levels(preview: Preview) -> [Int; 256] {
   parallel.fold(
     preview.height,
-    bands,
+    work_parts,
     [0; 256],
     (edit counts, y) => {
       row = preview.row(y)

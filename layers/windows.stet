@@ -5,7 +5,7 @@
 
 import parallel
 import ./light
-import ./pictures { Picture, Preview, brightness, level_at }
+import ./pictures { Picture, Preview, brightness, level_at, work_parts }
 import ./survey { Sample }
 
 // Wherever a window of 16 by 16 is, it covers a whole one of the blocks of this size.
@@ -13,9 +13,6 @@ const block_side = 8
 
 // Flat surfaces that are further apart than this can't both be within 1% of any window.
 const max_spread: F32 = 1.0205
-
-// How many parts the rows are split into, for the cores to share.
-const bands = 16
 
 // The dimmest and the brightest of a level's flat blocks.
 data Spread { low: F32 = F32.infinity(), high: F32 = 0.0 }
@@ -30,7 +27,7 @@ fn Spread.add(edit self, other: Spread) {
 pub fn find(picture: Picture, preview: Preview) -> List<Sample> {
   spreads = parallel.fold(
     picture.height / block_side,
-    bands,
+    work_parts,
     [Spread {}; 256],
     (edit found, block_row) => {
       y = block_row * block_side

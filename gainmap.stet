@@ -8,12 +8,10 @@ part rules
 import parallel
 import system
 import ./layers/exposure as exposing { Stops }
-import ./layers/highlight
-import ./layers/layer { GainLayer, HighlightLevel }
+import ./layers/highlight { HighlightLevel, Highlights }
+import ./layers/layer { GainLayer }
 import ./layers/metering { Histogram }
-import ./layers/pictures {
-  brightness, is_black, is_not_negative, is_real_light, is_within, larger, level_at,
-}
+import ./layers/pictures { is_black, is_not_negative, is_real_light, is_within, level_at }
 import ./layers/patches
 import ./layers/plan
 import ./layers/render
@@ -178,7 +176,7 @@ fn expose_and_split(picture: Picture, allowance: Int, stops: Stops) -> (Preview,
   if picture.pixels.size > max_encoded_pixels { fail :picture_too_large }
 
   // Exposing could round a negative sample to -0. After this check, it can only add infinities.
-  _ = checked_peak(picture)
+  check_pixels(picture)
 
   left = min(allowance, png.chunk_overhead + png.max_chunk_size) - layer.exposure_size
   (preview, gains) = split(exposing.apply(picture, stops), left) catch :bad_pixel(x, y) {
@@ -202,39 +200,26 @@ fn split(picture: Picture, allowance: Int) -> (Preview, GainLayer) fails EncodeE
 
   if allowance < min_allowance { fail :allowance_too_small }
   if picture.pixels.size > max_encoded_pixels { fail :picture_too_large }
-  peak = checked_peak(picture)
+  check_pixels(picture)
   highlights = highlight.find(picture)
   preview = tone.make_preview(picture, highlights)
-  level = highlight_to_store(highlights.level, peak, allowance)
-  budget = min(allowance - png.chunk_overhead, png.max_chunk_size) - layer.highlight_size(level)
-  gains = plan.make_layer(picture, peak, highlights.level, preview, budget)
-  (preview, GainLayer { ..gains, highlight: level })
+  stored_highlight_level = highlight_level_to_store(highlights, allowance)
+  budget = min(allowance - png.chunk_overhead, png.max_chunk_size)
+    - layer.highlight_size(stored_highlight_level)
+  gains = plan.make_layer(picture, preview, highlights, budget)
+  (preview, GainLayer { ..gains, stored_highlight_level })
 }
 
 // Returns none if the peak can stand in for the highlight level.
-fn highlight_to_store(level: F32, peak: F32, allowance: Int) -> HighlightLevel? {
+fn highlight_level_to_store(highlights: Highlights, allowance: Int) -> HighlightLevel? {
   if allowance < min_highlight_allowance { return none }
-  if level < peak { level } else { none }
+  if highlights.highlight_level < highlights.peak { highlights.highlight_level } else { none }
 }
 
-// Returns the brightness of the brightest pixel, or fails at the first that isn't real light.
-fn checked_peak(picture: Picture) -> F32 fails EncodeError {
+fn check_pixels(picture: Picture) fails EncodeError {
   claim succeeds == every color in picture.pixels { is_real_light(color) }
 
-  peaks = parallel.filled_by(picture.height, y => {
-    var peak = F32(0)
-    for x, color in picture.row(y) {
-      if not color.all(light => 0.0 <= light <= F32.max_value()) {
-        fail EncodeError.bad_pixel(x, y)
-      }
-
-      peak = larger(brightness(color), peak)
-    }
-
-    peak
-  })
-
-  peaks.max() else panic("a picture has at least one row")
+  if picture.first_unreal_pixel() is some((x, y)) { fail :bad_pixel(x, y) }
 }
 
 // Finds one exposure for all of a shot's frames, so that it doesn't flicker. It keeps the same
@@ -248,7 +233,7 @@ pub fn Meter.add(edit self, picture: Picture) fails EncodeError {
   claim succeeds == every color in picture.pixels { is_real_light(color) }
   claim if fails { identical(self, old self) }
 
-  _ = checked_peak(picture)
+  check_pixels(picture)
   @histogram.add(picture)
 }
 

@@ -1,7 +1,7 @@
 import random
 
-test "one pixel is set aside for each whole 10,000" {
-  (width, height, set_aside) = each((99, 101, 0), (100, 100, 1), (19_999, 1, 1), (1, 20_000, 2))
+test "there can be one stray for each whole 10,000 pixels" {
+  (width, height, max_strays) = each((99, 101, 0), (100, 100, 1), (19_999, 1, 1), (1, 20_000, 2))
 
   // The last three pixels are the brightest, in green.
   picture = Picture.filled_by(width, height, (x, y) => {
@@ -9,15 +9,15 @@ test "one pixel is set aside for each whole 10,000" {
     [0.5, if from_end < 3 { F32(1000 - from_end) } else { 2.0 }, 0.0]
   })
 
-  expect find(picture).level == F32(1000 - set_aside)
+  expect find(picture).highlight_level == F32(1000 - max_strays)
 }
 
-test "the level is never under white" {
+test "the highlight level is never under white" {
   picture = Picture.filled_by(100, 100, (x, y) => [if x + y == 0 { F32(1000) } else { 0.5 }; 3])
-  expect find(picture).level == 1.0
+  expect find(picture).highlight_level == 1.0
 }
 
-test "the level is what a full sort would give" (seed: u32) {
+test "the peak and the highlight level are what a full sort would give" (seed: u32) {
   set_time_limit(120s)
   var rng = random.new(seed)
   (width, height) = (1 + rng.below(250), 1 + rng.below(250))
@@ -32,6 +32,7 @@ test "the level is what a full sort would give" (seed: u32) {
 
   lights = picture.pixels.map(color => max(max(color[0], color[1]), color[2])).sorted().reversed()
   found = find(picture)
-  expect found.level == max(lights[lights.size / 10_000], 1.0)
-  expect found.strays.sorted().reversed() == lights.filter(light => light > found.level)
+  expect found.peak == lights[0]
+  expect found.highlight_level == max(lights[lights.size / 10_000], 1.0)
+  expect found.strays.sorted().reversed() == lights.filter(light => light > found.highlight_level)
 }

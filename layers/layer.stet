@@ -15,6 +15,7 @@
 import cursor
 import ./exposure { Stops }
 import ./grid { Grid, Scale, Shape }
+import ./highlight { HighlightLevel, Peak }
 import ./light { LogLight }
 import ./pictures { Side }
 
@@ -27,22 +28,20 @@ pub const exposure_size = 4
 // A pixel's own color. It replaces what the preview and the grid give, so it mends hue as well.
 pub data Patch { pixel: u32, color: [LogLight; 3] }
 
-// The brightness of a picture's brightest pixel.
-pub type Peak = F32 where 0.0 <= it <= F32.max_value()
-
-// The brightness of the brightest pixel that isn't set aside as a stray, or white if that's more.
-pub type HighlightLevel = F32 where 1.0 <= it <= F32.max_value()
-
-// If `highlight` is none, the peak stands in for it. If `stops` is none, the exposure is 0.
+// If no highlight level is stored, the peak stands in for it. If `stops` is none, the exposure
+// is 0.
 pub data GainLayer {
   peak: Peak,
-  highlight: HighlightLevel? = none,
+  stored_highlight_level: HighlightLevel? = none,
   stops: Stops? = none,
   grid: Grid,
   patches: List<Patch>,
 }
 
-pub fn GainLayer.highlight_level(self) -> HighlightLevel { @highlight else max(@peak, 1.0) }
+pub fn GainLayer.highlight_level(self) -> HighlightLevel {
+  @stored_highlight_level else max(@peak, 1.0)
+}
+
 pub fn GainLayer.exposure(self) -> Stops { @stops else 0.0 }
 
 // Whether this can be the layer of a picture of this size.
@@ -73,11 +72,11 @@ pub fn size_without_patches(shape: Shape) -> Size {
 }
 
 // What a highlight level adds to the sizes above.
-pub fn highlight_size(highlight: HighlightLevel?) -> Size {
-  if highlight is none { 0 } else { 4 }
+pub fn highlight_size(highlight_level: HighlightLevel?) -> Size {
+  if highlight_level is none { 0 } else { 4 }
 }
 
-table version_for(highlight: HighlightLevel?, stops: Stops?) -> u8 {
+table version_for(highlight_level: HighlightLevel?, stops: Stops?) -> u8 {
   none    | none    => 1
   some(_) | none    => 2
   none    | some(_) => 3
@@ -85,23 +84,29 @@ table version_for(highlight: HighlightLevel?, stops: Stops?) -> u8 {
 }
 
 pub fn GainLayer.byte_size(self) -> Size {
-  optional = highlight_size(@highlight) + if @stops is none { 0 } else { exposure_size }
+  optional = highlight_size(@stored_highlight_level)
+    + if @stops is none { 0 } else { exposure_size }
   size_without_patches(@grid.shape) + optional + patch_size * @patches.size
 }
 
 // The format above, for the writer's and the reader's claims.
 spec fn layer_bytes(gains: GainLayer) -> [u8] {
-  header_bytes(gains.peak, gains.highlight, gains.stops, gains.grid.shape)
+  header_bytes(gains.peak, gains.stored_highlight_level, gains.stops, gains.grid.shape)
     + gains.grid.scales.flat_map(scale_bytes)
     + gains.grid.nodes
     + gains.patches.flat_map(patch_bytes)
 }
 
-spec fn header_bytes(peak: Peak, highlight: HighlightLevel?, stops: Stops?, shape: Shape) -> [u8] {
-  [version_for(highlight, stops)]
+spec fn header_bytes(
+  peak: Peak,
+  highlight_level: HighlightLevel?,
+  stops: Stops?,
+  shape: Shape,
+) -> [u8] {
+  [version_for(highlight_level, stops)]
     + big_endian_bytes(Int(peak.bits()), 4)
     + [u8(shape.columns - 1), u8(shape.rows - 1), u8(shape.planes - 1)]
-    + (if highlight is some(level) { big_endian_bytes(Int(level.bits()), 4) } else { [] })
+    + (if highlight_level is some(stored) { big_endian_bytes(Int(stored.bits()), 4) } else { [] })
     + (if stops is some(given) { big_endian_bytes(Int(given.bits()), 4) } else { [] })
 }
 
@@ -121,10 +126,10 @@ pub fn GainLayer.to_bytes(self) -> List<u8> {
   claim result.size == @byte_size()
 
   shape = @grid.shape
-  var out: List<u8> = [version_for(@highlight, @stops)]
+  var out: List<u8> = [version_for(@stored_highlight_level, @stops)]
   out.put_be32(@peak.bits())
   out.extend([u8(shape.columns - 1), u8(shape.rows - 1), u8(shape.planes - 1)])
-  if @highlight is some(level) { out.put_be32(level.bits()) }
+  if @stored_highlight_level is some(stored) { out.put_be32(stored.bits()) }
   if @stops is some(stops) { out.put_be32(stops.bits()) }
   put_scales(edit out, @grid.scales)
   out.extend(@grid.nodes)
@@ -177,7 +182,7 @@ fn read_fields(bytes: [u8], width: Side, height: Side) -> GainLayer {
   }
 
   var input = cursor.new(bytes)
-  (peak, highlight, stops, shape) = read_header(edit input)
+  (peak, highlight_level, stops, shape) = read_header(edit input)
 
   // Rendering makes a table for each column in each row of pixels, and one for each position in the
   // grid. So a grid that's finer than its picture could make each pixel cost 256 times as much.
@@ -186,15 +191,21 @@ fn read_fields(bytes: [u8], width: Side, height: Side) -> GainLayer {
   scales = read_scales(edit input, shape.planes)
   nodes = copy input.bytes(shape.node_count())
   patches = read_patches(edit input, width * height)
-  GainLayer { peak, highlight, stops, grid: Grid { shape, scales, nodes }, patches }
+  GainLayer {
+    peak,
+    stored_highlight_level: highlight_level,
+    stops,
+    grid: Grid { shape, scales, nodes },
+    patches,
+  }
 }
 
 fn read_header(edit input: cursor.Cursor) -> (Peak, HighlightLevel?, Stops?, Shape) {
-  claim every peak: Peak, highlight: HighlightLevel?, stops: Stops?, shape: Shape {
-    if (old input.rest).starts_with(header_bytes(peak, highlight, stops, shape)) {
+  claim every peak: Peak, highlight_level: HighlightLevel?, stops: Stops?, shape: Shape {
+    if (old input.rest).starts_with(header_bytes(peak, highlight_level, stops, shape)) {
       succeeds
-        and identical(result, (peak, highlight, stops, shape))
-        and old input.rest == header_bytes(peak, highlight, stops, shape) + input.rest
+        and identical(result, (peak, highlight_level, stops, shape))
+        and old input.rest == header_bytes(peak, highlight_level, stops, shape) + input.rest
     }
   }
 
@@ -206,16 +217,16 @@ fn read_header(edit input: cursor.Cursor) -> (Peak, HighlightLevel?, Stops?, Sha
   rows = Int(input.u8()) + 1
   planes = Int(input.u8()) + 1
 
-  var level: HighlightLevel? = none, given: Stops? = none
+  var stored: HighlightLevel? = none, given: Stops? = none
   if version is 2 | 4 {
-    level = HighlightLevel.of(F32.from_bits(input.be32())) else fail LayerError.malformed
+    stored = HighlightLevel.of(F32.from_bits(input.be32())) else fail LayerError.malformed
   }
 
   if version is 3 | 4 {
     given = Stops.of(F32.from_bits(input.be32())) else fail LayerError.malformed
   }
 
-  (brightest, level, given, Shape { columns, rows, planes })
+  (brightest, stored, given, Shape { columns, rows, planes })
 }
 
 fn read_scales(edit input: cursor.Cursor, count: Size) -> List<Scale> {

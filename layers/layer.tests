@@ -20,19 +20,24 @@ test "the format, worked by hand" {
   expect parse(example_bytes, 0x0103, 1) == example
 }
 
-fn with_highlight(level: F32) -> List<u8> {
-  concat([[u8(2)][..], example_bytes[1..8], level.bits().be_bytes()[..], example_bytes[8..]])
+fn with_highlight(highlight_level: F32) -> List<u8> {
+  concat([
+    [u8(2)][..],
+    example_bytes[1..8],
+    highlight_level.bits().be_bytes()[..],
+    example_bytes[8..],
+  ])
 }
 
 test "version 2 adds the highlight level" {
-  gains = GainLayer { ..example, highlight: 60.0 }
+  gains = GainLayer { ..example, stored_highlight_level: 60.0 }
   expect gains.to_bytes() == with_highlight(60.0) and gains.byte_size() == example_bytes.size + 4
   expect parse(with_highlight(60.0), 0x0103, 1) == gains
 }
 
 test "a highlight level that's under white, infinite or NaN is refused" {
-  level = each(F32(0.99), -2.0, F32.infinity(), F32.nan())
-  expect parse(with_highlight(level), 999, 1) fails :malformed
+  highlight_level = each(F32(0.99), -2.0, F32.infinity(), F32.nan())
+  expect parse(with_highlight(highlight_level), 999, 1) fails :malformed
 }
 
 fn with_exposure(stops: F32) -> List<u8> {
@@ -47,7 +52,7 @@ test "version 3 adds the exposure" {
 }
 
 test "version 4 has the highlight level and then the exposure" {
-  gains = GainLayer { ..example, highlight: 60.0, stops: -7.5 }
+  gains = GainLayer { ..example, stored_highlight_level: 60.0, stops: -7.5 }
   both: [u8; 8] = [0x42, 0x70, 0, 0, 0xc0, 0xf0, 0, 0]
   bytes = concat([[u8(4)][..], example_bytes[1..8], both[..], example_bytes[8..]])
   expect gains.to_bytes() == bytes and gains.byte_size() == bytes.size

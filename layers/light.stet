@@ -1,7 +1,8 @@
 // The three ways that an amount of light is written, and the tables that convert between them.
 //
 // - Linear light is an F32, in which 1 is the white of an ordinary display.
-// - A level is an eight-bit sRGB value, as the preview has.
+// - A level is an eight-bit sRGB value, as the preview has. The highlight level and a black level
+//   are linear light, and so are always named in full.
 // - A LogLight is a logarithm in 256ths of a stop, as the gain layer has. A stop is a factor of
 //   two.
 

@@ -2,6 +2,7 @@
 
 import parallel
 import ./grid { Grid }
+import ./highlight { Peak }
 import ./layer { Patch }
 import ./light
 import ./pictures {
@@ -20,7 +21,7 @@ const max_patch_light: F32 = light.from_log(light.max_log)
 // equal errors all get one or all go without, since patching just some would stripe a flat wall.
 pub fn choose(
   picture: Picture,
-  peak: F32,
+  peak: Peak,
   preview: Preview,
   gains: Grid,
   count: Size,
@@ -92,7 +93,7 @@ pub inline fn relative_error(original: Rgb, decoded: Rgb) -> F32 {
 
 // Returns the bits of each pixel's error under the grid alone, which are in the same order as the
 // errors.
-pub fn measure(picture: Picture, peak: F32, preview: Preview, gains: Grid) -> List<u32> {
+pub fn measure(picture: Picture, peak: Peak, preview: Preview, gains: Grid) -> List<u32> {
   proved require picture.has_size_of(preview)
 
   claim result.size == picture.pixels.size

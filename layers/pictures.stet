@@ -1,5 +1,7 @@
 // Pictures in memory. Their pixels go left to right, and then top to bottom.
 
+import parallel
+
 // PNG's limit on a width or a height.
 pub type Side = Int where 1 <= it < 1 << 31
 
@@ -31,6 +33,17 @@ pub fn Preview.row(self, y: Size) -> [u8] { @bytes.chunk(y, 3 * @width) }
 
 pub spec fn is_real_light(color: Rgb) -> Bool {
   every light in color { light.is_finite() and light >= 0.0 }
+}
+
+// Returns the position of the first pixel with a sample that's negative, infinite or NaN.
+pub fn Picture.first_unreal_pixel(self) -> (Int, Int)? {
+  claim (result is none) == every color in @pixels { is_real_light(color) }
+
+  pixel = try parallel.find_where(
+    @pixels,
+    color => not color.all(light => 0.0 <= light <= F32.max_value()),
+  )
+  (pixel % @width, pixel / @width)
 }
 
 pub spec fn is_black(color: Rgb) -> Bool { color[0] == 0.0 and color[1] == 0.0 and color[2] == 0.0 }

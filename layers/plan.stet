@@ -6,6 +6,7 @@
 import parallel
 import ./fit { Layout }
 import ./grid { Grid, Scale, Shape }
+import ./highlight { Highlights }
 import ./layer { GainLayer, patch_size, size_without_patches }
 import ./patches
 import ./pictures { Picture, Preview, is_black }
@@ -28,9 +29,8 @@ pub const min_budget = size_without_patches(smallest_shape)
 
 pub fn make_layer(
   picture: Picture,
-  peak: F32,
-  highlight_level: F32,
   preview: Preview,
+  highlights: Highlights,
   budget: Size,
 ) -> GainLayer {
   require budget >= min_budget
@@ -49,7 +49,7 @@ pub fn make_layer(
     (budget - size_without_patches(result.grid.shape)) / patch_size,
   )
 
-  survey = Survey(picture, preview, highlight_level)
+  survey = Survey(picture, preview, highlights)
   windows = if budget >= min_window_budget { flat_windows.find(picture, preview) } else { List() }
 
   // With more nodes than samples, most of them would be guesses. But a plane for each level always
@@ -65,8 +65,8 @@ pub fn make_layer(
 
   shape = shapes[errors.find_min_by(error => error) else panic("the smallest shape always fits")]
   gains = grid_for(Layout(shape, picture.width, picture.height), survey, windows)
-  chosen = patches.choose(picture, peak, preview, gains, patch_count(shape, budget))
-  GainLayer { peak, grid: gains, patches: chosen }
+  chosen = patches.choose(picture, highlights.peak, preview, gains, patch_count(shape, budget))
+  GainLayer { peak: highlights.peak, grid: gains, patches: chosen }
 }
 
 fn grid_for(layout: Layout, survey: Survey, windows: [Sample]) -> Grid {

@@ -7,6 +7,7 @@
 import parallel
 import ./axis { Between }
 import ./grid { GainTable, GainTables, Grid }
+import ./highlight { Peak }
 import ./layer { GainLayer }
 import ./light { LogLight, level_lights }
 import ./pictures {
@@ -35,10 +36,17 @@ pub fn with_gains(preview: Preview, gains: GainLayer, display_peak: DisplayPeak)
     }
   }
 
-  level = gains.highlight_level()
-  if display_peak < level and display_peak <= 1.0 { return without_gains(preview, display_peak) }
+  highlight_level = gains.highlight_level()
+  if display_peak < highlight_level and display_peak <= 1.0 {
+    return without_gains(preview, display_peak)
+  }
 
-  weight: F32 = if display_peak >= level { 1.0 } else { display_peak.log2() / level.log2() }
+  weight: F32 = if display_peak >= highlight_level {
+    1.0
+  } else {
+    display_peak.log2() / highlight_level.log2()
+  }
+
   painter = Painter(preview, gains.grid, gains.peak, weight, display_peak)
   var pixels = List.filled(preview.width * preview.height, [F32(0); 3])
   parallel.each_index(preview.height, y => {
@@ -46,7 +54,7 @@ pub fn with_gains(preview: Preview, gains: GainLayer, display_peak: DisplayPeak)
   })
 
   // No patch can pass this except by rounding, which is cut off without dimming its other channels.
-  patch_limit = if gains.highlight is none { painter.ceiling } else { gains.peak }
+  patch_limit = if gains.stored_highlight_level is none { painter.ceiling } else { gains.peak }
   for patch in gains.patches {
     color = painter.patched(preview.bytes.chunk(patch.pixel, 3), patch.color, patch_limit)
     pixels[patch.pixel] = dimmed_to_fit(color, painter.ceiling)
@@ -90,7 +98,7 @@ pub type Painter {
 pub fn Painter.new(
   preview: Preview,
   gains: Grid,
-  peak: F32,
+  peak: Peak,
   weight: F32,
   display_peak: F32,
 ) -> Painter {

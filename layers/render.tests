@@ -38,7 +38,7 @@ test "a gain that overshoots stops at the display's peak, and keeps its hue" {
 }
 
 test "the highlight level sets a display's share, and what's then too bright keeps its hue" {
-  gains = GainLayer { ..even_gains(16.0), highlight: 4.0 }
+  gains = GainLayer { ..even_gains(16.0), stored_highlight_level: 4.0 }
   (display_peak, plain, patched) = each(
     (F32(1), F32(1), [F32(1), 1.0, 1.0]),
     (F32(2), F32(2), [F32(2), 0.5, 0.25]),
@@ -51,7 +51,7 @@ test "the highlight level sets a display's share, and what's then too bright kee
 }
 
 test "a patch that's rounded over the peak keeps its other channels" {
-  gains = GainLayer { ..even_gains(16.0), peak: 255.7, highlight: 4.0 }
+  gains = GainLayer { ..even_gains(16.0), peak: 255.7, stored_highlight_level: 4.0 }
   expect with_gains(preview, gains, F32.infinity()).pixels[2] == [255.7, 16.0, 4.0]
 }
 
@@ -81,7 +81,7 @@ fn expect_plain_formula(edit rng: random.Rng, shape: Shape, width: Side, height:
   logs: List<LogLight> = List.filled_by(shape.node_count(), _ => u16(32_000 + rng.below(4000)))
   var gains = GainLayer { peak: 65_536.0, grid: grid.quantize(shape, logs), patches: [] }
   if rng.below(2) == 0 {
-    gains = GainLayer { ..gains, peak: 1e7, highlight: 65_536.0 }
+    gains = GainLayer { ..gains, peak: 1e7, stored_highlight_level: 65_536.0 }
   }
 
   noise = Preview { width, height, bytes: rng.bytes(3 * width * height) }

@@ -17,10 +17,13 @@ const steps_per_level = 4
 
 // Takes a curve's ceilings up to the highlight level, and returns them up to the brightest stray.
 pub fn make_room(ceilings: [F32], highlights: Highlights) -> List<F32> {
-  base = Int(light.to_log(highlights.level))
-  logs = highlights.strays.map(stray => Int(light.to_log(stray))).filter(log => log > base).sorted()
-  peak = logs.last() else base
-  levels = min((peak - base) / steps_per_level, max_levels)
+  highlight_log = Int(light.to_log(highlights.highlight_level))
+  logs = highlights.strays
+    .map(stray => Int(light.to_log(stray)))
+    .filter(log => log > highlight_log)
+    .sorted()
+  peak_log = logs.last() else highlight_log
+  levels = min((peak_log - highlight_log) / steps_per_level, max_levels)
   if levels == 0 { return ceilings }
 
   squeeze = (level_lights[255 - levels] - knee_light) / (1.0 - knee_light)
@@ -28,9 +31,9 @@ pub fn make_room(ceilings: [F32], highlights: Highlights) -> List<F32> {
 
   // Each group gets a level. They're made as narrow as they can be, so no level is spent on the
   // empty stops under a firefly.
-  width = (peak - base).partition_point(tried => group_tops(logs, tried).size > levels)
+  width = (peak_log - highlight_log).partition_point(tried => group_tops(logs, tried).size > levels)
   tops = group_tops(logs, max(width, steps_per_level))
-  for log in base + 1..=peak {
+  for log in highlight_log + 1..=peak_log {
     extended.push(level_lights[256 - tops.count(top => top >= log)])
   }
 

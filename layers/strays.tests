@@ -1,6 +1,10 @@
+fn above_white(strays: List<F32>) -> Highlights {
+  Highlights { peak: strays.max() else 1.0, highlight_level: 1.0, strays }
+}
+
 // The levels of white and then of each stray, above a picture that reaches just white.
 fn levels_for(strays: List<F32>) -> List<u8> {
-  ceilings = make_room([1.0], Highlights { level: 1.0, strays })
+  ceilings = make_room([1.0], above_white(strays))
   ([F32(1)] + strays).map(stray => light.to_level(ceilings[light.to_log(stray) - light.log_of_one]))
 }
 
@@ -11,7 +15,7 @@ test "strays take only the levels that their stops would fill, and nine at most"
 }
 
 test "strays that are barely above the rest change nothing" {
-  expect make_room([0.5, 1.0], Highlights { level: 1.0, strays: [1.005] }) == [0.5, 1.0]
+  expect make_room([0.5, 1.0], above_white([1.005])) == [0.5, 1.0]
 }
 
 test "the empty stops under a firefly get no levels" {

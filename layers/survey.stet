@@ -4,6 +4,7 @@
 // Each preview level gets the same quota. A plain random sample would nearly miss the sun.
 
 import parallel
+import ./highlight { Highlights }
 import ./light { LogLight }
 import ./pictures { Picture, Preview, brightness, level_at, work_parts }
 
@@ -31,7 +32,7 @@ pub inline fn Survey.weight(self, level: u8) -> F64 {
   F64(max(@level_counts[level], quota_per_level)) * (1.0 / F64(quota_per_level))
 }
 
-pub fn Survey.new(picture: Picture, preview: Preview, highlight_level: F32) -> Survey {
+pub fn Survey.new(picture: Picture, preview: Preview, highlights: Highlights) -> Survey {
   require picture.width == preview.width, picture.height == preview.height
 
   level_counts = count_levels(preview)
@@ -55,7 +56,7 @@ pub fn Survey.new(picture: Picture, preview: Preview, highlight_level: F32) -> S
         if min(hash, ~hash) >= reaches[level] { continue }
 
         original = brightness(picture.row(y)[x])
-        if original <= highlight_level {
+        if original <= highlights.highlight_level {
           survey.top_ordinary_level = max(survey.top_ordinary_level, level)
         }
 

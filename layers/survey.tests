@@ -9,15 +9,15 @@ test "a lone highlight is always sampled, a wall is thinned out, and black is sk
     }
   })
 
-  survey = Survey(picture, clipped_preview(picture), 1.0)
-  highlight = Sample { x: 7, y: 9, level: 255, gain: light.to_log(64.0) }
+  survey = Survey(picture, clipped_preview(picture), highlight.find(picture))
+  lone = Sample { x: 7, y: 9, level: 255, gain: light.to_log(64.0) }
   for samples in [survey.to_fit, survey.to_judge] {
-    expect samples.has(highlight) and samples.all(sample => sample.y < 50)
+    expect samples.has(lone) and samples.all(sample => sample.y < 50)
     expect (samples.size - quota_per_level).abs() < quota_per_level / 5
     expect samples.sum(sample => survey.weight(sample.level)).is_near(5000.0, 1000.0)
   }
 
-  expect survey.to_fit.filter(sample => survey.to_judge.has(sample)) == [highlight]
+  expect survey.to_fit.filter(sample => survey.to_judge.has(sample)) == [lone]
   expect survey.weight(255) == 1.0 and survey.top_ordinary_level == light.to_level(0.1)
   for level, is_flat in survey.flat_levels {
     expect is_flat == (level == 0 or level == light.to_level(0.1))
@@ -26,7 +26,7 @@ test "a lone highlight is always sampled, a wall is thinned out, and black is sk
 
 fn has_flat_highlight(light_at: fn(Int, Int) -> F32) -> Bool {
   picture = Picture.filled_by(6, 6, (x, y) => [light_at(x, y); 3])
-  Survey(picture, clipped_preview(picture), 50.0).flat_levels[255]
+  Survey(picture, clipped_preview(picture), highlight.find(picture)).flat_levels[255]
 }
 
 test "a bright surface is flat if it has two pixels each way, or two along the frame's edge" {

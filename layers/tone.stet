@@ -73,7 +73,7 @@ pub fn make_preview(picture: Picture, highlights: Highlights) -> Preview {
 }
 
 fn curve_for(picture: Picture, highlights: Highlights) -> ToneCurve {
-  span = light.to_log(highlights.level) - knee
+  span = light.to_log(highlights.highlight_level) - knee
   count = span.ceil_div(steps_per_stop)
   bins = Bins { count, width: F32(span) / F32(count) }
   ceilings = ceilings_for(dimming_at_edges(histogram(picture, bins), bins), bins, span)

@@ -64,8 +64,8 @@ test "a whole exposure is the same as scaling by hand, with four bytes less" (
 test "with an exposure, the highlight level needs 104 bytes" {
   (picture, allowance) = (any_scene(2, 100, 100, 0.5), each(100, 103, 104, 105))
   expect_same_as_scaling(picture, allowance, 3)
-  (peak, level) = peak_and_highlight(encode(picture, allowance, :stops(3.0)))
-  expect (level == peak) == (allowance < 104)
+  (peak, highlight_level) = peak_and_highlight(encode(picture, allowance, :stops(3.0)))
+  expect (highlight_level == peak) == (allowance < 104)
 }
 
 test "the frame's own light is the full picture with the exposure undone" (seed: u32, share: u16) {

@@ -25,8 +25,8 @@ fn wall_with_firefly(width: Side, height: Side) -> Picture {
 }
 
 test "the highlight level leaves out one firefly for each 10,000 pixels" {
-  (count, level) = each((1, F32(1024)), (10, F32(1024)), (11, F32(1e7)))
-  expect peak_and_highlight(encode(frame_with_fireflies(count), 4000)) == (1e7, level)
+  (count, highlight_level) = each((1, F32(1024)), (10, F32(1024)), (11, F32(1e7)))
+  expect peak_and_highlight(encode(frame_with_fireflies(count), 4000)) == (1e7, highlight_level)
   expect peak_and_highlight(encode(wall_with_firefly(100, 100), 1000)) == (1000.0, 1.0)
   expect peak_and_highlight(encode(wall_with_firefly(99, 101), 1000)) == (1000.0, 1000.0)
 }
@@ -35,8 +35,8 @@ test "under 100 bytes the peak stands in for the highlight level, which otherwis
   set_time_limit(120s)
   allowance = each(24, 25, 99, 100, 101, 102, 103, 104, 105, 106, 107, 108, 109)
   file = encode(any_scene(2, 100, 100, 0.5), allowance)
-  (peak, level) = peak_and_highlight(file)
-  expect (level == peak) == (allowance < 100)
+  (peak, highlight_level) = peak_and_highlight(file)
+  expect (highlight_level == peak) == (allowance < 100)
   expect_within_allowance(file, allowance)
 }
 
@@ -152,16 +152,18 @@ fn preview_light(picture: Picture, allowance: Int) -> Picture {
 test "pixels that are set aside change no other by over 10% in the preview" (seed: u32, extra: u8) {
   set_time_limit(120s)
   picture = any_scene_with_fireflies(seed)
-  level = max(picture.pixels.map(brightness).sorted().reversed()[3], 1.0)
+  highlight_level = max(picture.pixels.map(brightness).sorted().reversed()[3], 1.0)
   dimmed = picture.pixels.map(color => {
-    share = min(F64(level) / F64(brightness(color)), 1.0)
+    share = min(F64(highlight_level) / F64(brightness(color)), 1.0)
     [F32(share * color[0]), F32(share * color[1]), F32(share * color[2])]
   })
 
   shown = preview_light(picture, min_allowance + extra)
   plain = preview_light(Picture { ..picture, pixels: dimmed }, min_allowance + extra)
   for errors in [relative_errors(shown, plain), relative_errors(plain, shown)] {
-    for i, error in errors { expect error <= 0.1 or brightness(picture.pixels[i]) > level }
+    for i, error in errors {
+      expect error <= 0.1 or brightness(picture.pixels[i]) > highlight_level
+    }
   }
 }
 

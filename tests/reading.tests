@@ -84,7 +84,7 @@ test "another picture's gain layer isn't detected if it fits" {
 test "a forged gain layer is refused, or renders within the display" (seed: u32, at: u8, byte: u8) {
   layers = decode(encode(any_picture(seed), 70))
   var gains = gains_of(layers)
-  if seed % 2 == 0 { gains.highlight = 2.0 }
+  if seed % 2 == 0 { gains.stored_highlight_level = 2.0 }
   if seed % 3 == 0 { gains.stops = -100.0 }
   var forged = gains.to_bytes()
   forged[at % forged.size] = byte

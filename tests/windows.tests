@@ -33,7 +33,7 @@ test "4000 bytes hold the windows, even beside a highlight level and an exposure
   })
 
   layers = decode(encode(picture, 4000, :stops(3.0)))
-  expect gains_of(layers).highlight is not none and summary_of(layers).exposure == 3.0
+  expect gains_of(layers).stored_highlight_level is not none and summary_of(layers).exposure == 3.0
   expect_flat_windows(picture, [125.0, 126.25], own_light_of(layers))
 }
 

@@ -30,7 +30,7 @@ pub fn make_room(ceilings: [F32], highlights: Highlights) -> List<F32> {
   var extended = ceilings.map(ceiling => knee_light + (ceiling - knee_light) * squeeze)
 
   // Each group gets a level. They're made as narrow as they can be, so no level is spent on the
-  // empty stops under a firefly.
+  // empty stops under a stray.
   width = (peak_log - highlight_log).partition_point(tried => group_tops(logs, tried).size > levels)
   tops = group_tops(logs, max(width, steps_per_level))
   for log in highlight_log + 1..=peak_log {

@@ -18,7 +18,7 @@ test "strays that are barely above the rest change nothing" {
   expect make_room([0.5, 1.0], above_white([1.005])) == [0.5, 1.0]
 }
 
-test "the empty stops under a firefly get no levels" {
+test "the empty stops under a stray get no levels" {
   expect levels_for([1.01, 1.03, 2.0, F32.max_value()]) == [246, 252, 253, 254, 255]
 }
 

@@ -35,7 +35,7 @@ fn main() {
 
   check_projector(picture, layers)
   check_dim_room(picture)
-  check_fireflies(picture)
+  check_strays(picture)
 }
 
 // On a display that starts at 0.02, nothing but black is left under that.
@@ -73,8 +73,8 @@ fn check_dim_room(bright: Picture) {
 }
 
 // These reach nine stops above the sun, and 4000 bytes can't patch them all. The window among them
-// is small enough to be set aside too.
-fn check_fireflies(plain: Picture) {
+// is small enough that its pixels are strays too.
+fn check_strays(plain: Picture) {
   window: F32 = 70_000.0
   var picture = copy plain, rng = random.new(1)
   for _ in 0..570 {
@@ -82,12 +82,12 @@ fn check_fireflies(plain: Picture) {
   }
 
   for y in 3..19 { picture.pixels[3840 * y + 3..][..16].fill([window; 3]) }
-  layers = gainmap.decode(timed("encode, fireflies", () => gainmap.encode(picture, 4000)))
+  layers = gainmap.decode(timed("encode, strays", () => gainmap.encode(picture, 4000)))
   shown = layers.render()
   for i, color in picture.pixels {
     (light, found) = (color[0], shown.pixels[i][0])
     if light > 5000.0 and not light / 2.0 <= found <= light * 2.0 {
-      panic("a firefly of {light} came back as {found}")
+      panic("a stray of {light} came back as {found}")
     }
 
     if light == window and not found.is_near(window, 0.01 * window) {
@@ -96,7 +96,7 @@ fn check_fireflies(plain: Picture) {
   }
 
   (mean, _) = errors.compare(picture, shown)
-  if mean > 1.3 { panic("fireflies took the mean error to {mean}%") }
+  if mean > 1.3 { panic("strays took the mean error to {mean}%") }
 }
 
 fn dimmed(picture: Picture, divisor: F32) -> Picture {

@@ -5,7 +5,7 @@ import gainmap {
   without_gain_layer,
 }
 import ./checks { displays, expect_color, expect_near }
-import ./old_files { old_dim, old_firefly, old_highlight, old_patched }
+import ./old_files { old_dim, old_stray, old_highlight, old_patched }
 import ./scenes { any_picture, any_stops, gray_columns, wall_and_lamp }
 
 fn decoded_columns(parts: [(Int, F32)]) -> Layers { decode(encode(gray_columns(parts), 4000)) }
@@ -130,6 +130,6 @@ test "a black level follows the plain rule on any display, at any exposure" (
 }
 
 test "a black level works on old files" {
-  layers = decode(each(old_firefly, old_patched, old_dim, old_highlight))
+  layers = decode(each(old_stray, old_patched, old_dim, old_highlight))
   expect_plain_lift(layers, each(F32(0.5), 5.0), 0.02)
 }

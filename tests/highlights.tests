@@ -10,25 +10,25 @@ import ./allowance { expect_within_allowance }
 import ./checks { expect_color, expect_near, peak_and_highlight, relative_errors }
 import ./scenes { any_scene, windows_beside_sky }
 
-const firefly: Rgb = [1e7, 5e6, 2.5e6]
+const stray: Rgb = [1e7, 5e6, 2.5e6]
 
-// A wall, a sky and a brighter strip, with fireflies at the start of the top row.
-fn frame_with_fireflies(count: Int) -> Picture {
+// A wall, a sky and a brighter strip, with strays at the start of the top row.
+fn frame_with_strays(count: Int) -> Picture {
   Picture.filled_by(400, 250, (x, y) => {
-    if y == 0 and x < count { return firefly }
+    if y == 0 and x < count { return stray }
     [if x < 200 { F32(0.05) } else if x < 380 { 60.0 } else { 1024.0 }; 3]
   })
 }
 
-fn wall_with_firefly(width: Side, height: Side) -> Picture {
+fn wall_with_stray(width: Side, height: Side) -> Picture {
   Picture.filled_by(width, height, (x, y) => [if x + y == 0 { F32(1000) } else { 0.5 }; 3])
 }
 
-test "the highlight level leaves out one firefly for each 10,000 pixels" {
+test "the highlight level leaves out one stray for each 10,000 pixels" {
   (count, highlight_level) = each((1, F32(1024)), (10, F32(1024)), (11, F32(1e7)))
-  expect peak_and_highlight(encode(frame_with_fireflies(count), 4000)) == (1e7, highlight_level)
-  expect peak_and_highlight(encode(wall_with_firefly(100, 100), 1000)) == (1000.0, 1.0)
-  expect peak_and_highlight(encode(wall_with_firefly(99, 101), 1000)) == (1000.0, 1000.0)
+  expect peak_and_highlight(encode(frame_with_strays(count), 4000)) == (1e7, highlight_level)
+  expect peak_and_highlight(encode(wall_with_stray(100, 100), 1000)) == (1000.0, 1.0)
+  expect peak_and_highlight(encode(wall_with_stray(99, 101), 1000)) == (1000.0, 1000.0)
 }
 
 test "under 100 bytes the peak stands in for the highlight level, which otherwise fits as well" {
@@ -40,9 +40,9 @@ test "under 100 bytes the peak stands in for the highlight level, which otherwis
   expect_within_allowance(file, allowance)
 }
 
-test "fireflies don't dim a frame that the display could show, and aren't lost" {
-  layers = decode(encode(frame_with_fireflies(each(1, 10)), 4000))
-  expect_color(layers.render().pixels[0], firefly, 0.0015)
+test "strays don't dim a frame that the display could show, and aren't lost" {
+  layers = decode(encode(frame_with_strays(each(1, 10)), 4000))
+  expect_color(layers.render().pixels[0], stray, 0.0015)
 
   shown = layers.render(1024.0)
   expect_color(shown.pixels[0], [1024.0, 512.0, 256.0], 0.02)
@@ -54,7 +54,7 @@ test "fireflies don't dim a frame that the display could show, and aren't lost" 
 }
 
 test "a display with half of the stops up to the highlight level gets half of each gain's" {
-  file = encode(frame_with_fireflies(1), 4000)
+  file = encode(frame_with_strays(1), 4000)
   layers = decode(file)
   (preview, full, shown) = (layers.render(1.0), layers.render(), layers.render(32.0))
   expect preview == decode(without_gain_layer(file)).render()
@@ -66,9 +66,9 @@ test "a display with half of the stops up to the highlight level gets half of ea
   }
 }
 
-test "if only a firefly is brighter than white, any display from white up gets the whole layer" {
+test "if only a stray is brighter than white, any display from white up gets the whole layer" {
   display_peak = each(F32(1), 2.0)
-  shown = decode(encode(wall_with_firefly(100, 100), 1000)).render(display_peak).pixels
+  shown = decode(encode(wall_with_stray(100, 100), 1000)).render(display_peak).pixels
   expect_color(shown[0], [display_peak; 3], 0.01)
   for color in shown[1..] { expect_color(color, [0.5; 3], 0.01) }
 }
@@ -105,7 +105,7 @@ fn expect_rest_within_a_tenth(a: Picture, b: Picture) {
   }
 }
 
-test "a firefly doesn't darken a wall on an ordinary display" {
+test "a stray doesn't darken a wall on an ordinary display" {
   var picture = Picture.filled_by(200, 100, (x, _) => [if x < 100 { F32(0.5) } else { 1.05 }; 3])
   plain = decode(encode(picture, 4000))
   picture.pixels[0] = [10_000.0; 3]
@@ -114,7 +114,7 @@ test "a firefly doesn't darken a wall on an ordinary display" {
   expect_near(layers.render(), picture)
 }
 
-test "a shot doesn't flicker as a firefly comes and goes" {
+test "a shot doesn't flicker as a stray comes and goes" {
   set_time_limit(120s)
   plain = decode(encode(windows_beside_sky([3000.0], false), 4000))
   layers = decode(encode(windows_beside_sky([3000.0], true), 4000))
@@ -125,9 +125,9 @@ test "a shot doesn't flicker as a firefly comes and goes" {
   expect_color(layers.render().pixels[0], [1e7; 3], 0.01)
 }
 
-// Three pixels of this can be set aside, and up to that many are fireflies, which may be barely
-// brighter than the rest or as bright as a float can be. The rest may fit under white.
-fn any_scene_with_fireflies(seed: u32) -> Picture {
+// This has up to three strays, which is as many as its size allows. They may be barely brighter
+// than the rest or as bright as a float can be. The rest may fit under white.
+fn any_scene_with_strays(seed: u32) -> Picture {
   var rng = random.new(seed)
   top = F32([-1.0, 0.0, 0.2, 4.0, 20.0, 100.0][rng.below(6)] * rng.float()).exp2()
   (depth, grain) = (F32(24.0 * rng.float()), F32(rng.below(2)))
@@ -149,9 +149,9 @@ fn preview_light(picture: Picture, allowance: Int) -> Picture {
   decode(without_gain_layer(encode(picture, allowance))).render()
 }
 
-test "pixels that are set aside change no other by over 10% in the preview" (seed: u32, extra: u8) {
+test "strays change no other pixel by over 10% in the preview" (seed: u32, extra: u8) {
   set_time_limit(120s)
-  picture = any_scene_with_fireflies(seed)
+  picture = any_scene_with_strays(seed)
   highlight_level = max(picture.pixels.map(brightness).sorted().reversed()[3], 1.0)
   dimmed = picture.pixels.map(color => {
     share = min(F64(highlight_level) / F64(brightness(color)), 1.0)
@@ -167,22 +167,22 @@ test "pixels that are set aside change no other by over 10% in the preview" (see
   }
 }
 
-// Walls of 0.5 and 1.05, with ten fireflies whose errors tie.
-fn walls_with_ten_fireflies() -> Picture {
+// Walls of 0.5 and 1.05, with ten strays whose errors tie.
+fn walls_with_ten_strays() -> Picture {
   Picture.filled_by(400, 250, (x, y) => {
     [if y == 0 and x < 10 { F32(1e6) } else if x < 200 { 0.5 } else { 1.05 }; 3]
   })
 }
 
-test "fireflies with no patch still come back, once the grid can tell them from the rest" {
-  picture = walls_with_ten_fireflies()
+test "strays with no patch still come back, once the grid can tell them from the rest" {
+  picture = walls_with_ten_strays()
   layers = decode(encode(picture, 200))
   expect layers.gain_summary()?.patches == 0
   expect_near(layers.render(), picture)
 }
 
-test "fireflies that a coarse grid can't tell from the rest don't spoil it" {
-  picture = walls_with_ten_fireflies()
+test "strays that a coarse grid can't tell from the rest don't spoil it" {
+  picture = walls_with_ten_strays()
   shown = decode(encode(picture, each(40, 60, 100, 140))).render()
   expect relative_errors(picture, shown)[10..].all(error => error < 0.01)
 }

@@ -6,14 +6,14 @@ import ./checks { peak_and_highlight }
 import ./scenes { any_scene, two_walls_with_stray }
 
 // These were written before there were highlight levels, and can't be made again.
-pub const old_firefly: [u8] = embed "../golden/firefly.png"
+pub const old_stray: [u8] = embed "../golden/firefly.png"
 pub const old_patched: [u8] = embed "../golden/patched.png"
 pub const old_dim: [u8] = embed "../golden/dim.png"
 
 // This has a highlight level and patches, and was written before there were exposures.
 pub const old_highlight: [u8] = embed "../golden/highlight.png"
 
-// This was written when a firefly could take most of the preview's room.
+// This was written when a stray could take most of the preview's room.
 const old_darkened: [u8] = embed "../golden/darkened.png"
 
 // A checksum of every bit that's rendered, on five displays.
@@ -31,7 +31,7 @@ fn rendered_checksums(file: [u8]) -> List<u32> {
 }
 
 test "old files render exactly as they did when they were written" {
-  expect rendered_checksums(old_firefly)
+  expect rendered_checksums(old_stray)
     == [0xb998e053, 0x60b8d5d3, 0x01696bce, 0x55cb92c8, 0xa01f3849]
   expect rendered_checksums(old_patched)
     == [0xf84d6278, 0x315d1ae1, 0xada9531a, 0x66f83a94, 0xdf9d65b9]
@@ -40,7 +40,7 @@ test "old files render exactly as they did when they were written" {
     == [0x424401ec, 0x75971bb4, 0xc809d434, 0x0461d6a3, 0x830b2d19]
 }
 
-test "an old file that a firefly darkened stays as it was" {
+test "an old file that a stray darkened stays as it was" {
   shown = decode(old_darkened).render(1.0).row(0)
   expect (shown[1][0], shown[100][0]) == (0.2195262, 0.4072402)
   expect rendered_checksums(old_darkened)
@@ -48,13 +48,13 @@ test "an old file that a firefly darkened stays as it was" {
 }
 
 test "an old file's highlight level is its peak, or white if that's more" {
-  expect peak_and_highlight(old_firefly) == (1e7, 1e7)
+  expect peak_and_highlight(old_stray) == (1e7, 1e7)
   expect peak_and_highlight(old_dim) == (0.7, 1.0)
-  expect decode(old_firefly).render(1024.0).row(100)[300][0].is_near(3.2, 0.05)
+  expect decode(old_stray).render(1024.0).row(100)[300][0].is_near(3.2, 0.05)
 }
 
 test "an old file's exposure is 0, so its own light is its picture at full brightness" {
-  layers = decode(each(old_firefly, old_patched, old_dim, old_highlight))
+  layers = decode(each(old_stray, old_patched, old_dim, old_highlight))
   expect layers.gain_summary()?.exposure == 0.0 and own_light_of(layers) == layers.render()
 }
 

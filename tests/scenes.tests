@@ -49,9 +49,9 @@ pub fn any_scene(seed: u32, width: Side, height: Side, grain: F32) -> Picture {
 }
 
 // A wall of 0.05 with a row of flat windows, beside a sky that brightens by 15 stops.
-pub fn windows_beside_sky(windows: [F32], has_firefly: Bool) -> Picture {
+pub fn windows_beside_sky(windows: [F32], has_stray: Bool) -> Picture {
   Picture.filled_by(640, 360, (x, y) => {
-    if has_firefly and x + y == 0 { return [1e7; 3] }
+    if has_stray and x + y == 0 { return [1e7; 3] }
     if x >= 320 { return [(F32(y) / 24.0).exp2(); 3] }
     [if 50 <= y < 90 and x % 100 < 40 { windows.get(x / 100 - 1) else 0.05 } else { 0.05 }; 3]
   })

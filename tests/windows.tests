@@ -16,8 +16,8 @@ fn expect_flat_windows(picture: Picture, windows: [F32], shown: Picture) {
 
 test "flat windows beside a sky come back within 1%" {
   set_time_limit(120s)
-  (windows, has_firefly): (List<F32>, Bool) = each(([1000.0, 1010.0], true), ([3000.0], false))
-  picture = windows_beside_sky(windows, has_firefly)
+  (windows, has_stray): (List<F32>, Bool) = each(([1000.0, 1010.0], true), ([3000.0], false))
+  picture = windows_beside_sky(windows, has_stray)
   layers = decode(encode(picture, each(4000, 16_000, 64_000)))
   expect_flat_windows(picture, windows, layers.render())
 }

@@ -79,13 +79,13 @@ pub inline fn Layout.keeps_apart(self, lower: u8, higher: u8) -> Bool {
   (if at.share > 0.0 { at.high } else { at.low }) < @levels[higher].low
 }
 
-// The `flat_levels` get the same gain at every position. Otherwise a window that shares a plane
+// The `uniform_levels` get the same gain at every position. Otherwise a window that shares a plane
 // with a wall or a sky would bend that plane to suit itself, and put a halo on them.
-pub fn Layout.fit(self, samples: [Sample], flat_levels: [Bool; 256]) -> Grid {
+pub fn Layout.fit(self, samples: [Sample], uniform_levels: [Bool; 256]) -> Grid {
   claim result.shape == @shape
 
   averages = @plane_averages(samples)
-  offsets = @equations(samples, averages).solve(@planes_read_by(flat_levels))
+  offsets = @equations(samples, averages).solve(@planes_read_by(uniform_levels))
   logs = List.filled_by(offsets.size, node => {
     light.nearest_log(averages[node / @shape.plane_size()] + F32(offsets[node]))
   })
@@ -152,9 +152,9 @@ simd fn Layout.equations(self, samples: [Sample], averages: [F32]) -> Equations 
   Equations { shape: @shape, cells }
 }
 
-// Conjugate gradients, preconditioned by the matrix's diagonal. In each of the `flat_planes`, the
-// nodes move as one.
-simd fn Equations.solve(self, flat_planes: [Bool]) -> List<F64> {
+// Conjugate gradients, preconditioned by the matrix's diagonal. In each of the `uniform_planes`,
+// the nodes move as one.
+simd fn Equations.solve(self, uniform_planes: [Bool]) -> List<F64> {
   size = @shape.node_count()
   var diagonal = List.filled(size, 6.0 * smoothness), residual = List.filled(size, 0.0)
   for cell in @cells {
@@ -167,7 +167,7 @@ simd fn Equations.solve(self, flat_planes: [Bool]) -> List<F64> {
   good_enough = tolerance * tolerance * diagonal.sum()
   var solution = List.filled(size, 0.0), product = List.filled(size, 0.0)
   var scaled = List.filled(size, 0.0)
-  @precondition(residual, diagonal, flat_planes, edit scaled)
+  @precondition(residual, diagonal, uniform_planes, edit scaled)
   var direction = copy scaled
   var energy = math.dot(residual, scaled)
   for _ in 0..max_iterations {
@@ -179,7 +179,7 @@ simd fn Equations.solve(self, flat_planes: [Bool]) -> List<F64> {
       residual[i] -= step * product[i]
     }
 
-    @precondition(residual, diagonal, flat_planes, edit scaled)
+    @precondition(residual, diagonal, uniform_planes, edit scaled)
     next_energy = math.dot(residual, scaled)
     momentum = next_energy / energy
     for i in 0..size { direction[i] = scaled[i] + momentum * direction[i] }
@@ -189,17 +189,17 @@ simd fn Equations.solve(self, flat_planes: [Bool]) -> List<F64> {
   solution
 }
 
-// Every step of the solver is made of these, so a plane that's flat in them all ends up flat.
+// Every step of the solver is made of these, so a plane that's uniform in them all ends up so.
 simd fn Equations.precondition(
   self,
   residual: [F64],
   diagonal: [F64],
-  flat_planes: [Bool],
+  uniform_planes: [Bool],
   edit scaled: [F64],
 ) {
   size = @shape.plane_size()
-  for plane, is_flat in flat_planes {
-    if is_flat {
+  for plane, is_uniform in uniform_planes {
+    if is_uniform {
       shared_step = residual.chunk(plane, size).sum() / diagonal.chunk(plane, size).sum()
       scaled.chunk(plane, size).fill(shared_step)
     } else {

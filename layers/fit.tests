@@ -36,19 +36,23 @@ test "nodes with no samples follow their neighbors" {
   expect worst_miss(Shape { columns: 20, rows: 1, planes: 1 }, fitted, judged) < 2.0
 }
 
-test "the planes that a wall reads are flat, and the others still follow the samples" {
+test "the planes that a wall reads are uniform, and the others still follow the samples" {
   samples = samples_of((x, y) => (85 * (y % 4), 40 * x))
 
   // The planes are at the levels 0, 85, 170 and 255.
-  (level, flat_planes) =
+  (level, uniform_planes) =
     each((0, 0b0000), (1, 0b0011), (85, 0b0010), (86, 0b0110), (171, 0b1100), (255, 0b1000))
-  var flat_levels = [false; 256]
-  flat_levels[level] = true
+  var uniform_levels = [false; 256]
+  uniform_levels[level] = true
   layout = Layout(Shape { columns: 2, rows: 1, planes: 4 }, 20, 20)
-  logs = layout.fit(samples, flat_levels).logs()
+  logs = layout.fit(samples, uniform_levels).logs()
   for plane in 0..4 {
     slope = logs[2 * plane + 1] - logs[2 * plane]
-    expect if ((flat_planes >> plane) & 1) == 1 { slope == 0.0 } else { slope.is_near(760.0, 8.0) }
+    expect if ((uniform_planes >> plane) & 1) == 1 {
+      slope == 0.0
+    } else {
+      slope.is_near(760.0, 8.0)
+    }
   }
 }
 

@@ -77,7 +77,7 @@ fn grid_for(layout: Layout, survey: Survey, windows: [Sample]) -> Grid {
   top = survey.top_ordinary_level
   samples =
     survey.to_fit.filter(sample => sample.level <= top or layout.keeps_apart(top, sample.level))
-  var gains = layout.fit(samples, survey.flat_levels)
+  var gains = layout.fit(samples, survey.uniform_levels)
   if layout.shape.planes == 256 {
     for window in windows {
       gains.scales[window.level] = Scale { base: window.gain, step: 0 }
@@ -87,7 +87,7 @@ fn grid_for(layout: Layout, survey: Survey, windows: [Sample]) -> Grid {
   gains
 }
 
-// A window may already be 0.5% from the middle of its level's flat surfaces, and that gain is
+// A window may already be 0.5% from the middle of its level's panes, and that gain is
 // rounded by up to 0.15%. One more step of 0.27% keeps it within 1%.
 fn holds_windows(layout: Layout, gains: Grid, windows: [Sample]) -> Bool {
   logs = gains.logs()

@@ -20,8 +20,9 @@ pub data Survey {
   to_judge: List<Sample>,
   level_counts: [Int; 256],
 
-  // Whether each level has a pixel that's no brighter than white, or is in a flat surface.
-  flat_levels: [Bool; 256],
+  // Whether each level needs the same gain at every position, since a halo would show there. Those
+  // are the levels with a pixel that's no brighter than white, or that's in a flat surface.
+  uniform_levels: [Bool; 256],
 
   // The levels above this hold only strays.
   top_ordinary_level: u8 = 0,
@@ -36,7 +37,7 @@ pub fn Survey.new(picture: Picture, preview: Preview, highlights: Highlights) ->
   require picture.width == preview.width, picture.height == preview.height
 
   level_counts = count_levels(preview)
-  flat_levels = find_flat_levels(picture, preview)
+  uniform_levels = find_uniform_levels(picture, preview)
 
   // A pixel is picked if its hash is this near one end of the range. No gain can brighten level 0.
   var reaches = [0; 256]
@@ -47,7 +48,7 @@ pub fn Survey.new(picture: Picture, preview: Preview, highlights: Highlights) ->
   parallel.fold(
     picture.height,
     work_parts,
-    Survey { to_fit: [], to_judge: [], level_counts, flat_levels },
+    Survey { to_fit: [], to_judge: [], level_counts, uniform_levels },
     (edit survey, y) => {
       row = preview.row(y)
       for x in 0..picture.width {
@@ -75,7 +76,7 @@ pub fn Survey.new(picture: Picture, preview: Preview, highlights: Highlights) ->
 }
 
 // This looks at every pixel, since the samples could miss a small wall.
-fn find_flat_levels(picture: Picture, preview: Preview) -> [Bool; 256] {
+fn find_uniform_levels(picture: Picture, preview: Preview) -> [Bool; 256] {
   parallel.fold(
     picture.height,
     work_parts,
@@ -84,7 +85,7 @@ fn find_flat_levels(picture: Picture, preview: Preview) -> [Bool; 256] {
       row = preview.row(y)
       for x, color in picture.row(y) {
         level = level_at(row, x)
-        if not found[level] and (brightness(color) <= 1.0 or is_flat_at(picture, x, y)) {
+        if not found[level] and (brightness(color) <= 1.0 or is_in_flat_surface(picture, x, y)) {
           found[level] = true
         }
       }
@@ -95,9 +96,10 @@ fn find_flat_levels(picture: Picture, preview: Preview) -> [Bool; 256] {
   )
 }
 
-// One equal neighbor isn't enough, since a sky that only changes from row to row needs gains that
-// follow it. But at the frame's edge, a window may leave just a sliver of a flat surface.
-inline fn is_flat_at(picture: Picture, x: Size, y: Size) -> Bool {
+// A surface is flat if it's exactly one color. One equal neighbor isn't enough to show that, since
+// a sky that only changes from row to row needs gains that follow it. But at the frame's edge, a
+// window may leave just a sliver of a flat surface.
+inline fn is_in_flat_surface(picture: Picture, x: Size, y: Size) -> Bool {
   pixel = y * picture.width + x
   matches_left = x > 0 and picture.pixels[pixel - 1] == picture.pixels[pixel]
   matches_above = y > 0 and picture.pixels[pixel - picture.width] == picture.pixels[pixel]

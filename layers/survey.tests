@@ -19,14 +19,14 @@ test "a lone highlight is always sampled, a wall is thinned out, and black is sk
 
   expect survey.to_fit.filter(sample => survey.to_judge.has(sample)) == [lone]
   expect survey.weight(255) == 1.0 and survey.top_ordinary_level == light.to_level(0.1)
-  for level, is_flat in survey.flat_levels {
-    expect is_flat == (level == 0 or level == light.to_level(0.1))
+  for level, is_uniform in survey.uniform_levels {
+    expect is_uniform == (level == 0 or level == light.to_level(0.1))
   }
 }
 
 fn has_flat_highlight(light_at: fn(Int, Int) -> F32) -> Bool {
   picture = Picture.filled_by(6, 6, (x, y) => [light_at(x, y); 3])
-  Survey(picture, clipped_preview(picture), highlight.find(picture)).flat_levels[255]
+  Survey(picture, clipped_preview(picture), highlight.find(picture)).uniform_levels[255]
 }
 
 test "a bright surface is flat if it has two pixels each way, or two along the frame's edge" {

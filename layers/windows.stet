@@ -1,20 +1,22 @@
-// Finds the gains that bring flat windows back to their own brightness.
+// Finds the gains that bring windows back to their own brightness.
 //
-// A flat surface's level has one gain everywhere. If that were fitted to all of the level's pixels,
-// a sky that passes through the level would pull it away from the window.
+// A window is a flat surface that's brighter than white, and large enough to hold a pane. As with
+// any flat surface, its level is uniform. If that one gain were fitted to all of the level's
+// pixels, a sky that passes through the level would pull it away from the window.
 
 import parallel
 import ./light
 import ./pictures { Picture, Preview, brightness, level_at, work_parts }
 import ./survey { Sample }
 
-// Wherever a window of 16 by 16 is, it covers a whole one of the blocks of this size.
-const block_side = 8
+// The frame is cut into squares of this size, and a pane is one that's all one color. A window of
+// 16 by 16 holds a whole one, wherever it is.
+const pane_side = 8
 
-// Flat surfaces that are further apart than this can't both be within 1% of any window.
+// Panes that are further apart than this can't both be within 1% of any window.
 const max_spread: F32 = 1.0205
 
-// The dimmest and the brightest of a level's flat blocks.
+// The dimmest and the brightest of a level's panes.
 data Spread { low: F32 = F32.infinity(), high: F32 = 0.0 }
 
 fn Spread.add(edit self, other: Spread) {
@@ -23,17 +25,17 @@ fn Spread.add(edit self, other: Spread) {
 }
 
 // Returns a sample for each level that has a window, with the gain that takes it to the middle of
-// its flat surfaces. The position makes no difference at such a level.
+// its panes. The position makes no difference at such a level.
 pub fn find(picture: Picture, preview: Preview) -> List<Sample> {
   spreads = parallel.fold(
-    picture.height / block_side,
+    picture.height / pane_side,
     work_parts,
     [Spread {}; 256],
-    (edit found, block_row) => {
-      y = block_row * block_side
-      for column in 0..picture.width / block_side {
-        x = column * block_side
-        if not is_flat_block(picture, x, y) { continue }
+    (edit found, pane_row) => {
+      y = pane_row * pane_side
+      for column in 0..picture.width / pane_side {
+        x = column * pane_side
+        if not is_pane(picture, x, y) { continue }
         surface = brightness(picture.row(y)[x])
         found[level_at(preview.row(y), x)].add(Spread { low: surface, high: surface })
       }
@@ -53,10 +55,10 @@ pub fn find(picture: Picture, preview: Preview) -> List<Sample> {
   samples
 }
 
-fn is_flat_block(picture: Picture, left: Size, top: Size) -> Bool {
+fn is_pane(picture: Picture, left: Size, top: Size) -> Bool {
   first = picture.row(top)[left]
-  for y in top..top + block_side {
-    if picture.row(y)[left..left + block_side].any(color => color != first) { return false }
+  for y in top..top + pane_side {
+    if picture.row(y)[left..left + pane_side].any(color => color != first) { return false }
   }
 
   true

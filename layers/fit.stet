@@ -8,7 +8,7 @@ import ./axis { Between }
 import ./grid { Grid, Shape }
 import ./light { mix }
 import ./pictures { Side }
-import ./survey { Sample }
+import ./survey { Sample, Survey }
 
 // How hard neighboring nodes pull toward each other, where a sample's pull is 1. It's just enough
 // to fill in the nodes that have no samples.
@@ -73,8 +73,25 @@ pub inline fn Layout.interpolate(self, logs: [F32], sample: Sample) -> F32 {
   log
 }
 
+// Does the same for a uniform level, whose gain can be read from any node of its planes.
+pub fn Layout.uniform_log(self, logs: [F32], level: u8) -> F32 {
+  var log = F32(0)
+  for (plane, weight) in @levels[level].weights() {
+    log += weight * logs[@shape.index(0, 0, plane)]
+  }
+
+  log
+}
+
+// Returns the samples to fit. A stray's gain can be many stops above that of the level under it. If
+// they shared a plane, fitting the stray would spoil the ordinary pixels, so it's left to patches.
+pub fn Layout.usable_samples(self, survey: Survey) -> List<Sample> {
+  top = survey.top_ordinary_level
+  survey.to_fit.filter(sample => sample.level <= top or @keeps_apart(top, sample.level))
+}
+
 // Whether the planes that one level reads are all under those that the other does.
-pub inline fn Layout.keeps_apart(self, lower: u8, higher: u8) -> Bool {
+inline fn Layout.keeps_apart(self, lower: u8, higher: u8) -> Bool {
   at = @levels[lower]
   (if at.share > 0.0 { at.high } else { at.low }) < @levels[higher].low
 }

@@ -43,6 +43,13 @@ pub fn quantize(shape: Shape, logs: [LogLight]) -> Grid {
   Grid { shape, scales, nodes }
 }
 
+// Gives all of a plane's nodes one gain. With a step of 0, each is the base whatever its byte is.
+pub fn Grid.fill_plane(edit self, plane: Size, log: LogLight) {
+  claim @shape == old @shape
+
+  @scales[plane] = Scale { base: log, step: 0 }
+}
+
 // The logarithm of each node's gain, in the order of `Shape.index`.
 pub fn Grid.logs(self) -> List<F32> {
   claim result.size == @shape.node_count()

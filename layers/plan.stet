@@ -5,13 +5,13 @@
 
 import parallel
 import ./fit { Layout }
-import ./grid { Grid, Scale, Shape }
+import ./grid { Grid, Shape }
 import ./highlight { Highlights }
 import ./layer { GainLayer, patch_size, size_without_patches }
 import ./patches
 import ./pictures { Picture, Preview, is_black }
-import ./survey { Sample, Survey }
-import ./windows as flat_windows
+import ./survey { Survey }
+import ./windows as windowing { Window }
 
 const side_counts = [1, 2, 3, 4, 7, 13, 25]
 const plane_counts = [1, 2, 4, 8, 16, 32, 64, 128, 256]
@@ -50,16 +50,16 @@ pub fn make_layer(
   )
 
   survey = Survey(picture, preview, highlights)
-  windows = if budget >= min_window_budget { flat_windows.find(picture, preview) } else { List() }
+  windows = if budget >= min_window_budget { windowing.find(picture, preview) } else { List() }
 
   // With more nodes than samples, most of them would be guesses. But a plane for each level always
   // has to be tried for windows, since it's the one sure way to hold them.
-  most_nodes = max(survey.to_fit.size, if windows.is_empty() { 16 } else { 256 })
+  most_nodes = max(survey.to_fit.size, if windows.is_empty() { 16 } else { windowing.sure_planes })
   shapes = candidates(picture, most_nodes, budget)
   errors = parallel.map(shapes, shape => {
     layout = Layout(shape, picture.width, picture.height)
     fitted = grid_for(layout, survey, windows)
-    if not holds_windows(layout, fitted, windows) { return F64.infinity() }
+    if not windowing.are_held(windows, layout, fitted) { return F64.infinity() }
     error_left(layout, fitted, survey, patch_count(shape, budget))
   })
 
@@ -69,29 +69,12 @@ pub fn make_layer(
   GainLayer { peak: highlights.peak, grid: gains, patches: chosen }
 }
 
-fn grid_for(layout: Layout, survey: Survey, windows: [Sample]) -> Grid {
+fn grid_for(layout: Layout, survey: Survey, windows: [Window]) -> Grid {
   claim result.shape == layout.shape
 
-  // A stray's gain can be many stops above that of the level under it. If they shared a plane,
-  // fitting the stray would spoil the ordinary pixels, so it's left to the patches.
-  top = survey.top_ordinary_level
-  samples =
-    survey.to_fit.filter(sample => sample.level <= top or layout.keeps_apart(top, sample.level))
-  var gains = layout.fit(samples, survey.uniform_levels)
-  if layout.shape.planes == 256 {
-    for window in windows {
-      gains.scales[window.level] = Scale { base: window.gain, step: 0 }
-    }
-  }
-
+  var gains = layout.fit(layout.usable_samples(survey), survey.uniform_levels)
+  windowing.impose(windows, edit gains)
   gains
-}
-
-// A window may already be 0.5% from the middle of its level's panes, and that gain is
-// rounded by up to 0.15%. One more step of 0.27% keeps it within 1%.
-fn holds_windows(layout: Layout, gains: Grid, windows: [Sample]) -> Bool {
-  logs = gains.logs()
-  windows.all(window => (layout.interpolate(logs, window) - F32(window.gain)).abs() <= 1.0)
 }
 
 fn patch_count(shape: Shape, budget: Size) -> Size {

@@ -356,6 +356,7 @@ fn Layers.black_pixels(self) -> List<Bool> {
   claim result.size == @preview.width * @preview.height
   claim every pixel, is_marked in result { is_marked == @stores_black_at(pixel) }
 
+  // A pixel's level is its brightest channel's, so only black has level 0.
   var is_stored_black = parallel.filled_by(@preview.width * @preview.height, pixel => {
     level_at(@preview.bytes, pixel) == 0
   })

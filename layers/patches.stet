@@ -98,7 +98,7 @@ pub fn measure(picture: Picture, peak: Peak, preview: Preview, gains: Grid) -> L
 
   claim result.size == picture.pixels.size
   claim every pixel, color in picture.pixels {
-    painter = Painter(preview, gains, peak, 1.0, F32.infinity())
+    painter = Painter.at_full_brightness(preview, gains, peak)
     result[pixel]
       == relative_error(
         color,
@@ -110,7 +110,7 @@ pub fn measure(picture: Picture, peak: Peak, preview: Preview, gains: Grid) -> L
     if is_black(color) and preview.is_black_at(pixel) { result[pixel] == 0 }
   }
 
-  painter = Painter(preview, gains, peak, 1.0, F32.infinity())
+  painter = Painter.at_full_brightness(preview, gains, peak)
   var errors = List.filled(picture.pixels.size, u32(0))
   parallel.each_index(picture.height, y => {
     var decoded = List.filled(picture.width, [F32(0); 3])

@@ -55,7 +55,14 @@ pub spec fn is_gray(color: Rgb) -> Bool {
 pub spec fn Preview.is_black_at(self, pixel: Int) -> Bool {
   require 0 <= pixel < @width * @height
 
-  @bytes[3 * pixel] == 0 and @bytes[3 * pixel + 1] == 0 and @bytes[3 * pixel + 2] == 0
+  has_black_at(@bytes, pixel)
+}
+
+// Whether a pixel is black, in a preview's bytes or in one of its rows.
+pub spec fn has_black_at(bytes: [u8], pixel: Int) -> Bool {
+  require 0 <= pixel, 3 * pixel + 3 <= bytes.size
+
+  bytes[3 * pixel] == 0 and bytes[3 * pixel + 1] == 0 and bytes[3 * pixel + 2] == 0
 }
 
 // Whether no channel is above `peak`, or is NaN.

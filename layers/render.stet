@@ -11,7 +11,8 @@ import ./highlight { Peak }
 import ./layer { GainLayer }
 import ./light { LogLight, level_lights }
 import ./pictures {
-  Picture, Preview, Rgb, brightness, is_black, is_not_negative, is_within, level_at, smaller,
+  Picture, Preview, Rgb, brightness, has_black_at, is_black, is_not_negative, is_within, level_at,
+  smaller,
 }
 
 // The brightest light that a display can show, as a multiple of white. It may be infinite.
@@ -30,7 +31,7 @@ pub fn with_gains(preview: Preview, gains: GainLayer, display_peak: DisplayPeak)
 
   // At full brightness and without patches, it's what the encoder measures its errors on.
   claim if display_peak == F32.infinity() and gains.patches.is_empty() {
-    painter = Painter(preview, gains.grid, gains.peak, 1.0, F32.infinity())
+    painter = Painter.at_full_brightness(preview, gains.grid, gains.peak)
     every pixel, color in result.pixels {
       identical(color, painter.color_at(preview, pixel % preview.width, pixel / preview.width))
     }
@@ -53,14 +54,24 @@ pub fn with_gains(preview: Preview, gains: GainLayer, display_peak: DisplayPeak)
     painter.paint_row(preview.row(y), y, edit pixels.chunk(y, preview.width))
   })
 
-  // No patch can pass this except by rounding, which is cut off without dimming its other channels.
-  patch_limit = if gains.stored_highlight_level is none { painter.ceiling } else { gains.peak }
+  limit = patch_limit(gains, painter)
   for patch in gains.patches {
-    color = painter.patched(preview.bytes.chunk(patch.pixel, 3), patch.color, patch_limit)
+    color = painter.patched(preview.bytes.chunk(patch.pixel, 3), patch.color, limit)
     pixels[patch.pixel] = dimmed_to_fit(color, painter.ceiling)
   }
 
   Picture { width: preview.width, height: preview.height, pixels }
+}
+
+// Returns the most that a patch can reach except by rounding. A channel that's rounded over it is
+// just cut off, since dimming the whole pixel would take the other two further from their colors.
+//
+// If the peak stands in for the highlight level, a display's share of the stops brings every patch
+// under its ceiling, so none is ever dimmed. Files from before there were highlight levels rely on
+// that to render as they did. With a stored level, a stray can be far over the ceiling, and cutting
+// it off there would change its hue. So it's only held to the peak, and is then dimmed to fit.
+fn patch_limit(gains: GainLayer, painter: Painter) -> F32 {
+  if gains.stored_highlight_level is none { painter.ceiling } else { gains.peak }
 }
 
 // Returns the preview as linear light, dimmed if the display can't even reach white.
@@ -118,6 +129,11 @@ pub fn Painter.new(
   }
 }
 
+// Applies the whole of each gain, for a display that has no limit.
+pub fn Painter.at_full_brightness(preview: Preview, gains: Grid, peak: Peak) -> Painter {
+  Painter(preview, gains, peak, weight: 1.0, display_peak: F32.infinity())
+}
+
 pub spec fn Painter.is_for(self, preview: Preview) -> Bool {
   @across.size == preview.width and @down.size == preview.height
 }
@@ -138,7 +154,7 @@ pub simd fn Painter.paint_row(self, row: [u8], y: Size, edit out: [Rgb]) {
   claim every color in out { is_not_negative(color) }
 
   claim every x in 0..out.size {
-    if row[3 * x] == 0 and row[3 * x + 1] == 0 and row[3 * x + 2] == 0 { is_black(out[x]) }
+    if has_black_at(row, x) { is_black(out[x]) }
   }
 
   claim every x in 0..out.size {
@@ -154,7 +170,7 @@ inline fn Painter.paint(self, row_tables: [GainTable], at: Between, row: [u8], x
   claim is_not_negative(result)
 
   // Whatever the grid holds, it can't lift black.
-  claim if row[3 * x] == 0 and row[3 * x + 1] == 0 and row[3 * x + 2] == 0 { is_black(result) }
+  claim if has_black_at(row, x) { is_black(result) }
 
   level = level_at(row, x)
 

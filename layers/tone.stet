@@ -13,7 +13,8 @@ import ./curve { ToneCurve, knee, midtone_stops }
 import ./highlight { Highlights }
 import ./light { log_of_one, mix, steps_per_stop }
 import ./pictures {
-  Picture, Preview, Rgb, brightness, is_black, is_gray, is_real_light, is_within, level_at,
+  Picture, Preview, Rgb, brightness, has_black_at, is_black, is_gray, is_real_light, is_within,
+  level_at,
 }
 import ./strays
 
@@ -54,9 +55,9 @@ pub fn make_preview(picture: Picture, highlights: Highlights) -> Preview {
 
   prove every pixel, color in picture.pixels { is_shown_as(tones.dim(color), bytes, pixel) }
   prove every pixel, color in picture.pixels {
-    if is_black(color) { level_at(bytes, pixel) == 0 }
+    if is_black(color) { has_black_at(bytes, pixel) }
   } by {
-    black_has_level_0(color, bytes, pixel)
+    black_is_shown_as_black(color, bytes, pixel)
   }
 
   prove every a, dimmer in picture.pixels {
@@ -103,13 +104,11 @@ spec fn is_shown_as(color: Rgb, bytes: [u8], pixel: Int) -> Bool {
     and bytes[3 * pixel + 2] == light.to_level(color[2])
 }
 
-proof fn black_has_level_0(color: Rgb, bytes: [u8], pixel: Int) {
+proof fn black_is_shown_as_black(color: Rgb, bytes: [u8], pixel: Int) {
   require is_black(color), 0 <= pixel, 3 * pixel + 3 <= bytes.size
 
   claim is_shadow(color)
-  claim if is_shown_as(color, bytes, pixel) {
-    bytes[3 * pixel] == 0 and bytes[3 * pixel + 1] == 0 and bytes[3 * pixel + 2] == 0
-  }
+  claim if is_shown_as(color, bytes, pixel) { has_black_at(bytes, pixel) }
 }
 
 // Returns the bin that's this many steps above the knee, and how far through it they reach.

@@ -17,6 +17,7 @@ import ./layers/plan
 import ./layers/render
 import ./layers/shadows { Lift }
 import ./layers/tone
+import ./layers/windows as windowing
 import ./png/png
 
 pub type Side = pictures.Side
@@ -38,6 +39,12 @@ pub const min_exposed_allowance: Int = min_allowance + layer.exposure_size
 
 // With a smaller allowance, the grid needs the highlight level's bytes more.
 const min_highlight_allowance = 100
+
+// Windows come first from this allowance up, whatever else the layer has to hold.
+const min_window_allowance = 4000
+
+const min_window_budget =
+  min_window_allowance - png.chunk_overhead - layer.highlight_level_size - layer.exposure_size
 
 // A patch names its pixel in 32 bits.
 const max_encoded_pixels = 1 << 32
@@ -72,35 +79,25 @@ pub EncodeError is Shown {
 pub fn encode(picture: Picture, allowance: Int, exposure: Exposure = :stops(0.0)) -> List<u8>
     fails EncodeError {
   claim succeeds
-    == (stops_for(picture, exposure) returns stops and can_be_exposed(picture, allowance, stops))
+    == (stops_for(picture, exposure) returns stops and can_be_stored(picture, allowance, stops))
 
-  // The file starts with the preview's bytes, whatever the allowance. It's at most that much larger
-  // than those and the chunk that ends every PNG.
+  // The file holds just what `split` returns for the whole allowance, so the claims about that are
+  // about the file.
   claim if succeeds {
-    start = png.begin(preview_at(picture, stops_for(picture, exposure)))
+    (shown, added) = split(picture, allowance, stops_for(picture, exposure))
+    start = png.begin(shown)
+    result == start + png.chunk_bytes(chunk_name, added.to_bytes()) + png.chunk_bytes("IEND", [])
+  }
+
+  // It starts with the preview's bytes, and no more pixels follow. It's at most the allowance
+  // larger than those and the chunk that ends every PNG.
+  claim if succeeds {
+    start = png.begin(split(picture, allowance, stops_for(picture, exposure)).0)
     png.has_just_pixels_of(result, start)
       and result.size <= start.size + allowance + png.chunk_overhead
   }
 
-  // It holds just what `expose_and_split` returns, so the claims about that are about the file.
-  claim if succeeds {
-    (shown, added) = expose_and_split(picture, allowance, stops_for(picture, exposure))
-    result
-      == png.begin(shown)
-        + png.chunk_bytes(chunk_name, added.to_bytes())
-        + png.chunk_bytes("IEND", [])
-  }
-
-  // With no exposure, that's what `split` gives for the whole allowance, patches and all.
-  claim if succeeds and stops_for(picture, exposure) == 0.0 {
-    (shown, added) = split(picture, allowance)
-    result
-      == png.begin(shown)
-        + png.chunk_bytes(chunk_name, added.to_bytes())
-        + png.chunk_bytes("IEND", [])
-  }
-
-  (preview, gains) = expose_and_split(picture, allowance, stops_for(picture, exposure))
+  (preview, gains) = split(picture, allowance, stops_for(picture, exposure))
   var file = png.begin(preview)
   spec pixels_end = file.size
   png.put_chunk(edit file, chunk_name, gains.to_bytes())
@@ -130,35 +127,40 @@ fn stops_for(picture: Picture, exposure: Exposure) -> Stops fails EncodeError {
   }
 }
 
-spec fn can_be_stored(picture: Picture, allowance: Int) -> Bool {
-  allowance >= 24
+spec fn can_be_stored(picture: Picture, allowance: Int, stops: Stops) -> Bool {
+  allowance >= (if stops == 0.0 { 24 } else { 28 })
     and picture.pixels.size <= 1 << 32
-    and every color in picture.pixels { is_real_light(color) }
+    and (every color in picture.pixels { is_real_light(color) })
+    and (stops == 0.0
+      or every color in exposing.apply(picture, stops).pixels { is_real_light(color) })
 }
 
-spec fn can_be_exposed(picture: Picture, allowance: Int, stops: Stops) -> Bool {
-  can_be_stored(picture, allowance)
-    and (stops == 0.0 or can_be_stored(exposing.apply(picture, stops), allowance - 4))
-}
-
-// For the claims that the allowance has no say in the preview.
-fn preview_at(picture: Picture, stops: Stops) -> Preview {
-  if stops == 0.0 { return tone.make_preview(picture, highlight.find(picture)) }
-  exposed = exposing.apply(picture, stops)
-  tone.make_preview(exposed, highlight.find(exposed))
+// The most that a chunk can hold, if it has to fit in the allowance.
+spec fn max_layer_size(allowance: Int) -> Int {
+  min(allowance - png.chunk_overhead, png.max_chunk_size)
 }
 
 // Returns the two layers that `encode` writes.
-fn expose_and_split(picture: Picture, allowance: Int, stops: Stops) -> (Preview, GainLayer)
-    fails EncodeError {
-  claim succeeds == can_be_exposed(picture, allowance, stops)
+fn split(picture: Picture, allowance: Int, stops: Stops) -> (Preview, GainLayer) fails EncodeError {
+  claim succeeds == can_be_stored(picture, allowance, stops)
   claim if succeeds {
     picture.has_size_of(result.0) and result.1.fits(picture.width, picture.height)
   }
 
-  claim if succeeds { result.0 == preview_at(picture, stops) }
-  claim if succeeds and stops == 0.0 { identical(result, split(picture, allowance)) }
+  // The allowance has no say in the preview, and the patches are chosen for all that's left of it.
+  claim if succeeds {
+    (preview, gains) = result
+    frame = if stops == 0.0 { picture } else { exposing.apply(picture, stops) }
+    preview == tone.make_preview(frame, highlight.find(frame))
+      and patches.are_worst_first(
+        gains.patches.map(patch => patch.pixel),
+        patches.measure(frame, gains.peak, preview, gains.grid),
+        gains.patches.size + (max_layer_size(allowance) - gains.byte_size()) / 10,
+      )
+  }
+
   claim if succeeds { result.1.exposure() == stops }
+  claim if succeeds { result.1.byte_size() <= max_layer_size(allowance) }
   claim if succeeds {
     every pixel, color in picture.pixels {
       if is_black(color) {
@@ -167,47 +169,35 @@ fn expose_and_split(picture: Picture, allowance: Int, stops: Stops) -> (Preview,
     }
   }
 
-  claim if succeeds {
-    result.1.byte_size() <= min(allowance - png.chunk_overhead, png.max_chunk_size)
-  }
-
-  if stops == 0.0 { return split(picture, allowance) }
-  if allowance < min_exposed_allowance { fail :allowance_too_small_for_exposure }
-  if picture.pixels.size > max_encoded_pixels { fail :picture_too_large }
-
-  // Exposing could round a negative sample to -0. After this check, it can only add infinities.
-  check_pixels(picture)
-
-  left = min(allowance, png.chunk_overhead + png.max_chunk_size) - layer.exposure_size
-  (preview, gains) = split(exposing.apply(picture, stops), left) catch :bad_pixel(x, y) {
-    fail :pixel_would_overflow(x, y)
-  }
-
-  (preview, GainLayer { ..gains, stops })
-}
-
-// Returns the two layers of a picture that's stored as it is.
-fn split(picture: Picture, allowance: Int) -> (Preview, GainLayer) fails EncodeError {
-  claim succeeds == can_be_stored(picture, allowance)
-  claim if succeeds {
-    picture.has_size_of(result.0) and result.1.fits(picture.width, picture.height)
-  }
-
-  // The allowance has no say in the preview.
-  claim if succeeds {
-    result.0 == tone.make_preview(picture, highlight.find(picture))
-  }
-
+  if stops != 0.0 and allowance < min_exposed_allowance { fail :allowance_too_small_for_exposure }
   if allowance < min_allowance { fail :allowance_too_small }
   if picture.pixels.size > max_encoded_pixels { fail :picture_too_large }
   check_pixels(picture)
-  highlights = highlight.find(picture)
-  preview = tone.make_preview(picture, highlights)
-  stored_highlight_level = highlight_level_to_store(highlights, allowance)
-  budget = min(allowance - png.chunk_overhead, png.max_chunk_size)
-    - layer.highlight_size(stored_highlight_level)
-  gains = plan.make_layer(picture, preview, highlights, budget)
-  (preview, GainLayer { ..gains, stored_highlight_level })
+  if stops == 0.0 { return make_layers(picture, allowance, none) }
+
+  // Exposing can only spoil real light by taking it to infinity.
+  exposed = exposing.apply(picture, stops)
+  if exposed.first_unreal_pixel() is some((x, y)) { fail :pixel_would_overflow(x, y) }
+  make_layers(exposed, allowance, stops)
+}
+
+// The frame is stored as it is, and `stops` only records how it was exposed.
+fn make_layers(frame: Picture, allowance: Int, stops: Stops?) -> (Preview, GainLayer) {
+  highlights = highlight.find(frame)
+  preview = tone.make_preview(frame, highlights)
+
+  // The exposure is paid for first, and then the highlight level.
+  stored_highlight_level =
+    highlight_level_to_store(highlights, allowance - layer.optional_size(none, stops))
+  room = min(allowance - png.chunk_overhead, png.max_chunk_size)
+  budget = room - layer.optional_size(stored_highlight_level, stops)
+
+  windows = if budget >= min_window_budget { windowing.find(frame, preview) } else { List() }
+  (grid, chosen) = plan.spend(budget, frame, preview, highlights, windows)
+  (
+    preview,
+    GainLayer { peak: highlights.peak, stored_highlight_level, stops, grid, patches: chosen },
+  )
 }
 
 // Returns none if the peak can stand in for the highlight level.

@@ -34,7 +34,7 @@ pub fn forged_file(preview: Preview, layer_bytes: [u8]) -> List<u8> {
 // The proofs in rules.stet take this for granted.
 pub fn expect_layers_read_back(picture: Picture, layers: Layers, allowance: Int, stops: Stops = 0.0)
     fails EncodeError {
-  (preview, gains) = expose_and_split(picture, allowance, stops)
+  (preview, gains) = split(picture, allowance, stops)
   expect layers.preview == preview and layers.gains == gains
 }
 

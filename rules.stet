@@ -1,4 +1,4 @@
-// Rules from NOTES.md that follow a picture through `expose_and_split` and then `render`.
+// Rules from NOTES.md that follow a picture through `split` and then `render`.
 
 part of gainmap
 
@@ -14,12 +14,12 @@ internal proof fn black_stays_black(
 ) {
   require pixel < picture.pixels.size, is_black(picture.pixels[pixel])
 
-  claim if expose_and_split(picture, allowance, stops) returns (preview, gains) {
+  claim if split(picture, allowance, stops) returns (preview, gains) {
     is_black(Layers { preview, gains }.render(display_peak).pixels[pixel])
       and is_black(Layers { preview, gains: none }.render(display_peak).pixels[pixel])
   }
 
-  claim if expose_and_split(picture, allowance, stops) returns (preview, gains) {
+  claim if split(picture, allowance, stops) returns (preview, gains) {
     every layers in [Layers { preview, gains }, Layers { preview, gains: none }] {
       if layers.render_lifted(display_peak, black_level) returns shown {
         is_black(shown.pixels[pixel])
@@ -27,19 +27,19 @@ internal proof fn black_stays_black(
     }
   }
 
-  claim if expose_and_split(picture, allowance, stops) returns (preview, gains) {
+  claim if split(picture, allowance, stops) returns (preview, gains) {
     if Layers { preview, gains }.own_light() returns some(own) { is_black(own.pixels[pixel]) }
   }
 }
 
 // An exposure gives the layers of the exposed frame with four bytes less, and only adds its stops.
-// So the rules below, which are about `split`, hold of an exposed frame too.
+// So the rules on patches below, which are stated with no exposure, hold of an exposed frame too.
 internal proof fn exposing_is_scaling(picture: Picture, allowance: Int, stops: Stops) {
   require stops != 0.0
 
-  claim if expose_and_split(picture, allowance, stops) returns (preview, gains) {
-    left = min(allowance, png.chunk_overhead + png.max_chunk_size) - 4
-    (plain_preview, plain_gains) = split(exposing.apply(picture, stops), left)
+  claim if split(picture, allowance, stops) returns (preview, gains) {
+    left = png.chunk_overhead + max_layer_size(allowance) - 4
+    (plain_preview, plain_gains) = split(exposing.apply(picture, stops), left, 0.0)
     preview == plain_preview and identical(gains, GainLayer { ..plain_gains, stops })
   }
 }
@@ -90,7 +90,7 @@ pub proof fn worst_pixels_are_patched(
 ) {
   require patched < picture.pixels.size, left_out < picture.pixels.size
 
-  claim if split(picture, allowance) returns (preview, gains) {
+  claim if split(picture, allowance, 0.0) returns (preview, gains) {
     if gains.has_patch_for(patched) and not gains.has_patch_for(left_out) {
       if error_without_patches(picture, preview, gains, patched) returns mended {
         if error_without_patches(picture, preview, gains, left_out) returns kept { mended > kept }
@@ -98,7 +98,7 @@ pub proof fn worst_pixels_are_patched(
     }
   }
 
-  if split(picture, allowance) returns (preview, gains) {
+  if split(picture, allowance, 0.0) returns (preview, gains) {
     if error_without_patches(picture, preview, gains, patched) returns mended {
       if error_without_patches(picture, preview, gains, left_out) returns kept {
         if patches.measure(picture, gains.peak, preview, gains.grid) returns errors {
@@ -124,13 +124,12 @@ proof fn bits_keep_order(a: F32, b: F32) {
 pub proof fn spare_bytes_go_to_patches(picture: Picture, allowance: Int, left_out: Size) {
   require left_out < picture.pixels.size
 
-  claim if split(picture, allowance) returns (preview, gains) {
+  claim if split(picture, allowance, 0.0) returns (preview, gains) {
     if patches.measure(picture, gains.peak, preview, gains.grid) returns errors {
       wanted = patches.count_reaching(errors, errors[left_out])
       gains.has_patch_for(left_out)
         or error_without_patches(picture, preview, gains, left_out) < 0.0015
-        or gains.byte_size() + 10 * (wanted - gains.patches.size)
-          > min(allowance - png.chunk_overhead, png.max_chunk_size)
+        or gains.byte_size() + 10 * (wanted - gains.patches.size) > max_layer_size(allowance)
     }
   }
 }

@@ -23,6 +23,7 @@ const latest_version = 4
 const header_size = 8
 const scale_size = 3
 pub const patch_size = 10
+pub const highlight_level_size = 4
 pub const exposure_size = 4
 
 // A pixel's own color. It replaces what the preview and the grid give, so it mends hue as well.
@@ -71,9 +72,10 @@ pub fn size_without_patches(shape: Shape) -> Size {
   header_size + scale_size * shape.planes + shape.node_count()
 }
 
-// What a highlight level adds to the sizes above.
-pub fn highlight_size(highlight_level: HighlightLevel?) -> Size {
-  if highlight_level is none { 0 } else { 4 }
+// What the optional fields add to the size above.
+pub fn optional_size(highlight_level: HighlightLevel?, stops: Stops?) -> Size {
+  (if highlight_level is none { 0 } else { highlight_level_size })
+    + (if stops is none { 0 } else { exposure_size })
 }
 
 table version_for(highlight_level: HighlightLevel?, stops: Stops?) -> u8 {
@@ -84,8 +86,7 @@ table version_for(highlight_level: HighlightLevel?, stops: Stops?) -> u8 {
 }
 
 pub fn GainLayer.byte_size(self) -> Size {
-  optional = highlight_size(@stored_highlight_level)
-    + if @stops is none { 0 } else { exposure_size }
+  optional = optional_size(@stored_highlight_level, @stops)
   size_without_patches(@grid.shape) + optional + patch_size * @patches.size
 }
 

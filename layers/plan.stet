@@ -7,7 +7,7 @@ import parallel
 import ./fit { Layout }
 import ./grid { Grid, Shape }
 import ./highlight { Highlights }
-import ./layer { GainLayer, patch_size, size_without_patches }
+import ./layer { Patch, patch_size, size_without_patches }
 import ./patches
 import ./pictures { Picture, Preview, is_black }
 import ./survey { Survey }
@@ -20,37 +20,35 @@ const plane_counts = [1, 2, 4, 8, 16, 32, 64, 128, 256]
 // that round to black. So this much of an error still counts when a patch is expected to mend it.
 const unmended_share = 0.1
 
-// Flat windows come first from an allowance of 4000, which leaves this much beside the chunk's
-// framing, a highlight level and an exposure.
-const min_window_budget = 3980
-
 const smallest_shape = Shape { columns: 1, rows: 1, planes: 1 }
 pub const min_budget = size_without_patches(smallest_shape)
 
-pub fn make_layer(
+// The budget has to hold the layer's header too, apart from its optional fields.
+pub fn spend(
+  budget: Size,
   picture: Picture,
   preview: Preview,
   highlights: Highlights,
-  budget: Size,
-) -> GainLayer {
+  windows: [Window],
+) -> (Grid, List<Patch>) {
   require budget >= min_budget
   proved require picture.has_size_of(preview)
 
-  claim result.byte_size() <= budget
-  claim result.fits(picture.width, picture.height)
-  claim every pixel, color in picture.pixels {
-    if is_black(color) and preview.is_black_at(pixel) { not result.has_patch_for(pixel) }
+  claim size_without_patches(result.0.shape) + patch_size * result.1.size <= budget
+  claim result.0.shape.columns <= picture.width and result.0.shape.rows <= picture.height
+  claim every patch in result.1 {
+    patch.pixel < picture.pixels.size
+      and not (is_black(picture.pixels[patch.pixel]) and preview.is_black_at(patch.pixel))
   }
 
   // The patches fill the room that the grid leaves.
   claim patches.are_worst_first(
-    result.patches.map(patch => patch.pixel),
-    patches.measure(picture, result.peak, preview, result.grid),
-    (budget - size_without_patches(result.grid.shape)) / patch_size,
+    result.1.map(patch => patch.pixel),
+    patches.measure(picture, highlights.peak, preview, result.0),
+    (budget - size_without_patches(result.0.shape)) / patch_size,
   )
 
   survey = Survey(picture, preview, highlights)
-  windows = if budget >= min_window_budget { windowing.find(picture, preview) } else { List() }
 
   // With more nodes than samples, most of them would be guesses. But a plane for each level always
   // has to be tried for windows, since it's the one sure way to hold them.
@@ -65,8 +63,7 @@ pub fn make_layer(
 
   shape = shapes[errors.find_min_by(error => error) else panic("the smallest shape always fits")]
   gains = grid_for(Layout(shape, picture.width, picture.height), survey, windows)
-  chosen = patches.choose(picture, highlights.peak, preview, gains, patch_count(shape, budget))
-  GainLayer { peak: highlights.peak, grid: gains, patches: chosen }
+  (gains, patches.choose(picture, highlights.peak, preview, gains, patch_count(shape, budget)))
 }
 
 fn grid_for(layout: Layout, survey: Survey, windows: [Window]) -> Grid {

@@ -1,9 +1,11 @@
+import ./layer { GainLayer }
 import ./pictures { clipped_preview }
 
 fn plan_for(budget: Size, light_at: fn(Int, Int) -> F32) -> GainLayer {
   picture = Picture.filled_by(16, 16, (x, y) => [light_at(x, y); 3])
   highlights = Highlights { peak: 1000.0, highlight_level: 1000.0, strays: [] }
-  make_layer(picture, clipped_preview(picture), highlights, budget)
+  (gains, chosen) = spend(budget, picture, clipped_preview(picture), highlights, [])
+  GainLayer { peak: highlights.peak, grid: gains, patches: chosen }
 }
 
 fn hills(x: Int, y: Int) -> F32 { (4.0 + (F32(x) / 2.0).sin() + (F32(y) / 2.0).cos()).exp2() }

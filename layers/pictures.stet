@@ -39,12 +39,28 @@ pub spec fn is_real_light(color: Rgb) -> Bool {
 pub fn Picture.first_unreal_pixel(self) -> (Int, Int)? {
   claim (result is none) == every color in @pixels { is_real_light(color) }
 
-  pixel = try parallel.find_where(
-    @pixels,
-    color => not color.all(light => 0.0 <= light <= F32.max_value()),
-  )
-  (pixel % @width, pixel / @width)
+  firsts = parallel.filled_by(@height, y => first_unreal_in(@row(y)))
+  for y, first in firsts {
+    if first is some(x) { return (x, y) }
+  }
+
+  prove every pixel, color in @pixels { is_real_light(color) } by {
+    prove firsts[pixel / @width] is none
+    prove is_real_light(@row(pixel / @width)[pixel % @width])
+  }
+
+  none
 }
+
+simd fn first_unreal_in(row: [Rgb]) -> Int? {
+  claim (result is none) == every color in row { is_real_light(color) }
+
+  // Nearly every row is fine, and counting can be done with vectors.
+  if row.count(is_unreal) == 0 { return none }
+  row.find_where(is_unreal)
+}
+
+inline fn is_unreal(color: Rgb) -> Bool { not color.all(light => 0.0 <= light <= F32.max_value()) }
 
 pub spec fn is_black(color: Rgb) -> Bool { color[0] == 0.0 and color[1] == 0.0 and color[2] == 0.0 }
 

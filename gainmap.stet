@@ -40,9 +40,10 @@ pub const min_exposed_allowance: Int = min_allowance + layer.exposure_size
 // With a smaller allowance, the grid needs the highlight level's bytes more.
 const min_highlight_allowance = 100
 
-// Windows come first from this allowance up, whatever else the layer has to hold.
+// From this allowance up, a grid has to bring the picture's windows back within 1%.
 const min_window_allowance = 4000
 
+// That leaves at least this much for the grid and the patches, whatever else the layer holds.
 const min_window_budget =
   min_window_allowance - png.chunk_overhead - layer.highlight_level_size - layer.exposure_size
 
@@ -194,10 +195,8 @@ fn make_layers(frame: Picture, allowance: Int, stops: Stops?) -> (Preview, GainL
 
   windows = if budget >= min_window_budget { windowing.find(frame, preview) } else { List() }
   (grid, chosen) = plan.spend(budget, frame, preview, highlights, windows)
-  (
-    preview,
-    GainLayer { peak: highlights.peak, stored_highlight_level, stops, grid, patches: chosen },
-  )
+  gains = GainLayer { peak: highlights.peak, stored_highlight_level, stops, grid, patches: chosen }
+  (preview, gains)
 }
 
 // Returns none if the peak can stand in for the highlight level.

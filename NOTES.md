@@ -36,6 +36,5 @@ README.md explains the terms. With an exposure, the picture in these rules is th
 - Only eight-bit RGB PNGs without interlacing are read. Colors have sRGB's primaries, and a file is read as sRGB even if it names another gamma or profile.
 - Another program may recompress the file or move the gain layer, though PNG's rules tell one that rewrites the pixels to drop that chunk. If the layer is moved ahead of the pixels, damage to its chunk's length spoils the preview too.
 - A gain layer is refused as malformed if its exposure isn't from -100 to 100, or its grid has more columns or rows than its picture.
-- Where the peak stands in for the highlight level, a peak under white counts as white.
-- A display's peak has to be above 0.
-- A display gets the preview if the file has no gain layer, or if it reaches neither the highlight level nor anything above white. One that's dimmer than white gets the preview scaled down.
+- Where the brightest pixel stands in for the highlight level, it counts as white if it's dimmer.
+- A display that's no brighter than white gets just the preview, unless it reaches the highlight level. One that's dimmer than white gets the preview scaled down.

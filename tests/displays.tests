@@ -1,6 +1,6 @@
 // Black stays black, and no pixel is brighter than its display.
 
-import gainmap { Layers, Picture, decode, encode, min_allowance, own_light_of }
+import gainmap { DisplayPeak, Layers, Picture, decode, encode, min_allowance, own_light_of }
 import ./checks { displays }
 import ./scenes { any_picture }
 
@@ -16,6 +16,11 @@ pub fn expect_black_and_within_display(picture: Picture, layers: Layers) {
     expect color.all(light => light.is_finite() and light >= 0.0)
     if picture.pixels[i] == [0.0, 0.0, 0.0] { expect color.all(light => light.bits() == 0) }
   }
+}
+
+test "a display's peak has to be above 0" {
+  expect DisplayPeak.of(each(F32(0), -0.0, -1.0, F32.nan())) is none
+  for display_peak in displays { expect DisplayPeak.of(display_peak) == display_peak }
 }
 
 test "black stays black, and nothing is brighter than the display" (seed: u32, extra: u8) {

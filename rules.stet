@@ -109,6 +109,7 @@ pub proof fn worst_pixels_are_patched(
           mended.bits() > kept.bits()
         }
 
+        // The encoder ranks errors by their bits, which are in the same order as the floats.
         bits_keep_order(mended, kept)
       }
     }

@@ -74,7 +74,6 @@ pub proof fn logs_keep_order(a: F32, b: F32) {
   claim to_log(a) <= to_log(b)
 
   prove mantissa_logs_rise and mantissa_logs.is_sorted()
-  prove (a.bits() & 0x7fff_ffff) <= (b.bits() & 0x7fff_ffff)
 
   (low, high) = (a.bits(), b.bits())
   prove ((low >> 23) & 255) < ((high >> 23) & 255)

@@ -46,7 +46,6 @@ pub fn Picture.first_unreal_pixel(self) -> (Int, Int)? {
 
   prove every pixel, color in @pixels { is_real_light(color) } by {
     prove firsts[pixel / @width] is none
-    prove is_real_light(@row(pixel / @width)[pixel % @width])
   }
 
   none

@@ -11,7 +11,9 @@ import ./layers/exposure as exposing { Stops }
 import ./layers/highlight { HighlightLevel, Highlights }
 import ./layers/layer { GainLayer }
 import ./layers/metering { Histogram }
-import ./layers/pictures { is_black, is_not_negative, is_real_light, is_within, level_at }
+import ./layers/pictures {
+  first_unreal_pixel, is_black, is_not_negative, is_real_light, is_within, level_at,
+}
 import ./layers/patches
 import ./layers/plan
 import ./layers/render
@@ -178,7 +180,7 @@ fn split(picture: Picture, allowance: Int, stops: Stops) -> (Preview, GainLayer)
 
   // Exposing can only spoil real light by taking it to infinity.
   exposed = exposing.apply(picture, stops)
-  if exposed.first_unreal_pixel() is some((x, y)) { fail :pixel_would_overflow(x, y) }
+  if first_unreal_pixel(exposed) is some((x, y)) { fail :pixel_would_overflow(x, y) }
   make_layers(exposed, allowance, stops)
 }
 
@@ -208,7 +210,7 @@ fn highlight_level_to_store(highlights: Highlights, allowance: Int) -> Highlight
 fn check_pixels(picture: Picture) fails EncodeError {
   claim succeeds == every color in picture.pixels { is_real_light(color) }
 
-  if picture.first_unreal_pixel() is some((x, y)) { fail :bad_pixel(x, y) }
+  if first_unreal_pixel(picture) is some((x, y)) { fail :bad_pixel(x, y) }
 }
 
 // Finds one exposure for all of a shot's frames, so that it doesn't flicker. It keeps the same

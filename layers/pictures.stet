@@ -36,16 +36,16 @@ pub spec fn is_real_light(color: Rgb) -> Bool {
 }
 
 // Returns the position of the first pixel with a sample that's negative, infinite or NaN.
-pub fn Picture.first_unreal_pixel(self) -> (Int, Int)? {
-  claim (result is none) == every color in @pixels { is_real_light(color) }
+pub fn first_unreal_pixel(picture: Picture) -> (Int, Int)? {
+  claim (result is none) == every color in picture.pixels { is_real_light(color) }
 
-  firsts = parallel.filled_by(@height, y => first_unreal_in(@row(y)))
+  firsts = parallel.filled_by(picture.height, y => first_unreal_in(picture.row(y)))
   for y, first in firsts {
     if first is some(x) { return (x, y) }
   }
 
-  prove every pixel, color in @pixels { is_real_light(color) } by {
-    prove firsts[pixel / @width] is none
+  prove every pixel, color in picture.pixels { is_real_light(color) } by {
+    prove firsts[pixel / picture.width] is none
   }
 
   none
